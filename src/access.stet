@@ -1,0 +1,61 @@
+// Who is calling, and which rows they may reach. A statement takes each table from one of these
+// functions, and each asks for the caller, so a handler can't forget to test a role.
+
+import json { Json }
+import keys
+import sql { Row }
+import server/auth
+import server/http { SignedIn, Staff }
+import server/tables
+
+// ## Callers
+
+// In order of rank, since the library knows a role by its number. Each may do all that the ones
+// before it may.
+pub type Role = designer | producer | admin
+pub Role is Json
+pub Role is Row
+
+// Anyone in the studio.
+pub type Member = SignedIn<Text>
+
+// The first migration adds this account, which is an admin.
+const admin_id: Str = "1"
+
+data TokenOwner is Row { id: Int, role: Role }
+
+// The admin's token is a setting. Every other is stored, as its hash.
+pub fn sign_in(request: http.SignInRequest, admin_token: keys.Key) -> auth.SignIn<Text> {
+  proof = auth.verify_key("ADMIN_TOKEN", request.bearer(), admin_token) catch e {
+    return auth.key_unavailable(e)
+  }
+
+  if proof is not none {
+    return auth.by_proof_lookup(proof, _ => :found(copy admin_id, Int(Role.admin)))
+  }
+
+  auth.by_hash(request.bearer(), hash => {
+    owner = Accounts.whole().find_by_token<TokenOwner>("token_hash", hash) else return :unknown
+    :found("{owner.id}", Int(owner.role))
+  })
+}
+
+// ## Tables
+// The studio shares everything but its accounts, so these functions only ask for a role.
+
+pub type Accounts {}
+
+Accounts is tables.OfMember {
+  name = "account"
+  member_column = "id"
+}
+
+pub fn accounts_for_staff(staff: Staff<Text>) -> sql.Writable<Accounts, sql.Everyone> {
+  Accounts.whole().for_staff(staff)
+}
+
+// ### What anyone in the studio may change
+
+pub type Assets {}
+Assets is tables.Shared { name = "asset" }
+pub fn assets(_: Member) -> sql.Writable<Assets, sql.Everyone> { Assets.rows() }
