@@ -1,0 +1,72 @@
+// What one license allows.
+import ./days { Day, Span }
+import ./markets { Market, Medium }
+import ./terms { Term }
+
+pub type LicenseId = Int
+pub type RenewalId = Int
+
+pub type Money = Decimal(2)
+pub type Price = Money where 0 <= it <= 1_000_000_000
+
+// A further period of a license. It allows nothing until it's bought.
+pub data Renewal { id: RenewalId, term: Term, price: Price, is_bought: Bool }
+
+pub data License {
+  id: LicenseId,
+  name: Text,
+  territories: Set<Text>,
+  media: List<Medium>,
+  term: Term,
+  renewals: List<Renewal> = [],
+
+  // The earliest recorded airing, and the earliest planned flight, of any cut that uses it.
+  first_aired: Day? = none,
+  first_planned: Day? = none,
+}
+
+// What a question supposes: that a cut is shown in this market, starting on this day.
+pub data Showing { market: Market, starts: Day }
+
+// Returns the day on which the license's clock starts, if a cut that uses it also airs on `starts`.
+pub fn License.first_use(self, starts: Day) -> Day {
+  claim result <= starts
+  claim if @first_aired is some(aired) { result <= aired }
+  claim if @first_planned is some(planned) { result <= planned }
+  claim result == starts or result == @first_aired or result == @first_planned
+
+  min(starts, min(@first_aired else starts, @first_planned else starts))
+}
+
+pub spec fn License.permits(self, showing: Showing, day: Int) -> Bool {
+  (@territories.has(showing.market.territory) or @territories.has(markets.worldwide))
+    and @media.has(showing.market.medium)
+    and (@is_in_term(@term, showing, day) or any renewal in @renewals {
+      renewal.is_bought and @is_in_term(renewal.term, showing, day)
+    })
+}
+
+spec fn License.is_in_term(self, term: Term, showing: Showing, day: Int) -> Bool {
+  term.span(@first_use(showing.starts)) is some(span) and span.first <= day <= span.last
+}
+
+fn License.reaches(self, market: Market) -> Bool {
+  @media.has(market.medium)
+    and (@territories.has(markets.worldwide) or @territories.has(market.territory))
+}
+
+// Returns the days that the license allows, in no order.
+pub fn License.spans(self, showing: Showing) -> List<Span> {
+  claim every day: Int { days.covers(result, day) == @permits(showing, day) }
+
+  var spans = List<Span>()
+  if not @reaches(showing.market) { return spans }
+
+  first_use = @first_use(showing.starts)
+  if @term.span(first_use) is some(span) { spans.push(span) }
+  for renewal in @renewals {
+    if renewal.is_bought and renewal.term.span(first_use) is some(span) { spans.push(span) }
+  }
+
+  spans
+}
