@@ -1,0 +1,60 @@
+// Intersects the licenses for a cut's ingredients.
+import ./days { Span }
+import ./grants { License, Showing }
+
+// An asset, and every license that lists it. Many ingredients may share a license.
+pub data Ingredient { id: Int, name: Text, licenses: List<Frozen<License>> }
+
+// The ingredients include those in its scenes, however deeply they're nested.
+pub data Cut { id: Int, name: Text, seconds: Int, ingredients: List<Frozen<Ingredient>> }
+
+pub spec fn Ingredient.is_licensed(self, showing: Showing, day: Int) -> Bool {
+  any license in @licenses { license.permits(showing, day) }
+}
+
+// This is the spec's rule.
+pub spec fn Cut.is_cleared_on(self, showing: Showing, day: Int) -> Bool {
+  every ingredient in @ingredients { ingredient.is_licensed(showing, day) }
+}
+
+// Returns the days within a span on which no license allows this ingredient.
+pub fn Ingredient.gaps(self, showing: Showing, within: Span) -> List<Span> {
+  claim every day: Int {
+    days.covers(result, day) == (within.has(day) and not @is_licensed(showing, day))
+  }
+
+  claim days.are_separate(result)
+
+  within.without(@licenses.flat_map(license => license.spans(showing)))
+}
+
+// Returns the days within a span on which the cut can be shown, in as few windows as possible.
+pub fn Cut.windows(self, showing: Showing, within: Span) -> List<Span> {
+  claim every day: Int {
+    days.covers(result, day) == (within.has(day) and @is_cleared_on(showing, day))
+  }
+
+  claim days.are_separate(result)
+
+  within.without(@ingredients.flat_map(ingredient => ingredient.gaps(showing, within)))
+}
+
+pub fn Cut.is_cleared(self, showing: Showing, span: Span) -> Bool {
+  claim result == every day in span.first..=span.last { @is_cleared_on(showing, day) }
+
+  @ingredients.all(ingredient => ingredient.is_licensed_throughout(showing, span))
+}
+
+fn Ingredient.is_licensed_throughout(self, showing: Showing, span: Span) -> Bool {
+  claim result == every day in span.first..=span.last { @is_licensed(showing, day) }
+
+  gaps = @gaps(showing, span)
+  prove if gaps.first() is some(gap) { days.covers(gaps, gap.first) }
+  prove if gaps.is_empty() {
+    every day in span.first..=span.last {
+      not days.covers(gaps, day) and @is_licensed(showing, day)
+    }
+  }
+
+  gaps.is_empty()
+}
