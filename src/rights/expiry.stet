@@ -1,0 +1,109 @@
+// Finds the license that runs out first.
+import ./clearance { Cut, Ingredient }
+import ./days { Day }
+import ./grants { LicenseId, Showing }
+
+// A license that's the last to allow an ingredient.
+pub data Ending { license_id: LicenseId, license: Text, asset_id: Int, asset: Text }
+
+// There are several endings if they fall on the same day.
+pub data Expiry { last_day: Day, endings: List<Ending> }
+
+// No license takes over after this day. If that's before the showing starts, none has since, so a
+// lapse that has been made good doesn't count.
+pub spec fn runs_out_on(ingredient: Ingredient, showing: Showing, day: Int) -> Bool {
+  day < days.last_day
+    and ingredient.is_licensed(showing, day)
+    and not ingredient.is_licensed(showing, day + 1)
+    and every later in (day + 1)..=showing.starts { not ingredient.is_licensed(showing, later) }
+}
+
+fn last_day_of(ingredient: Ingredient, showing: Showing) -> Day? {
+  claim if result is some(last) { runs_out_on(ingredient, showing, last) }
+  claim if ingredient.is_licensed(showing, showing.starts) {
+    every day in showing.starts..=(result else days.last_day) {
+      ingredient.is_licensed(showing, day)
+    }
+  }
+
+  claim every day: Day {
+    if runs_out_on(ingredient, showing, day) { result is some(last) and last <= day }
+  }
+
+  gaps = ingredient.gaps(showing, days.all_time)
+  gap = try gaps.first_where(each => each.first > days.first_day and each.last >= showing.starts)
+  gap.first - 1
+}
+
+// Returns the earliest day on which any of the cut's ingredients runs out.
+fn earliest_last_day(cut: Cut, showing: Showing) -> Day? {
+  claim if result is some(last) {
+    any ingredient in cut.ingredients { runs_out_on(ingredient, showing, last) }
+  }
+
+  claim every ingredient in cut.ingredients {
+    every day: Day {
+      if runs_out_on(ingredient, showing, day) { result is some(last) and last <= day }
+    }
+  }
+
+  claim if cut.is_cleared_on(showing, showing.starts) {
+    every day in showing.starts..=(result else days.last_day) { cut.is_cleared_on(showing, day) }
+  }
+
+  cut.ingredients.filter_map(ingredient => last_day_of(ingredient, showing)).min()
+}
+
+// It's none if nothing runs out, which is also so of an ingredient that was never licensed.
+pub fn first_to_run_out(cut: Cut, showing: Showing) -> Expiry? {
+  // A cut that can start isn't stopped sooner than the day that's named, or later.
+  claim if cut.is_cleared_on(showing, showing.starts) {
+    every day in showing.starts..=(result?.last_day else days.last_day) {
+      cut.is_cleared_on(showing, day)
+    }
+  }
+
+  claim if result is some(expiry) { not cut.is_cleared_on(showing, expiry.last_day + 1) }
+
+  claim if result is some(expiry) {
+    every ending in expiry.endings {
+      any ingredient in cut.ingredients { ends_on(ending, ingredient, showing, expiry.last_day) }
+    }
+  }
+
+  last_day = try earliest_last_day(cut, showing)
+  endings = cut.ingredients.flat_map(ingredient => endings_on(ingredient, showing, last_day))
+  Expiry { last_day, endings }
+}
+
+// The license that's named allows the ingredient on this day, and nothing does on the next.
+spec fn ends_on(ending: Ending, ingredient: Ingredient, showing: Showing, day: Int) -> Bool {
+  ending.asset_id == ingredient.id
+    and runs_out_on(ingredient, showing, day)
+    and any license in ingredient.licenses {
+      license.id == ending.license_id and license.permits(showing, day)
+    }
+}
+
+fn endings_on(ingredient: Ingredient, showing: Showing, day: Day) -> List<Ending> {
+  claim every ending in result { ends_on(ending, ingredient, showing, day) }
+
+  var endings = List<Ending>()
+  if last_day_of(ingredient, showing) != day { return endings }
+
+  for license in ingredient.licenses {
+    invariant every ending in endings { ends_on(ending, ingredient, showing, day) }
+
+    spans = license.spans(showing)
+    prove days.covers(spans, day) == license.permits(showing, day)
+    if not spans.any(span => span.has(day)) { continue }
+    endings.push(Ending {
+      license_id: license.id,
+      license: license.name,
+      asset_id: ingredient.id,
+      asset: ingredient.name,
+    })
+  }
+
+  endings
+}
