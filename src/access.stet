@@ -59,3 +59,25 @@ pub fn accounts_for_staff(staff: Staff<Text>) -> sql.Writable<Accounts, sql.Ever
 pub type Assets {}
 Assets is tables.Shared { name = "asset" }
 pub fn assets(_: Member) -> sql.Writable<Assets, sql.Everyone> { Assets.rows() }
+
+pub type Timelines {}
+Timelines is tables.Shared { name = "timeline" }
+pub fn timelines(_: Member) -> sql.Writable<Timelines, sql.Everyone> { Timelines.rows() }
+
+pub type TimelineAssets {}
+TimelineAssets is tables.Shared { name = "timeline_asset" }
+
+pub fn timeline_assets(_: Member) -> sql.Writable<TimelineAssets, sql.Everyone> {
+  TimelineAssets.rows()
+}
+
+pub type TimelineScenes {}
+TimelineScenes is tables.Shared { name = "timeline_scene" }
+
+pub fn timeline_scenes(_: Member) -> sql.Writable<TimelineScenes, sql.Everyone> {
+  TimelineScenes.rows()
+}
+
+pub type Scenes {}
+Scenes is tables.Shared { name = "scene" }
+pub fn scenes(_: Member) -> sql.Writable<Scenes, sql.Everyone> { Scenes.rows() }

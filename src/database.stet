@@ -27,5 +27,22 @@ pub Migrations is db.Schema {
       "create_asset",
       "create table asset (id bigserial primary key, name text not null, kind text not null)",
     ),
+    db.step(
+      "create_scene",
+      """
+        create table timeline (id bigserial primary key);
+        create table scene (id bigint primary key references timeline, name text not null);
+        create table timeline_asset (
+          timeline_id bigint not null references timeline on delete cascade,
+          asset_id bigint not null references asset,
+          primary key (timeline_id, asset_id));
+        create index timeline_asset_by_asset on timeline_asset (asset_id);
+        create table timeline_scene (
+          timeline_id bigint not null references timeline on delete cascade,
+          scene_id bigint not null references scene,
+          primary key (timeline_id, scene_id));
+        create index timeline_scene_by_scene on timeline_scene (scene_id)
+        """,
+    ),
   ]
 }

@@ -12,10 +12,12 @@ import ./access { Role }
 import ./accounts
 import ./assets
 import ./database
+import ./scenes
 
 fn add_routes(edit router: http.Router<Text>) {
   accounts.add_routes(edit router)
   assets.add_routes(edit router)
+  scenes.add_routes(edit router)
   router.health("/healthz", () => true)
 }
 

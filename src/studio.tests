@@ -36,3 +36,12 @@ pub fn added(reply: Reply) -> Int {
 pub fn add_asset(client: TestClient, name: Str, kind: Str = "music") -> Int {
   added(client.post("/assets", json.object().put("name", name).put("kind", kind).finish()))
 }
+
+// The body of a scene or a cut.
+pub fn contents(asset_ids: [Int], scene_ids: [Int] = []) -> json.Writer {
+  json.object().put("name", "Untitled").put("asset_ids", asset_ids).put("scene_ids", scene_ids)
+}
+
+pub fn add_scene(client: TestClient, asset_ids: [Int], scene_ids: [Int] = []) -> Int {
+  added(client.post("/scenes", contents(asset_ids, scene_ids).finish()))
+}

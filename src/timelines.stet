@@ -1,0 +1,71 @@
+// A timeline is what a scene or a cut is made of: assets, and scenes that it reuses. A scene or a
+// cut has its timeline's id.
+import error
+import sql { Row }
+import server/db { Tx }
+import server/row
+import ./access { Member }
+import ./api { Ids }
+import ./assets
+
+data AssetLink is Row { timeline_id: Int, asset_id: Int }
+data SceneLink is Row { timeline_id: Int, scene_id: Int }
+
+pub fn add(edit tx: Tx, member: Member) -> Int {
+  row.required(
+    tx.execute_one<Int>("insert into {access.timelines(member)} (id) values (default) returning id")
+  )
+}
+
+pub fn set_contents(edit tx: Tx, member: Member, id: Int, asset_ids: Ids, scene_ids: Ids) {
+  // With nothing to license, a cut would be cleared everywhere and forever.
+  if asset_ids.is_empty() and scene_ids.is_empty() {
+    fail error.bad_request("list at least one asset or scene", code: "empty")
+  }
+
+  assets.require_known(edit tx, member, asset_ids)
+  known = tx.all<Int>("select id from {access.scenes(member)} where id = any({scene_ids})")
+  api.require_found("scene_ids", scene_ids, known)
+
+  around = enclosing(edit tx, member, id)
+  if scene_ids.any(scene_id => around.has(scene_id)) {
+    fail error.conflict("a scene can't contain itself", code: "circular")
+  }
+
+  tx.execute("delete from {access.timeline_assets(member)} where timeline_id = {id}")
+  tx.execute("delete from {access.timeline_scenes(member)} where timeline_id = {id}")
+  _ = tx.insert_all(
+    access.timeline_assets(member),
+    asset_ids.map(asset_id => AssetLink { timeline_id: id, asset_id }),
+  )
+  _ = tx.insert_all(
+    access.timeline_scenes(member),
+    scene_ids.map(scene_id => SceneLink { timeline_id: id, scene_id }),
+  )
+}
+
+// Returns this timeline and all that contain it, at any depth.
+fn enclosing(edit tx: Tx, member: Member, id: Int) -> Set<Int> {
+  Set.of(tx.all<Int>("""
+    with recursive around (id) as (
+      select {id}::bigint
+      union
+      select link.timeline_id from {access.timeline_scenes(member)} link
+        join around on link.scene_id = around.id)
+    select id from around
+    """))
+}
+
+pub data Contents is Row { id: Int, asset_ids: List<Int>, scene_ids: List<Int> }
+
+// What each timeline lists itself, without what's inside its scenes.
+pub fn contents(member: Member) -> sql.Rows<Contents> {
+  """
+    select timeline.id,
+      array(select asset_id from {access.timeline_assets(member)} link
+        where link.timeline_id = timeline.id order by asset_id) as asset_ids,
+      array(select scene_id from {access.timeline_scenes(member)} link
+        where link.timeline_id = timeline.id order by scene_id) as scene_ids
+    from {access.timelines(member)}
+    """
+}
