@@ -81,3 +81,11 @@ pub fn timeline_scenes(_: Member) -> sql.Writable<TimelineScenes, sql.Everyone> 
 pub type Scenes {}
 Scenes is tables.Shared { name = "scene" }
 pub fn scenes(_: Member) -> sql.Writable<Scenes, sql.Everyone> { Scenes.rows() }
+
+pub type Ads {}
+Ads is tables.Shared { name = "ad" }
+pub fn ads(_: Member) -> sql.Writable<Ads, sql.Everyone> { Ads.rows() }
+
+pub type Cuts {}
+Cuts is tables.Shared { name = "cut" }
+pub fn cuts(_: Member) -> sql.Writable<Cuts, sql.Everyone> { Cuts.rows() }

@@ -44,5 +44,17 @@ pub Migrations is db.Schema {
         create index timeline_scene_by_scene on timeline_scene (scene_id)
         """,
     ),
+    db.step(
+      "create_cut",
+      """
+        create table ad (id bigserial primary key, name text not null);
+        create table cut (
+          id bigint primary key references timeline,
+          ad_id bigint not null references ad,
+          name text not null,
+          seconds bigint not null);
+        create index cut_by_ad on cut (ad_id, id)
+        """,
+    ),
   ]
 }

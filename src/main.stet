@@ -11,6 +11,7 @@ import server/http
 import ./access { Role }
 import ./accounts
 import ./assets
+import ./cuts
 import ./database
 import ./scenes
 
@@ -18,6 +19,7 @@ fn add_routes(edit router: http.Router<Text>) {
   accounts.add_routes(edit router)
   assets.add_routes(edit router)
   scenes.add_routes(edit router)
+  cuts.add_routes(edit router)
   router.health("/healthz", () => true)
 }
 

@@ -45,3 +45,13 @@ pub fn contents(asset_ids: [Int], scene_ids: [Int] = []) -> json.Writer {
 pub fn add_scene(client: TestClient, asset_ids: [Int], scene_ids: [Int] = []) -> Int {
   added(client.post("/scenes", contents(asset_ids, scene_ids).finish()))
 }
+
+pub fn add_ad(client: TestClient) -> Int { added(client.post("/ads", `{"name":"Spring"}`)) }
+
+pub fn cut_body(asset_ids: [Int], scene_ids: [Int] = []) -> Text {
+  contents(asset_ids, scene_ids).put("seconds", 30).finish()
+}
+
+pub fn add_cut(client: TestClient, ad_id: Int, asset_ids: [Int], scene_ids: [Int] = []) -> Int {
+  added(client.post("/ads/{ad_id}/cuts", cut_body(asset_ids, scene_ids)))
+}
