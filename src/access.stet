@@ -7,6 +7,7 @@ import sql { Row }
 import server/auth
 import server/http { SignedIn, Staff }
 import server/tables
+import server/verbs
 
 // ## Callers
 
@@ -18,6 +19,11 @@ pub Role is Row
 
 // Anyone in the studio.
 pub type Member = SignedIn<Text>
+
+// A producer or an admin.
+pub type Producer = verbs.HasRole<Text, producer_rank>
+const producer_rank = 1
+expect producer_rank == Int(Role.producer)
 
 // The first migration adds this account, which is an admin.
 const admin_id: Str = "1"
@@ -89,3 +95,18 @@ pub fn ads(_: Member) -> sql.Writable<Ads, sql.Everyone> { Ads.rows() }
 pub type Cuts {}
 Cuts is tables.Shared { name = "cut" }
 pub fn cuts(_: Member) -> sql.Writable<Cuts, sql.Everyone> { Cuts.rows() }
+
+// ### What anyone may read, and only a producer may change
+
+pub type Licenses {}
+Licenses is tables.Shared { name = "license" }
+pub fn licenses(_: Member) -> sql.Rows<Licenses> { Licenses.rows().read_only() }
+pub fn licenses_to_edit(_: Producer) -> sql.Writable<Licenses, sql.Everyone> { Licenses.rows() }
+
+pub type LicenseAssets {}
+LicenseAssets is tables.Shared { name = "license_asset" }
+pub fn license_assets(_: Member) -> sql.Rows<LicenseAssets> { LicenseAssets.rows().read_only() }
+
+pub fn license_assets_to_edit(_: Producer) -> sql.Writable<LicenseAssets, sql.Everyone> {
+  LicenseAssets.rows()
+}

@@ -56,5 +56,21 @@ pub Migrations is db.Schema {
         create index cut_by_ad on cut (ad_id, id)
         """,
     ),
+    db.step(
+      "create_license",
+      """
+        create table license (
+          id bigserial primary key,
+          name text not null,
+          territories text[] not null,
+          media text[] not null,
+          term jsonb not null);
+        create table license_asset (
+          license_id bigint not null references license on delete cascade,
+          asset_id bigint not null references asset,
+          primary key (license_id, asset_id));
+        create index license_asset_by_asset on license_asset (asset_id)
+        """,
+    ),
   ]
 }

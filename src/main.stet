@@ -13,6 +13,7 @@ import ./accounts
 import ./assets
 import ./cuts
 import ./database
+import ./licenses
 import ./scenes
 
 fn add_routes(edit router: http.Router<Text>) {
@@ -20,6 +21,7 @@ fn add_routes(edit router: http.Router<Text>) {
   assets.add_routes(edit router)
   scenes.add_routes(edit router)
   cuts.add_routes(edit router)
+  licenses.add_routes(edit router)
   router.health("/healthz", () => true)
 }
 

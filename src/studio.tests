@@ -55,3 +55,41 @@ pub fn cut_body(asset_ids: [Int], scene_ids: [Int] = []) -> Text {
 pub fn add_cut(client: TestClient, ad_id: Int, asset_ids: [Int], scene_ids: [Int] = []) -> Int {
   added(client.post("/ads/{ad_id}/cuts", cut_body(asset_ids, scene_ids)))
 }
+
+pub fn fixed(from: Str, to: Str) -> Text {
+  json.object().put("type", "fixed").put("from", from).put("to", to).finish()
+}
+
+pub fn months_from_first_use(length: Int, after: Int = 0) -> Text {
+  json.object()
+    .put("type", "first_use")
+    .put("length", length)
+    .put("unit", "months")
+    .put("after", after)
+    .finish()
+}
+
+pub fn license_body(
+  asset_ids: [Int],
+  term: Str,
+  territories: [Str] = ["US"],
+  media: [Str] = ["tv"],
+) -> Text {
+  json.object()
+    .put("name", "License")
+    .put("asset_ids", asset_ids)
+    .put("territories", territories)
+    .put("media", media)
+    .raw("term", term)
+    .finish()
+}
+
+pub fn add_license(
+  client: TestClient,
+  asset_ids: [Int],
+  term: Str,
+  territories: [Str] = ["US"],
+  media: [Str] = ["tv"],
+) -> Int {
+  added(client.post("/licenses", license_body(asset_ids, term, territories, media)))
+}
