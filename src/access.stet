@@ -110,3 +110,8 @@ pub fn license_assets(_: Member) -> sql.Rows<LicenseAssets> { LicenseAssets.rows
 pub fn license_assets_to_edit(_: Producer) -> sql.Writable<LicenseAssets, sql.Everyone> {
   LicenseAssets.rows()
 }
+
+pub type Renewals {}
+Renewals is tables.Shared { name = "renewal" }
+pub fn renewals(_: Member) -> sql.Rows<Renewals> { Renewals.rows().read_only() }
+pub fn renewals_to_edit(_: Producer) -> sql.Writable<Renewals, sql.Everyone> { Renewals.rows() }

@@ -72,5 +72,17 @@ pub Migrations is db.Schema {
         create index license_asset_by_asset on license_asset (asset_id)
         """,
     ),
+    db.step(
+      "create_renewal",
+      """
+        create table renewal (
+          id bigserial primary key,
+          license_id bigint not null references license on delete cascade,
+          term jsonb not null,
+          price numeric(12, 2) not null,
+          is_bought boolean not null default false);
+        create index renewal_by_license on renewal (license_id, id)
+        """,
+    ),
   ]
 }

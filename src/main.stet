@@ -14,6 +14,7 @@ import ./assets
 import ./cuts
 import ./database
 import ./licenses
+import ./renewals
 import ./scenes
 
 fn add_routes(edit router: http.Router<Text>) {
@@ -22,6 +23,7 @@ fn add_routes(edit router: http.Router<Text>) {
   scenes.add_routes(edit router)
   cuts.add_routes(edit router)
   licenses.add_routes(edit router)
+  renewals.add_routes(edit router)
   router.health("/healthz", () => true)
 }
 

@@ -93,3 +93,11 @@ pub fn add_license(
 ) -> Int {
   added(client.post("/licenses", license_body(asset_ids, term, territories, media)))
 }
+
+pub fn renewal_body(term: Str, price: Str) -> Text {
+  json.object().raw("term", term).raw("price", price).finish()
+}
+
+pub fn add_renewal(client: TestClient, license_id: Int, term: Str, price: Str) -> Int {
+  added(client.post("/licenses/{license_id}/renewals", renewal_body(term, price)))
+}

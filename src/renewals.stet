@@ -1,0 +1,53 @@
+// Producers list the renewals that a licensor offers, and record the ones that they buy.
+import error
+import json { Json }
+import sql { Row }
+import server/db { Page, Tx }
+import server/http { Created }
+import server/row
+import server/verbs { Verbs }
+import ./access { Member, Producer }
+import ./api { Added, Paging }
+import ./rights/grants { Price }
+import ./rights/terms { Term }
+
+pub fn add_routes(edit router: http.Router<Text>) {
+  router.change("POST /licenses/:license_id/renewals", add_renewal)
+  router.query("GET /licenses/:license_id/renewals", list_renewals)
+  router.change("POST /renewals/:id/purchase", record_purchase)
+  router.change("DELETE /renewals/:id", delete_renewal)
+}
+
+data NewRenewal is Json { term: Term, price: Price }
+data Renewal is Json, Row { id: Int, term: json.AsText<Term>, price: Price, is_bought: Bool }
+
+fn require_license(edit tx: Tx, member: Member, id: Int) {
+  _ = error.found(tx.one<Int>("select id from {access.licenses(member)} where id = {id}"))
+}
+
+fn add_renewal(
+  producer: Producer,
+  edit tx: Tx,
+  license_id: Int,
+  new: NewRenewal,
+) -> Created<Added> {
+  require_license(edit tx, producer.caller, license_id)
+  Created(row.required(tx.execute_one<Added>("""
+    insert into {access.renewals_to_edit(producer)} (license_id, term, price)
+    values ({license_id}, {json.AsText(new.term)}, {new.price}) returning id
+    """)))
+}
+
+fn list_renewals(member: Member, edit tx: Tx, license_id: Int, paging: Paging) -> Page<Renewal> {
+  require_license(edit tx, member, license_id)
+  tx.page<Renewal>(access.renewals(member).where("license_id = {license_id}"), "id", paging.page())
+}
+
+// No money moves here, so recording a purchase twice is harmless.
+fn record_purchase(producer: Producer, edit tx: Tx, id: Int) {
+  tx.must_change("update {access.renewals_to_edit(producer)} set is_bought = true where id = {id}")
+}
+
+fn delete_renewal(producer: Producer, edit tx: Tx, id: Int) {
+  tx.must_change("delete from {access.renewals_to_edit(producer)} where id = {id}")
+}
