@@ -1,6 +1,7 @@
 // Who is calling, and which rows they may reach. A statement takes each table from one of these
 // functions, and each asks for the caller, so a handler can't forget to test a role.
 
+import error
 import json { Json }
 import keys
 import sql { Row }
@@ -24,6 +25,11 @@ pub type Member = SignedIn<Text>
 pub type Producer = verbs.HasRole<Text, producer_rank>
 const producer_rank = 1
 expect producer_rank == Int(Role.producer)
+
+// For a route that anyone may call, but that lets a producer do more.
+pub fn require_producer(member: Member) {
+  if member.role < producer_rank { fail error.forbidden() }
+}
 
 // The first migration adds this account, which is an admin.
 const admin_id: Str = "1"
@@ -115,3 +121,8 @@ pub type Renewals {}
 Renewals is tables.Shared { name = "renewal" }
 pub fn renewals(_: Member) -> sql.Rows<Renewals> { Renewals.rows().read_only() }
 pub fn renewals_to_edit(_: Producer) -> sql.Writable<Renewals, sql.Everyone> { Renewals.rows() }
+
+pub type Airings {}
+Airings is tables.Shared { name = "airing" }
+pub fn airings(_: Member) -> sql.Rows<Airings> { Airings.rows().read_only() }
+pub fn airings_to_edit(_: Producer) -> sql.Writable<Airings, sql.Everyone> { Airings.rows() }

@@ -52,8 +52,7 @@ data Cut is Json, Row {
 
 fn add_cut(member: Member, edit tx: Tx, ad_id: Int, new: NewCut) -> Created<Added> {
   ad = error.found(tx.find<Ad>(access.ads(member), ad_id))
-  id = timelines.add(edit tx, member)
-  timelines.set_contents(edit tx, member, id, new.asset_ids, new.scene_ids)
+  id = timelines.add(edit tx, member, new.asset_ids, new.scene_ids)
   tx.execute("""
     insert into {access.cuts(member)} (id, ad_id, name, seconds)
     values ({id}, {ad.id}, {new.name}, {new.seconds})
@@ -61,13 +60,14 @@ fn add_cut(member: Member, edit tx: Tx, ad_id: Int, new: NewCut) -> Created<Adde
   Created(Added { id })
 }
 
-fn replace_cut(member: Member, edit tx: Tx, id: Int, new: NewCut) {
+fn replace_cut(member: Member, edit tx: Tx, id: Int, why: timelines.Reason, new: NewCut) {
   tx.must_change(
     "update {access.cuts(member)} set name = {new.name}, seconds = {new.seconds} where id = {id}"
   )
-  timelines.set_contents(edit tx, member, id, new.asset_ids, new.scene_ids)
+  timelines.replace(edit tx, member, id, why, new.asset_ids, new.scene_ids)
 }
 
+// A foreign key refuses this with 409 while another row names the cut.
 fn delete_cut(member: Member, edit tx: Tx, id: Int) {
   tx.must_change("delete from {access.cuts(member)} where id = {id}")
   tx.execute("delete from {access.timelines(member)} where id = {id}")
@@ -89,3 +89,8 @@ fn list_cuts(member: Member, filter: Filter, paging: Paging) -> Page<Cut> {
 }
 
 fn show_cut(member: Member, id: Int) -> Cut { error.found(db.find<Cut>(all_cuts(member), id)) }
+
+pub fn require_known(edit tx: Tx, member: Member, ids: Set<Int>) {
+  known = tx.all<Int>("select id from {access.cuts(member)} where id = any({ids})")
+  api.require_found("cut_id", ids, known)
+}

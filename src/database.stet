@@ -84,5 +84,17 @@ pub Migrations is db.Schema {
         create index renewal_by_license on renewal (license_id, id)
         """,
     ),
+    db.step(
+      "create_airing",
+      """
+        create table airing (
+          id bigserial primary key,
+          cut_id bigint not null references cut,
+          territory text not null,
+          medium text not null,
+          day date not null);
+        create index airing_by_cut on airing (cut_id, day)
+        """,
+    ),
   ]
 }

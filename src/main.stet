@@ -10,6 +10,7 @@ import server/db { Db, Tx }
 import server/http
 import ./access { Role }
 import ./accounts
+import ./airings
 import ./assets
 import ./cuts
 import ./database
@@ -24,6 +25,7 @@ fn add_routes(edit router: http.Router<Text>) {
   cuts.add_routes(edit router)
   licenses.add_routes(edit router)
   renewals.add_routes(edit router)
+  airings.add_routes(edit router)
   router.health("/healthz", () => true)
 }
 

@@ -21,15 +21,14 @@ data NewScene is Json { name: Name, asset_ids: Ids = Set(), scene_ids: Ids = Set
 data Scene is Json, Row { id: Int, name: Text, asset_ids: List<Int>, scene_ids: List<Int> }
 
 fn add_scene(member: Member, edit tx: Tx, new: NewScene) -> Created<Added> {
-  id = timelines.add(edit tx, member)
-  timelines.set_contents(edit tx, member, id, new.asset_ids, new.scene_ids)
+  id = timelines.add(edit tx, member, new.asset_ids, new.scene_ids)
   tx.execute("insert into {access.scenes(member)} (id, name) values ({id}, {new.name})")
   Created(Added { id })
 }
 
-fn replace_scene(member: Member, edit tx: Tx, id: Int, new: NewScene) {
+fn replace_scene(member: Member, edit tx: Tx, id: Int, why: timelines.Reason, new: NewScene) {
   tx.must_change("update {access.scenes(member)} set name = {new.name} where id = {id}")
-  timelines.set_contents(edit tx, member, id, new.asset_ids, new.scene_ids)
+  timelines.replace(edit tx, member, id, why, new.asset_ids, new.scene_ids)
 }
 
 fn all_scenes(member: Member) -> sql.Rows<Scene> {

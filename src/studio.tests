@@ -101,3 +101,16 @@ pub fn renewal_body(term: Str, price: Str) -> Text {
 pub fn add_renewal(client: TestClient, license_id: Int, term: Str, price: Str) -> Int {
   added(client.post("/licenses/{license_id}/renewals", renewal_body(term, price)))
 }
+
+pub fn airing_body(cut_id: Int, day: Str, territory: Str = "US") -> Text {
+  json.object()
+    .put("cut_id", cut_id)
+    .put("territory", territory)
+    .put("medium", "tv")
+    .put("day", day)
+    .finish()
+}
+
+pub fn add_airing(client: TestClient, cut_id: Int, day: Str, territory: Str = "US") -> Int {
+  added(client.post("/airings", airing_body(cut_id, day, territory)))
+}

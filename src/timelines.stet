@@ -3,6 +3,7 @@
 import error
 import sql { Row }
 import server/db { Tx }
+import server/http
 import server/row
 import ./access { Member }
 import ./api { Ids }
@@ -11,13 +12,42 @@ import ./assets
 data AssetLink is Row { timeline_id: Int, asset_id: Int }
 data SceneLink is Row { timeline_id: Int, scene_id: Int }
 
-pub fn add(edit tx: Tx, member: Member) -> Int {
-  row.required(
+pub fn add(edit tx: Tx, member: Member, asset_ids: Ids, scene_ids: Ids) -> Int {
+  id = row.required(
     tx.execute_one<Int>("insert into {access.timelines(member)} (id) values (default) returning id")
   )
+  set_contents(edit tx, member, id, asset_ids, scene_ids)
+  id
 }
 
-pub fn set_contents(edit tx: Tx, member: Member, id: Int, asset_ids: Ids, scene_ids: Ids) {
+// A correction says that the old list was wrong, and that the new one is what aired.
+pub data Reason is http.Query { is_correction: Bool = false }
+
+// Clocks are worked out from what the aired cuts contain, so changing that would reset or start
+// one.
+pub fn replace(edit tx: Tx, member: Member, id: Int, why: Reason, asset_ids: Ids, scene_ids: Ids) {
+  current = error.found(tx.find<Contents>(contents(member), id))
+  if Set.of(current.asset_ids) == asset_ids and Set.of(current.scene_ids) == scene_ids { return }
+
+  if why.is_correction {
+    access.require_producer(member)
+  } else if has_aired(edit tx, member, id) {
+    fail error.conflict(
+      "that has aired, so add a new one or have a producer correct it",
+      code: "has_aired",
+    )
+  }
+
+  set_contents(edit tx, member, id, asset_ids, scene_ids)
+}
+
+fn has_aired(edit tx: Tx, member: Member, id: Int) -> Bool {
+  around = enclosing(edit tx, member, id)
+  tx.one<Int>("select id from {access.airings(member)} where cut_id = any({around}) limit 1")
+    is not none
+}
+
+fn set_contents(edit tx: Tx, member: Member, id: Int, asset_ids: Ids, scene_ids: Ids) {
   // With nothing to license, a cut would be cleared everywhere and forever.
   if asset_ids.is_empty() and scene_ids.is_empty() {
     fail error.bad_request("list at least one asset or scene", code: "empty")

@@ -1,0 +1,50 @@
+// An airing is a record that a cut was shown. It's saved whether or not the cut was cleared, since
+// it starts first-use clocks either way.
+import error
+import json { Json }
+import sql { Row }
+import time { Date }
+import server/db { Page, Tx }
+import server/http { Created }
+import server/row
+import server/verbs { Verbs }
+import ./access { Member, Producer }
+import ./api { Added, Paging }
+import ./cuts
+import ./rights/markets { Medium, Territory }
+
+pub fn add_routes(edit router: http.Router<Text>) {
+  router.change("POST /airings", add_airing)
+  router.read("GET /airings", list_airings)
+  router.change("DELETE /airings/:id", delete_airing)
+}
+
+data NewAiring is Json { cut_id: Int, territory: Territory, medium: Medium, day: Date }
+data Airing is Json, Row { id: Int, cut_id: Int, territory: Text, medium: Medium, day: Date }
+
+// No time zone is further ahead of UTC than this.
+const furthest_ahead = 14h
+
+fn add_airing(producer: Producer, edit tx: Tx, new: NewAiring) -> Created<Added> {
+  if new.day > time.date(Clock.now() + furthest_ahead) {
+    fail error.with_field(error.bad_request("that day hasn't come yet", code: "in_future"), "day")
+  }
+
+  cuts.require_known(edit tx, producer.caller, Set.of([new.cut_id]))
+  Created(row.required(tx.execute_one<Added>("""
+    insert into {access.airings_to_edit(producer)} (cut_id, territory, medium, day)
+    values ({new.cut_id}, {new.territory}, {new.medium}, {new.day}) returning id
+    """)))
+}
+
+data Filter is http.Query { cut_id: Int? = none }
+
+fn list_airings(member: Member, filter: Filter, paging: Paging) -> Page<Airing> {
+  var rows = access.airings(member)
+  if filter.cut_id is some(cut_id) { rows = rows.where("cut_id = {cut_id}") }
+  db.page<Airing>(rows, "id", paging.page())
+}
+
+fn delete_airing(producer: Producer, edit tx: Tx, id: Int) {
+  tx.must_change("delete from {access.airings_to_edit(producer)} where id = {id}")
+}
