@@ -126,3 +126,13 @@ pub type Airings {}
 Airings is tables.Shared { name = "airing" }
 pub fn airings(_: Member) -> sql.Rows<Airings> { Airings.rows().read_only() }
 pub fn airings_to_edit(_: Producer) -> sql.Writable<Airings, sql.Everyone> { Airings.rows() }
+
+pub type Campaigns {}
+Campaigns is tables.Shared { name = "campaign" }
+pub fn campaigns(_: Member) -> sql.Rows<Campaigns> { Campaigns.rows().read_only() }
+pub fn campaigns_to_edit(_: Producer) -> sql.Writable<Campaigns, sql.Everyone> { Campaigns.rows() }
+
+pub type Flights {}
+Flights is tables.Shared { name = "flight" }
+pub fn flights(_: Member) -> sql.Rows<Flights> { Flights.rows().read_only() }
+pub fn flights_to_edit(_: Producer) -> sql.Writable<Flights, sql.Everyone> { Flights.rows() }

@@ -96,5 +96,22 @@ pub Migrations is db.Schema {
         create index airing_by_cut on airing (cut_id, day)
         """,
     ),
+    db.step(
+      "create_campaign",
+      """
+        create table campaign (id bigserial primary key, name text not null);
+        create table flight (
+          campaign_id bigint not null references campaign on delete cascade,
+          position bigint not null,
+          cut_id bigint not null references cut,
+          territory text not null,
+          medium text not null,
+          first_day date not null,
+          last_day date not null,
+          primary key (campaign_id, position),
+          check (first_day <= last_day));
+        create index flight_by_cut on flight (cut_id, first_day)
+        """,
+    ),
   ]
 }

@@ -12,6 +12,7 @@ import ./access { Role }
 import ./accounts
 import ./airings
 import ./assets
+import ./campaigns
 import ./cuts
 import ./database
 import ./licenses
@@ -26,6 +27,7 @@ fn add_routes(edit router: http.Router<Text>) {
   licenses.add_routes(edit router)
   renewals.add_routes(edit router)
   airings.add_routes(edit router)
+  campaigns.add_routes(edit router)
   router.health("/healthz", () => true)
 }
 

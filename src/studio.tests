@@ -114,3 +114,21 @@ pub fn airing_body(cut_id: Int, day: Str, territory: Str = "US") -> Text {
 pub fn add_airing(client: TestClient, cut_id: Int, day: Str, territory: Str = "US") -> Int {
   added(client.post("/airings", airing_body(cut_id, day, territory)))
 }
+
+pub fn flight(cut_id: Int, from: Str, to: Str, territory: Str = "US", medium: Str = "tv") -> Text {
+  json.object()
+    .put("cut_id", cut_id)
+    .put("territory", territory)
+    .put("medium", medium)
+    .put("from", from)
+    .put("to", to)
+    .finish()
+}
+
+pub fn campaign_body(flights: [Text]) -> Text {
+  json.object().put("name", "Launch").raw_list("flights", flights).finish()
+}
+
+pub fn add_campaign(client: TestClient, flights: [Text]) -> Int {
+  added(client.post("/campaigns", campaign_body(flights)))
+}

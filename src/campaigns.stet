@@ -1,0 +1,86 @@
+// A campaign is a plan, made of flights. It's saved whether or not it's cleared.
+import error
+import json { Json }
+import sql { Row }
+import time { Date }
+import server/db { Page, Tx }
+import server/http { Created }
+import server/row
+import server/verbs { Verbs }
+import ./access { Member, Producer }
+import ./api { Added, Name, Paging }
+import ./cuts
+import ./rights/markets { Medium, Territory }
+
+pub fn add_routes(edit router: http.Router<Text>) {
+  router.read("GET /campaigns", list_campaigns)
+  router.query("GET /campaigns/:id", show_campaign)
+  router.change("DELETE /campaigns/:id", delete_campaign)
+  router.with(http.Options { max_body: 1 << 20 }, group => {
+    group.change("POST /campaigns", add_campaign)
+    group.change("PUT /campaigns/:id", replace_campaign)
+  })
+}
+
+// One cut, in one territory and medium, on every day of a period.
+pub data Flight { cut_id: Int, territory: Territory, medium: Medium, from: Date, to: Date }
+  where from <= to, "can't end before it starts"
+
+pub Flight is Json
+
+Flight is Row {
+  from as "first_day"
+  to as "last_day"
+}
+
+type Flights = List<Flight> where 1 <= it.size <= 1000
+
+data NewCampaign is Json { name: Name, flights: Flights }
+data Heading is Json, Row { id: Int, name: Text }
+pub data Campaign is Json { id: Int, name: Text, flights: List<Flight> }
+data FlightRow is Row { campaign_id: Int, position: Int, flight: Flight }
+
+fn add_campaign(producer: Producer, edit tx: Tx, new: NewCampaign) -> Created<Added> {
+  added = row.required(
+    tx.execute_one<Added>(
+      "insert into {access.campaigns_to_edit(producer)} (name) values ({new.name}) returning id"
+    )
+  )
+  set_flights(edit tx, producer, added.id, new.flights)
+  Created(added)
+}
+
+fn replace_campaign(producer: Producer, edit tx: Tx, id: Int, new: NewCampaign) {
+  tx.must_change(
+    "update {access.campaigns_to_edit(producer)} set name = {new.name} where id = {id}"
+  )
+  set_flights(edit tx, producer, id, new.flights)
+}
+
+fn set_flights(edit tx: Tx, producer: Producer, id: Int, flights: [Flight]) {
+  cuts.require_known(edit tx, producer.caller, Set.of(flights.map(flight => flight.cut_id)))
+  tx.execute("delete from {access.flights_to_edit(producer)} where campaign_id = {id}")
+  rows = List.filled_by(flights.size, position => FlightRow {
+    campaign_id: id,
+    position,
+    flight: flights[position],
+  })
+
+  _ = tx.insert_all(access.flights_to_edit(producer), rows)
+}
+
+fn delete_campaign(producer: Producer, edit tx: Tx, id: Int) {
+  tx.must_change("delete from {access.campaigns_to_edit(producer)} where id = {id}")
+}
+
+fn list_campaigns(member: Member, paging: Paging) -> Page<Heading> {
+  db.page<Heading>(access.campaigns(member), "id", paging.page())
+}
+
+pub fn show_campaign(member: Member, edit tx: Tx, id: Int) -> Campaign {
+  heading = error.found(tx.find<Heading>(access.campaigns(member), id))
+  flights = tx.all<Flight>(
+    "select * from {access.flights(member)} where campaign_id = {id} order by position"
+  )
+  Campaign { id, name: heading.name, flights }
+}
