@@ -18,6 +18,7 @@ import ./database
 import ./licenses
 import ./renewals
 import ./scenes
+import ./windows
 
 fn add_routes(edit router: http.Router<Text>) {
   accounts.add_routes(edit router)
@@ -28,6 +29,7 @@ fn add_routes(edit router: http.Router<Text>) {
   renewals.add_routes(edit router)
   airings.add_routes(edit router)
   campaigns.add_routes(edit router)
+  windows.add_routes(edit router)
   router.health("/healthz", () => true)
 }
 

@@ -58,3 +58,15 @@ fn Ingredient.is_licensed_throughout(self, showing: Showing, span: Span) -> Bool
 
   gaps.is_empty()
 }
+
+// Each is listed once, even if it covers several ingredients.
+pub fn Cut.licenses_with_clocks(self) -> List<Frozen<License>> {
+  var by_id = Map<Int, Frozen<License>>()
+  for ingredient in @ingredients {
+    for license in ingredient.licenses {
+      if license.has_clock() { by_id[license.id] = license }
+    }
+  }
+
+  by_id.values()
+}

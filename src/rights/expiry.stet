@@ -1,10 +1,12 @@
 // Finds the license that runs out first.
+import json { Json }
 import ./clearance { Cut, Ingredient }
 import ./days { Day }
 import ./grants { LicenseId, Showing }
 
 // A license that's the last to allow an ingredient.
 pub data Ending { license_id: LicenseId, license: Text, asset_id: Int, asset: Text }
+pub Ending is Json
 
 // There are several endings if they fall on the same day.
 pub data Expiry { last_day: Day, endings: List<Ending> }

@@ -1,4 +1,5 @@
 // What one license allows.
+import json { Json }
 import ./days { Day, Span }
 import ./markets { Market, Medium }
 import ./terms { Term }
@@ -36,6 +37,18 @@ pub fn License.first_use(self, starts: Day) -> Day {
   claim result == starts or result == @first_aired or result == @first_planned
 
   min(starts, min(@first_aired else starts, @first_planned else starts))
+}
+
+pub type StartedBy = airing | plan | supposition
+pub StartedBy is Json
+
+pub fn License.started_by(self, starts: Day) -> StartedBy {
+  day = @first_use(starts)
+  if day == @first_aired { :airing } else if day == @first_planned { :plan } else { :supposition }
+}
+
+pub fn License.has_clock(self) -> Bool {
+  @term is :first_use(_) or @renewals.any(renewal => renewal.term is :first_use(_))
 }
 
 pub spec fn License.permits(self, showing: Showing, day: Int) -> Bool {

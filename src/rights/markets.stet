@@ -21,6 +21,8 @@ pub const worldwide: Str = "worldwide"
 // The ISO 3166-1 codes, and XK, which is in common use for Kosovo.
 pub const territories: Set<Text> = Set.of(codes.words().map(code => "{code}"))
 
+pub fn all_territories() -> List<Territory> { territories.map(code => Territory(code)) }
+
 const codes: Str = """
   AD AE AF AG AI AL AM AO AQ AR AS AT AU AW AX AZ BA BB BD BE BF BG BH BI BJ BL BM BN BO BQ BR BS
   BT BV BW BY BZ CA CC CD CF CG CH CI CK CL CM CN CO CR CU CV CW CX CY CZ DE DJ DK DM DO DZ EC EE

@@ -1,0 +1,150 @@
+// Reads cuts from the database, with all that's needed to clear them.
+import json
+import sql { Row }
+import time { Date }
+import server/db { Tx }
+import ./access { Member }
+import ./rights/clearance { Cut, Ingredient }
+import ./rights/grants { License, LicenseId, Price, Renewal }
+import ./rights/markets { Medium }
+import ./rights/terms { Term }
+
+data CutRow is Row { id: Int, name: Text, seconds: Int, asset_ids: List<Int> }
+
+// Returns the cuts that exist, by id. It follows scenes within scenes, to any depth.
+pub fn load_cuts(edit tx: Tx, member: Member, ids: [Int]) -> Map<Int, Cut> {
+  rows = tx.all<CutRow>("""
+    with recursive part (cut_id, timeline_id) as (
+      select id, id from {access.cuts(member)} where id = any({ids})
+      union
+      select part.cut_id, link.scene_id
+      from part join {access.timeline_scenes(member)} link using (timeline_id))
+    select cut.id, cut.name, cut.seconds,
+      array_agg(distinct link.asset_id order by link.asset_id) as asset_ids
+    from part
+      join {access.timeline_assets(member)} link using (timeline_id)
+      join {access.cuts(member)} on cut.id = part.cut_id
+    group by cut.id, cut.name, cut.seconds
+    order by cut.id
+    """)
+
+  ingredients = load_ingredients(edit tx, member, Set.of(rows.flat_map(row => copy row.asset_ids)))
+  Map.of(
+    rows,
+    row => (
+      row.id,
+      Cut {
+        id: row.id,
+        name: row.name,
+        seconds: row.seconds,
+        ingredients: row.asset_ids.map(
+          id => ingredients.get(id) else panic("a listed asset exists")
+        ),
+      },
+    ),
+  )
+}
+
+data AssetRow is Row { id: Int, name: Text, license_ids: List<LicenseId> }
+
+fn load_ingredients(edit tx: Tx, member: Member, ids: Set<Int>) -> Map<Int, Frozen<Ingredient>> {
+  rows = tx.all<AssetRow>("""
+    select id, name,
+      array(select license_id from {access.license_assets(member)} link
+        where link.asset_id = asset.id order by license_id) as license_ids
+    from {access.assets(member)} where id = any({ids})
+    """)
+
+  licenses = load_licenses(edit tx, member, Set.of(rows.flat_map(row => copy row.license_ids)))
+  Map.of(
+    rows,
+    row => (
+      row.id,
+      Frozen.of(Ingredient {
+        id: row.id,
+        name: row.name,
+        licenses: row.license_ids.map(id => licenses.get(id) else panic("a listed license exists")),
+      }),
+    ),
+  )
+}
+
+data LicenseRow is Row {
+  id: LicenseId,
+  name: Text,
+  territories: Set<Text>,
+  media: List<Medium>,
+  term: json.AsText<Term>,
+}
+
+data RenewalRow is Row {
+  id: Int,
+  license_id: LicenseId,
+  term: json.AsText<Term>,
+  price: Price,
+  is_bought: Bool,
+}
+
+fn load_licenses(
+  edit tx: Tx,
+  member: Member,
+  ids: Set<LicenseId>,
+) -> Map<LicenseId, Frozen<License>> {
+  rows = tx.all<LicenseRow>("select * from {access.licenses(member)} where id = any({ids})")
+  var licenses = Map.of(
+    rows,
+    row => (
+      row.id,
+      License {
+        id: row.id,
+        name: row.name,
+        territories: row.territories,
+        media: row.media,
+        term: row.term.value,
+      },
+    ),
+  )
+
+  for row in tx.all<RenewalRow>(
+    "select * from {access.renewals(member)} where license_id = any({ids}) order by id"
+  ) {
+    edit license = licenses.get(row.license_id) else panic("it was asked for")
+    license.renewals.push(Renewal {
+      id: row.id,
+      term: row.term.value,
+      price: row.price,
+      is_bought: row.is_bought,
+    })
+  }
+
+  with_clocks = licenses.filter_map((id, license) => if license.has_clock() { id } else { none })
+  for row in first_uses(edit tx, member, with_clocks) {
+    edit license = licenses.get(row.license_id) else panic("it was asked for")
+    license.first_aired = row.aired?.day_number()
+    license.first_planned = row.planned?.day_number()
+  }
+
+  Map.of(licenses.into_list(), ((id, license)) => (id, Frozen.of(license)))
+}
+
+data FirstUse is Row { license_id: LicenseId, aired: Date?, planned: Date? }
+
+// This goes up from all of a license's assets, through any scenes, to every cut that contains one.
+// So it counts cuts and assets that the question isn't about.
+fn first_uses(edit tx: Tx, member: Member, ids: [LicenseId]) -> List<FirstUse> {
+  tx.all<FirstUse>("""
+    with recursive used (license_id, timeline_id) as (
+      select covered.license_id, link.timeline_id
+      from {access.license_assets(member)} covered
+        join {access.timeline_assets(member)} link using (asset_id)
+      where covered.license_id = any({ids})
+      union
+      select used.license_id, link.timeline_id
+      from used join {access.timeline_scenes(member)} link on link.scene_id = used.timeline_id)
+    select license_id,
+      min((select min(day) from {access.airings(member)} where cut_id = used.timeline_id)) as aired,
+      min((select min(first_day) from {access.flights(member)} where cut_id = used.timeline_id))
+        as planned
+    from used group by license_id
+    """)
+}

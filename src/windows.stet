@@ -1,0 +1,77 @@
+// Says where and when a cut can be shown.
+import error
+import json { Json }
+import time { Date }
+import server/db
+import server/http
+import server/verbs { Verbs }
+import ./access { Member }
+import ./catalog
+import ./rights/clearance { Cut }
+import ./rights/markets { Medium, Territory }
+import ./rights/survey
+import ./views
+
+pub fn add_routes(edit router: http.Router<Text>) {
+  router.read("GET /cuts/:id/windows", show_windows)
+}
+
+// The answer supposes that the cut airs on `on`, which starts any clock that hasn't started by
+// then.
+data Question is http.Query {
+  territory: Territory? = none,
+  medium: Medium? = none,
+  on: Date? = none,
+}
+
+data Ingredient is Json { asset_id: Int, asset: Text, license_ids: List<Int> }
+
+data Usable {
+  territories: List<Territory>,
+  media: List<Medium>,
+  windows: List<views.Period>,
+  runs_out: views.RunsOut?,
+}
+
+Usable is Json { writes_null = true }
+
+data Answer is Json {
+  on: Date,
+  usable: List<Usable>,
+  clocks: List<views.FirstUse>,
+  ingredients: List<Ingredient>,
+}
+
+fn show_windows(member: Member, request: http.Request, id: Int, question: Question) -> Answer {
+  cuts = db.snapshot(tx => catalog.load_cuts(edit tx, member, [id]))
+  cut = error.found(cuts.get(id))
+  on = question.on else time.date(Clock.now())
+  request.compute(() => answer(cut, question, on))
+}
+
+fn answer(cut: Cut, question: Question, on: Date) -> Answer {
+  territories: List<Territory> = if question.territory is some(one) {
+    [one]
+  } else {
+    markets.all_territories()
+  }
+
+  media: List<Medium> = if question.medium is some(one) { [one] } else { copy Medium.all }
+  starts = on.day_number()
+
+  Answer {
+    on,
+    usable: survey.usable_regions(cut, starts, territories, media).map(region => Usable {
+      territories: region.territories,
+      media: region.media,
+      windows: region.outlook.windows.map(views.period),
+      runs_out: views.runs_out(region.outlook.expiry),
+    }),
+    clocks: cut.licenses_with_clocks().map(license => views.first_use(license, starts)),
+    ingredients: cut.ingredients.map(ingredient => Ingredient {
+      asset_id: ingredient.id,
+      asset: ingredient.name,
+      license_ids: ingredient.licenses.map(license => license.id),
+    }),
+  }
+}

@@ -1,0 +1,72 @@
+import keys
+import server/scenarios
+import ./studio {
+  add_ad, add_airing, add_asset, add_cut, add_license, add_member, add_scene, fixed,
+  months_from_first_use, with_server,
+}
+
+with scenarios
+with Keys, KeyChecks = studio.fake_keys()
+
+test "an ingredient deep in a reused scene limits where and when a cut is shown" {
+  with_server(() => {
+    pat = add_member("pat", "producer")
+    (song, font) = (add_asset(pat, "Song"), add_asset(pat, "Font", "lettering"))
+    logo = add_scene(pat, [font])
+    cut = add_cut(pat, add_ad(pat), [song], [add_scene(pat, [], [logo]), logo])
+    _ = add_license(
+      pat,
+      [song],
+      `{"type":"perpetual","from":"2027-02-01"}`,
+      ["worldwide"],
+      ["tv", "online"],
+    )
+    expect pat.get("/cuts/{cut}/windows").json_at("usable") == "[]"
+
+    lettering = add_license(pat, [font], fixed("2027-01-01", "2027-06-30"), ["US", "CA"])
+    answer = pat.get("/cuts/{cut}/windows")
+    expect answer.int_at("usable.size") == 1 and answer.int_at("ingredients.size") == 2
+    expect answer.json_at("usable.0.territories") == `["CA","US"]`
+    expect answer.json_at("usable.0.media") == `["tv"]`
+    expect answer.json_at("usable.0.windows") == `[{"from":"2027-02-01","to":"2027-06-30"}]`
+    expect answer.int_at("usable.0.runs_out.licenses.0.license_id") == lettering
+
+    _ = add_license(pat, [font], `{"type":"perpetual","from":"2027-07-01"}`)
+    in_us = pat.get("/cuts/{cut}/windows?territory=US&medium=tv")
+    expect in_us.json_at("usable.0.windows") == `[{"from":"2027-02-01","to":null}]`
+    expect in_us.json_at("usable.0.runs_out") == "null" and in_us.int_at("usable.size") == 1
+    expect pat.get("/cuts/{cut}/windows?territory=UK").status() == 400
+    expect pat.get("/cuts/{logo}/windows").status() == 404
+  })
+}
+
+test "a first-use clock starts with the earliest airing of any cut that uses the license" {
+  with_server(() => {
+    pat = add_member("pat", "producer")
+    (song, b_side, voice) =
+      (add_asset(pat, "Song"), add_asset(pat, "B side"), add_asset(pat, "Voice", "voice"))
+    _ = add_license(pat, [song, b_side], months_from_first_use(6))
+    cut = add_cut(pat, add_ad(pat), [song])
+    teaser = add_cut(pat, add_ad(pat), [], [add_scene(pat, [], [add_scene(pat, [b_side])])])
+    path = "/cuts/{cut}/windows?on=2027-05-01"
+
+    _ = add_airing(pat, add_cut(pat, add_ad(pat), [voice]), "2026-01-01")
+    expect pat.get(path).text_at("usable.0.windows.0.to") == "2027-10-31"
+    expect pat.get(path).text_at("clocks.0.by") == "supposition"
+    expect pat.get("/cuts/{cut}/windows").text_at("clocks.0.day") == "2027-03-01"
+
+    _ = studio.add_campaign(pat, [studio.flight(teaser, "2027-04-01", "2027-04-02")])
+    expect pat.get(path).text_at("usable.0.windows.0.to") == "2027-09-30"
+    expect pat.get(path).text_at("clocks.0.by") == "plan"
+
+    // The earliest is of another ad, in a territory that isn't licensed, and isn't entered first.
+    _ = add_airing(pat, cut, "2027-02-20")
+    earliest = add_airing(pat, teaser, "2027-01-10", "FR")
+    _ = add_airing(pat, teaser, "2027-02-25")
+    expect pat.get(path).json_at("usable.0.windows") == `[{"from":"2027-01-10","to":"2027-07-09"}]`
+    expect pat.get(path).text_at("clocks.0.by") == "airing"
+
+    expect pat.delete("/airings/{earliest}").status() == 204
+    expect pat.get(path).text_at("clocks.0.day") == "2027-02-20"
+  })
+}
