@@ -12,7 +12,7 @@ import ./rights/terms { Term }
 data CutRow is Row { id: Int, name: Text, seconds: Int, asset_ids: List<Int> }
 
 // Returns the cuts that exist, by id. It follows scenes within scenes, to any depth.
-pub fn load_cuts(edit tx: Tx, member: Member, ids: [Int]) -> Map<Int, Cut> {
+pub fn load_cuts(edit tx: Tx, member: Member, ids: [Int]) -> Map<Int, Frozen<Cut>> {
   rows = tx.all<CutRow>("""
     with recursive part (cut_id, timeline_id) as (
       select id, id from {access.cuts(member)} where id = any({ids})
@@ -28,21 +28,11 @@ pub fn load_cuts(edit tx: Tx, member: Member, ids: [Int]) -> Map<Int, Cut> {
     order by cut.id
     """)
 
-  ingredients = load_ingredients(edit tx, member, Set.of(rows.flat_map(row => copy row.asset_ids)))
-  Map.of(
-    rows,
-    row => (
-      row.id,
-      Cut {
-        id: row.id,
-        name: row.name,
-        seconds: row.seconds,
-        ingredients: row.asset_ids.map(
-          id => ingredients.get(id) else panic("a listed asset exists")
-        ),
-      },
-    ),
-  )
+  by_id = load_ingredients(edit tx, member, Set.of(rows.flat_map(row => copy row.asset_ids)))
+  Map.of(rows, row => {
+    ingredients = row.asset_ids.map(id => by_id.get(id) else panic("a listed asset exists"))
+    (row.id, Frozen.of(Cut { id: row.id, name: row.name, seconds: row.seconds, ingredients }))
+  })
 }
 
 data AssetRow is Row { id: Int, name: Text, license_ids: List<LicenseId> }
@@ -55,18 +45,11 @@ fn load_ingredients(edit tx: Tx, member: Member, ids: Set<Int>) -> Map<Int, Froz
     from {access.assets(member)} where id = any({ids})
     """)
 
-  licenses = load_licenses(edit tx, member, Set.of(rows.flat_map(row => copy row.license_ids)))
-  Map.of(
-    rows,
-    row => (
-      row.id,
-      Frozen.of(Ingredient {
-        id: row.id,
-        name: row.name,
-        licenses: row.license_ids.map(id => licenses.get(id) else panic("a listed license exists")),
-      }),
-    ),
-  )
+  by_id = load_licenses(edit tx, member, Set.of(rows.flat_map(row => copy row.license_ids)))
+  Map.of(rows, row => {
+    licenses = row.license_ids.map(id => by_id.get(id) else panic("a listed license exists"))
+    (row.id, Frozen.of(Ingredient { id: row.id, name: row.name, licenses }))
+  })
 }
 
 data LicenseRow is Row {
@@ -91,19 +74,11 @@ fn load_licenses(
   ids: Set<LicenseId>,
 ) -> Map<LicenseId, Frozen<License>> {
   rows = tx.all<LicenseRow>("select * from {access.licenses(member)} where id = any({ids})")
-  var licenses = Map.of(
-    rows,
-    row => (
-      row.id,
-      License {
-        id: row.id,
-        name: row.name,
-        territories: row.territories,
-        media: row.media,
-        term: row.term.value,
-      },
-    ),
-  )
+  var licenses = Map<LicenseId, License>()
+  for row in take rows {
+    LicenseRow { id, name, territories, media, term } = take row
+    licenses[id] = License { id, name, territories, media, term: term.value }
+  }
 
   for row in tx.all<RenewalRow>(
     "select * from {access.renewals(member)} where license_id = any({ids}) order by id"

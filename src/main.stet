@@ -13,6 +13,7 @@ import ./accounts
 import ./airings
 import ./assets
 import ./campaigns
+import ./checks
 import ./cuts
 import ./database
 import ./licenses
@@ -30,6 +31,7 @@ fn add_routes(edit router: http.Router<Text>) {
   airings.add_routes(edit router)
   campaigns.add_routes(edit router)
   windows.add_routes(edit router)
+  checks.add_routes(edit router)
   router.health("/healthz", () => true)
 }
 

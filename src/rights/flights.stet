@@ -1,0 +1,42 @@
+// Checks a campaign's flights against the licenses.
+import ./clearance { Cut }
+import ./days { Day, Span }
+import ./expiry { Expiry }
+import ./grants { Showing }
+import ./markets { Market }
+
+pub data Flight { cut: Frozen<Cut>, market: Market, span: Span }
+
+pub fn Flight.showing(self) -> Showing { Showing { market: @market, starts: @span.first } }
+
+pub fn Flight.is_cleared(self) -> Bool {
+  claim result == every day in @span.first..=@span.last { @cut.is_cleared_on(@showing(), day) }
+
+  @cut.is_cleared(@showing(), @span)
+}
+
+// Days of a flight on which one ingredient isn't licensed.
+pub data Gap { asset_id: Int, asset: Text, span: Span }
+
+pub fn Flight.gaps(self) -> List<Gap> {
+  showing = @showing()
+  @cut.ingredients.flat_map(ingredient => {
+    ingredient.gaps(showing, @span)
+      .map(span => Gap { asset_id: ingredient.id, asset: ingredient.name, span })
+  })
+}
+
+// Returns what runs out first in a whole campaign, given each flight's last day and its own expiry.
+// One that cuts a flight short comes before an earlier one that harms nothing.
+pub fn first_of(expiries: [(Day, Expiry)]) -> Expiry? {
+  too_soon = expiries.filter(((ends, found)) => found.last_day < ends)
+  ranked = if too_soon.is_empty() { expiries } else { too_soon[..] }
+  last_day = try ranked.map(((_, found)) => found.last_day).min()
+
+  var endings = Set<expiry.Ending>()
+  for (_, found) in ranked {
+    if found.last_day == last_day { endings.extend(found.endings) }
+  }
+
+  Expiry { last_day, endings: endings.into_list() }
+}
