@@ -9,7 +9,7 @@ import ./rights/grants { License, LicenseId, Price, Renewal }
 import ./rights/markets { Medium }
 import ./rights/terms { Term }
 
-data CutRow is Row { id: Int, name: Text, seconds: Int, asset_ids: List<Int> }
+data CutRow is Row { id: Int, ad_id: Int, name: Text, seconds: Int, asset_ids: List<Int> }
 
 // Returns the cuts that exist, by id. It follows scenes within scenes, to any depth.
 pub fn load_cuts(edit tx: Tx, member: Member, ids: [Int]) -> Map<Int, Frozen<Cut>> {
@@ -19,20 +19,30 @@ pub fn load_cuts(edit tx: Tx, member: Member, ids: [Int]) -> Map<Int, Frozen<Cut
       union
       select part.cut_id, link.scene_id
       from part join {access.timeline_scenes(member)} link using (timeline_id))
-    select cut.id, cut.name, cut.seconds,
+    select cut.id, cut.ad_id, cut.name, cut.seconds,
       array_agg(distinct link.asset_id order by link.asset_id) as asset_ids
     from part
       join {access.timeline_assets(member)} link using (timeline_id)
       join {access.cuts(member)} on cut.id = part.cut_id
-    group by cut.id, cut.name, cut.seconds
+    group by cut.id, cut.ad_id, cut.name, cut.seconds
     order by cut.id
     """)
 
   by_id = load_ingredients(edit tx, member, Set.of(rows.flat_map(row => copy row.asset_ids)))
   Map.of(rows, row => {
     ingredients = row.asset_ids.map(id => by_id.get(id) else panic("a listed asset exists"))
-    (row.id, Frozen.of(Cut { id: row.id, name: row.name, seconds: row.seconds, ingredients }))
+    cut = Cut { id: row.id, ad_id: row.ad_id, name: row.name, seconds: row.seconds, ingredients }
+    (row.id, Frozen.of(cut))
   })
+}
+
+// Returns these cuts, and all the others of the same ads.
+pub fn load_with_alternates(edit tx: Tx, member: Member, ids: [Int]) -> Map<Int, Frozen<Cut>> {
+  of_same_ads = tx.all<Int>("""
+    select id from {access.cuts(member)}
+    where ad_id in (select asked.ad_id from {access.cuts(member)} asked where asked.id = any({ids}))
+    """)
+  load_cuts(edit tx, member, of_same_ads)
 }
 
 data AssetRow is Row { id: Int, name: Text, license_ids: List<LicenseId> }

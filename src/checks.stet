@@ -6,6 +6,7 @@ import server/verbs { Verbs }
 import ./access { Member }
 import ./campaigns
 import ./catalog
+import ./rights/clearance { Cut }
 import ./rights/days { Span }
 import ./rights/expiry { Expiry }
 import ./rights/flights { Flight }
@@ -18,6 +19,9 @@ pub fn add_routes(edit router: http.Router<Text>) {
 
 data Gap is Json { asset_id: Int, asset: Text, days: Period }
 
+// Using it would start these clocks, or start them sooner, which may cut other flights short.
+data Alternate is Json { cut_id: Int, name: Text, seconds: Int, starts_clocks: List<FirstUse> }
+
 data FlightReport {
   cut_id: Int,
   territory: Text,
@@ -27,6 +31,7 @@ data FlightReport {
   cleared: List<Period>,
   gaps: List<Gap>,
   runs_out: RunsOut?,
+  alternates: List<Alternate>,
 }
 
 FlightReport is Json { writes_null = true }
@@ -42,48 +47,65 @@ Report is Json { writes_null = true }
 
 // The calculation holds no database connection, and lets other requests run.
 fn check_campaign(member: Member, request: http.Request, id: Int) -> Report {
-  planned = db.snapshot(tx => load_flights(edit tx, member, id))
-  request.compute(() => report(planned))
+  plan = db.snapshot(tx => load_plan(edit tx, member, id))
+  request.compute(() => report(plan))
 }
 
-fn load_flights(edit tx: Tx, member: Member, id: Int) -> List<Flight> {
+// The cuts are all those of the ads that the flights show.
+data Plan { flights: List<Flight>, cuts: List<Frozen<Cut>> }
+
+fn load_plan(edit tx: Tx, member: Member, id: Int) -> Plan {
   planned = campaigns.show_campaign(member, edit tx, id).flights
-  cuts = catalog.load_cuts(edit tx, member, planned.map(flight => flight.cut_id))
-  planned.map(flight => Flight {
+  cuts = catalog.load_with_alternates(edit tx, member, planned.map(flight => flight.cut_id))
+  loaded = planned.map(flight => Flight {
     cut: cuts.get(flight.cut_id) else panic("a planned cut exists"),
     market: Market { territory: flight.territory, medium: flight.medium },
     span: Span { first: flight.from.day_number(), last: flight.to.day_number() },
   })
+
+  Plan { flights: loaded, cuts: cuts.values() }
 }
 
-fn report(planned: [Flight]) -> Report {
+fn report(plan: Plan) -> Report {
   var reports = List<FlightReport>(), expiries = List<(days.Day, Expiry)>()
-  for flight in planned {
+  for flight in plan.flights {
     first_expiry = expiry.first_to_run_out(flight.cut, flight.showing())
-    reports.push(flight_report(flight, first_expiry))
+    reports.push(flight_report(flight, first_expiry, plan.cuts))
     if first_expiry is some(found) { expiries.push((flight.span.last, found)) }
   }
 
   Report {
     is_cleared: reports.all(each => each.is_cleared),
     runs_out: views.runs_out(flights.first_of(expiries)),
-    clocks: clocks(planned),
+    clocks: clocks(plan.flights),
     flights: reports,
   }
 }
 
-fn flight_report(flight: Flight, first_expiry: Expiry?) -> FlightReport {
+fn flight_report(flight: Flight, first_expiry: Expiry?, cuts: [Frozen<Cut>]) -> FlightReport {
+  is_cleared = flight.is_cleared()
   FlightReport {
     cut_id: flight.cut.id,
     territory: flight.market.territory,
     medium: flight.market.medium,
     days: views.period(flight.span),
-    is_cleared: flight.is_cleared(),
+    is_cleared,
     cleared: flight.cut.windows(flight.showing(), flight.span).map(views.period),
     gaps: flight.gaps()
       .map(gap => Gap { asset_id: gap.asset_id, asset: gap.asset, days: views.period(gap.span) }),
     runs_out: views.runs_out(first_expiry),
+    alternates: if is_cleared { [] } else { alternates(flight, cuts) },
   }
+}
+
+fn alternates(flight: Flight, cuts: [Frozen<Cut>]) -> List<Alternate> {
+  starts = flight.span.first
+  flight.alternates(cuts).map(cut => {
+    unstarted =
+      cut.licenses_with_clocks().filter(license => license.started_by(starts) is :supposition)
+    starts_clocks = unstarted.map(license => views.first_use(license, starts))
+    Alternate { cut_id: cut.id, name: cut.name, seconds: cut.seconds, starts_clocks }
+  })
 }
 
 // These flights are among the plans that start clocks, so all of them see a clock start on one day.

@@ -57,3 +57,29 @@ test "two campaigns can't each have the same first-use term" {
     expect pat.get(path).json_at("is_cleared") == "true"
   })
 }
+
+test "an alternate is offered for a flight that isn't cleared, and clears it" {
+  with_server(() => {
+    pat = add_member("pat", "producer")
+    (hit, jingle, ad) = (add_asset(pat, "Hit"), add_asset(pat, "Jingle"), add_ad(pat))
+    _ = add_license(pat, [hit], fixed("2027-01-01", "2027-06-30"))
+    unused = add_license(pat, [jingle], months_from_first_use(3))
+    (with_hit, with_jingle) = (add_cut(pat, ad, [hit]), add_cut(pat, ad, [jingle]))
+    _ = add_cut(pat, ad, [jingle], [studio.add_scene(pat, [hit])])
+    _ = add_cut(pat, add_ad(pat), [jingle])
+    campaign = add_campaign(pat, [
+      flight(with_hit, "2027-06-01", "2027-08-31"),
+      flight(with_hit, "2027-06-01", "2027-09-01"),
+    ])
+
+    report = pat.get("/campaigns/{campaign}/check")
+    expect report.int_at("flights.0.alternates.size") == 1
+    expect report.int_at("flights.0.alternates.0.cut_id") == with_jingle
+    expect report.int_at("flights.0.alternates.0.starts_clocks.0.license_id") == unused
+    expect report.json_at("flights.1.alternates") == "[]"
+
+    swapped = studio.campaign_body([flight(with_jingle, "2027-06-01", "2027-08-31")])
+    expect pat.put("/campaigns/{campaign}", swapped).status() == 204
+    expect pat.get("/campaigns/{campaign}/check").json_at("is_cleared") == "true"
+  })
+}

@@ -6,7 +6,13 @@ import ./grants { License, Showing }
 pub data Ingredient { id: Int, name: Text, licenses: List<Frozen<License>> }
 
 // The ingredients include those in its scenes, however deeply they're nested.
-pub data Cut { id: Int, name: Text, seconds: Int, ingredients: List<Frozen<Ingredient>> }
+pub data Cut {
+  id: Int,
+  ad_id: Int,
+  name: Text,
+  seconds: Int,
+  ingredients: List<Frozen<Ingredient>>,
+}
 
 pub spec fn Ingredient.is_licensed(self, showing: Showing, day: Int) -> Bool {
   any license in @licenses { license.permits(showing, day) }

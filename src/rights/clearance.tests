@@ -12,7 +12,7 @@ pub fn cut_of(id: Int, licenses: [List<License>]) -> Cut {
     }))
   }
 
-  Cut { id, name: "{id}", seconds: 30, ingredients }
+  Cut { id, ad_id: 1, name: "{id}", seconds: 30, ingredients }
 }
 
 test "a cut's windows are the days that all of its ingredients share" {

@@ -15,6 +15,28 @@ pub fn Flight.is_cleared(self) -> Bool {
   @cut.is_cleared(@showing(), @span)
 }
 
+// Returns the other cuts of the same ad that could take this flight's place. Each is judged as if
+// it aired from the flight's first day, which may start one of its own clocks.
+pub fn Flight.alternates(self, cuts: [Frozen<Cut>]) -> List<Frozen<Cut>> {
+  claim every cut in result {
+    every day in @span.first..=@span.last { cut.is_cleared_on(@showing(), day) }
+  }
+
+  claim every cut in result { cut.ad_id == @cut.ad_id and cut.id != @cut.id }
+
+  // None is missed.
+  claim every cut in cuts {
+    if cut.ad_id == @cut.ad_id and cut.id != @cut.id and cut.is_cleared(@showing(), @span) {
+      any found in result { found.id == cut.id }
+    }
+  }
+
+  showing = @showing()
+  cuts.filter(
+    cut => cut.ad_id == @cut.ad_id and cut.id != @cut.id and cut.is_cleared(showing, @span)
+  )
+}
+
 // Days of a flight on which one ingredient isn't licensed.
 pub data Gap { asset_id: Int, asset: Text, span: Span }
 

@@ -18,6 +18,19 @@ test "a flight's gaps say which ingredient is missing, and when" {
     == [(0, span(1, 2)), (0, span(9, 9)), (1, span(7, 9))]
 }
 
+test "an alternate is another cut of the same ad that's cleared for the whole flight" {
+  planned = cut_of(1, [[license(1, fixed(1, 5))]])
+  cuts = [
+    copy planned,
+    cut_of(2, [[license(2, fixed(1, 9))]]),
+    cut_of(3, [[license(3, fixed(6, 9))]]),
+    cut_of(4, [[license(4, grants.days_from_first_use(9))]]),
+    Cut { ..cut_of(5, [[license(2, fixed(1, 9))]]), ad_id: 2 },
+  ].map(cut => Frozen.of(cut))
+  expect flight_of(planned, 1, 9).alternates(cuts).map(cut => cut.id) == [2, 4]
+  expect flight_of(planned, 1, 10).alternates(cuts).is_empty()
+}
+
 fn ending_on(last_day: Day, license_ids: [Int]) -> Expiry {
   endings =
     license_ids.map(id => expiry.Ending { license_id: id, license: "", asset_id: 0, asset: "" })
