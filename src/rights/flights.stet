@@ -2,17 +2,20 @@
 import ./clearance { Cut }
 import ./days { Day, Span }
 import ./expiry { Expiry }
-import ./grants { Showing }
+import ./grants { Buying, Showing }
 import ./markets { Market }
 
 pub data Flight { cut: Frozen<Cut>, market: Market, span: Span }
 
-pub fn Flight.showing(self) -> Showing { Showing { market: @market, starts: @span.first } }
+pub fn Flight.showing(self, buying: Buying = :nothing) -> Showing {
+  Showing { market: @market, starts: @span.first, buying }
+}
 
-pub fn Flight.is_cleared(self) -> Bool {
-  claim result == every day in @span.first..=@span.last { @cut.is_cleared_on(@showing(), day) }
+pub fn Flight.is_cleared(self, buying: Buying = :nothing) -> Bool {
+  claim result
+    == every day in @span.first..=@span.last { @cut.is_cleared_on(@showing(buying), day) }
 
-  @cut.is_cleared(@showing(), @span)
+  @cut.is_cleared(@showing(buying), @span)
 }
 
 // Returns the other cuts of the same ad that could take this flight's place. Each is judged as if

@@ -26,8 +26,21 @@ pub data License {
   first_planned: Day? = none,
 }
 
-// What a question supposes: that a cut is shown in this market, starting on this day.
-pub data Showing { market: Market, starts: Day }
+// What a question supposes: that a cut is shown in this market, starting on this day, and that some
+// more renewals are bought.
+pub data Showing { market: Market, starts: Day, buying: Buying = :nothing }
+
+pub type Buying = nothing | everything | only(Frozen<Set<RenewalId>>)
+
+pub fn Showing.holds(self, renewal: Renewal) -> Bool {
+  claim if @buying is :nothing { result == renewal.is_bought }
+
+  renewal.is_bought or match @buying {
+    :nothing => false
+    :everything => true
+    :only(ids) => ids.has(renewal.id)
+  }
+}
 
 // Returns the day on which the license's clock starts, if a cut that uses it also airs on `starts`.
 pub fn License.first_use(self, starts: Day) -> Day {
@@ -55,7 +68,7 @@ pub spec fn License.permits(self, showing: Showing, day: Int) -> Bool {
   (@territories.has(showing.market.territory) or @territories.has(markets.worldwide))
     and @media.has(showing.market.medium)
     and (@is_in_term(@term, showing, day) or any renewal in @renewals {
-      renewal.is_bought and @is_in_term(renewal.term, showing, day)
+      showing.holds(renewal) and @is_in_term(renewal.term, showing, day)
     })
 }
 
@@ -78,8 +91,26 @@ pub fn License.spans(self, showing: Showing) -> List<Span> {
   first_use = @first_use(showing.starts)
   if @term.span(first_use) is some(span) { spans.push(span) }
   for renewal in @renewals {
-    if renewal.is_bought and renewal.term.span(first_use) is some(span) { spans.push(span) }
+    if showing.holds(renewal) and renewal.term.span(first_use) is some(span) { spans.push(span) }
   }
 
   spans
+}
+
+// A renewal that's still for sale, and the days that it would add.
+pub data Offer {
+  renewal_id: RenewalId,
+  license_id: LicenseId,
+  license: Text,
+  price: Price,
+  span: Span,
+}
+
+pub fn License.offers(self, showing: Showing) -> List<Offer> {
+  if not @reaches(showing.market) { return [] }
+  @renewals.filter_map(renewal => {
+    if showing.holds(renewal) { return none }
+    span = try renewal.term.span(@first_use(showing.starts))
+    Offer { renewal_id: renewal.id, license_id: @id, license: @name, price: renewal.price, span }
+  })
 }
