@@ -10,14 +10,16 @@ import ./rights/clearance { Cut }
 import ./rights/days { Span }
 import ./rights/expiry { Expiry }
 import ./rights/flights { Flight }
+import ./rights/grants { Money }
 import ./rights/markets { Market, Medium }
+import ./rights/quotes
 import ./views { FirstUse, Period, RunsOut }
 
 pub fn add_routes(edit router: http.Router<Text>) {
   router.read("GET /campaigns/:id/check", check_campaign)
 }
 
-data Gap is Json { asset_id: Int, asset: Text, days: Period }
+data Gap is Json { asset_id: Int, asset: Text, days: Period, is_renewable: Bool }
 
 // Using it would start these clocks, or start them sooner, which may cut other flights short.
 data Alternate is Json { cut_id: Int, name: Text, seconds: Int, starts_clocks: List<FirstUse> }
@@ -28,6 +30,7 @@ data FlightReport {
   medium: Medium,
   days: Period,
   is_cleared: Bool,
+  is_cleared_by_quote: Bool,
   cleared: List<Period>,
   gaps: List<Gap>,
   runs_out: RunsOut?,
@@ -36,8 +39,13 @@ data FlightReport {
 
 FlightReport is Json { writes_null = true }
 
+data Renewal is Json { renewal_id: Int, license_id: Int, license: Text, days: Period, price: Money }
+data Quote is Json { total: Money, is_cheapest: Bool, renewals: List<Renewal> }
+
 data Report {
   is_cleared: Bool,
+  is_cleared_by_quote: Bool,
+  quote: Quote,
   runs_out: RunsOut?,
   clocks: List<FirstUse>,
   flights: List<FlightReport>,
@@ -76,10 +84,25 @@ fn report(plan: Plan) -> Report {
 
   Report {
     is_cleared: reports.all(each => each.is_cleared),
+    is_cleared_by_quote: reports.all(each => each.is_cleared_by_quote),
+    quote: quote(plan.flights),
     runs_out: views.runs_out(flights.first_of(expiries)),
     clocks: clocks(plan.flights),
     flights: reports,
   }
+}
+
+fn quote(planned: [Flight]) -> Quote {
+  found = quotes.quote(planned)
+  renewals = found.renewals.map(offer => Renewal {
+    renewal_id: offer.renewal_id,
+    license_id: offer.license_id,
+    license: offer.license,
+    days: views.period(offer.span),
+    price: offer.price,
+  })
+
+  Quote { total: found.total, is_cheapest: found.is_cheapest, renewals }
 }
 
 fn flight_report(flight: Flight, first_expiry: Expiry?, cuts: [Frozen<Cut>]) -> FlightReport {
@@ -90,9 +113,14 @@ fn flight_report(flight: Flight, first_expiry: Expiry?, cuts: [Frozen<Cut>]) -> 
     medium: flight.market.medium,
     days: views.period(flight.span),
     is_cleared,
+    is_cleared_by_quote: flight.is_cleared(:everything),
     cleared: flight.cut.windows(flight.showing(), flight.span).map(views.period),
-    gaps: flight.gaps()
-      .map(gap => Gap { asset_id: gap.asset_id, asset: gap.asset, days: views.period(gap.span) }),
+    gaps: flight.gaps().map(gap => Gap {
+      asset_id: gap.asset_id,
+      asset: gap.asset,
+      days: views.period(gap.span),
+      is_renewable: gap.is_renewable,
+    }),
     runs_out: views.runs_out(first_expiry),
     alternates: if is_cleared { [] } else { alternates(flight, cuts) },
   }

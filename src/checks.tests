@@ -83,3 +83,37 @@ test "an alternate is offered for a flight that isn't cleared, and clears it" {
     expect pat.get("/campaigns/{campaign}/check").json_at("is_cleared") == "true"
   })
 }
+
+test "a shared renewal is quoted once, and buying it clears the flights that it was quoted for" {
+  with_server(() => {
+    pat = add_member("pat", "producer")
+    (sea, sky, ad) =
+      (add_asset(pat, "Sea", "footage"), add_asset(pat, "Sky", "footage"), add_ad(pat))
+    package = add_license(pat, [sea, sky], months_from_first_use(1), ["US", "CA"])
+    renewal = studio.add_renewal(pat, package, months_from_first_use(2, after: 1), "800.50")
+    _ = studio.add_renewal(pat, package, months_from_first_use(11, after: 1), "2000")
+    (long, short) = (add_cut(pat, ad, [sea, sky]), add_cut(pat, ad, [sky]))
+    campaign = add_campaign(pat, [
+      flight(long, "2027-04-01", "2027-06-30"),
+      flight(short, "2027-05-01", "2027-06-30", "CA"),
+      flight(short, "2027-05-01", "2027-12-31", "FR"),
+    ])
+
+    path = "/campaigns/{campaign}/check"
+    before = pat.get(path)
+    expect before.json_at("quote.total") == "800.50" and before.int_at("quote.renewals.size") == 1
+    expect before.int_at("quote.renewals.0.renewal_id") == renewal
+    expect before.json_at("quote.renewals.0.days") == `{"from":"2027-05-01","to":"2027-06-30"}`
+    expect before.json_at("is_cleared_by_quote") == "false"
+
+    expect pat.post("/renewals/{renewal}/purchase", "").status() == 204
+    after = pat.get(path)
+    expect after.json_at("quote.total") == "0.00"
+    for at, is_renewable in ["true", "true", "false"] {
+      expect before.json_at("flights.{at}.is_cleared") == "false"
+      expect before.json_at("flights.{at}.gaps.0.is_renewable") == is_renewable
+      expect before.json_at("flights.{at}.is_cleared_by_quote") == is_renewable
+      expect after.json_at("flights.{at}.is_cleared") == is_renewable
+    }
+  })
+}

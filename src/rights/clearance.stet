@@ -51,7 +51,7 @@ pub fn Cut.is_cleared(self, showing: Showing, span: Span) -> Bool {
   @ingredients.all(ingredient => ingredient.is_licensed_throughout(showing, span))
 }
 
-fn Ingredient.is_licensed_throughout(self, showing: Showing, span: Span) -> Bool {
+pub fn Ingredient.is_licensed_throughout(self, showing: Showing, span: Span) -> Bool {
   claim result == every day in span.first..=span.last { @is_licensed(showing, day) }
 
   gaps = @gaps(showing, span)

@@ -40,14 +40,17 @@ pub fn Flight.alternates(self, cuts: [Frozen<Cut>]) -> List<Frozen<Cut>> {
   )
 }
 
-// Days of a flight on which one ingredient isn't licensed.
-pub data Gap { asset_id: Int, asset: Text, span: Span }
+// Days of a flight on which one ingredient isn't licensed. It's renewable if the listed renewals
+// could fill all of it.
+pub data Gap { asset_id: Int, asset: Text, span: Span, is_renewable: Bool }
 
 pub fn Flight.gaps(self) -> List<Gap> {
-  showing = @showing()
+  (now, renewed) = (@showing(), @showing(:everything))
   @cut.ingredients.flat_map(ingredient => {
-    ingredient.gaps(showing, @span)
-      .map(span => Gap { asset_id: ingredient.id, asset: ingredient.name, span })
+    ingredient.gaps(now, @span).map(span => {
+      is_renewable = ingredient.is_licensed_throughout(renewed, span)
+      Gap { asset_id: ingredient.id, asset: ingredient.name, span, is_renewable }
+    })
   })
 }
 
