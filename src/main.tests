@@ -1,5 +1,7 @@
 import keys
+import server/access_test { Customer }
 import server/scenarios { anonymous }
+import server/test_db
 import ./studio { add_member, admin, with_server }
 
 with scenarios
@@ -15,4 +17,44 @@ test "only an admin hands out tokens, and a new token ends the last one" {
     expect admin().post("/accounts/2/token", "").status() == 201
     expect pat.post("/assets", song).status() == 401
   })
+}
+
+fn set_up_team(name: Str) -> Customer {
+  (pat, dee) = (add_member("{name} pat", "producer"), add_member("{name} dee", "designer"))
+  (song, term) = (studio.add_asset(dee, name), studio.months_from_first_use(6))
+  (scene, ad) = (studio.add_scene(dee, [song]), studio.add_ad(dee))
+  (aired, draft) = (studio.add_cut(dee, ad, [], [scene]), studio.add_cut(dee, ad, [song]))
+  expect dee.put("/cuts/{draft}", studio.cut_body([song], [scene])).status() == 204
+  parts = [scene, studio.add_scene(dee, [song])]
+  unaired = studio.add_scene(dee, [song])
+  reworked =
+    studio.contents([song, studio.add_asset(dee, "{name} font", "lettering")], parts).finish()
+  expect dee.put("/scenes/{unaired}", reworked).status() == 204
+  expect dee.delete("/cuts/{draft}").status() == 204
+
+  license = studio.add_license(pat, [song], term, ["US", "CA"], ["tv", "online"])
+  _ = studio.add_renewal(pat, license, term, "5")
+  _ = studio.add_airing(pat, aired, "2027-02-01")
+  _ = studio.add_campaign(pat, [studio.flight(aired, "2027-05-01", "2027-05-31")])
+
+  Customer {
+    people: [pat, dee],
+    never_changes: [
+      ([dee], "select * from license"),
+      ([dee], "select * from license_asset"),
+      ([dee], "select * from renewal"),
+      ([dee], "select * from airing"),
+      ([dee], "select * from campaign"),
+      ([dee], "select * from flight"),
+      ([dee], "select * from timeline_asset where timeline_id in ({aired}, {scene})"),
+      ([dee], "select * from timeline_scene where timeline_id in ({aired}, {scene})"),
+    ],
+    refused: [(pat, "POST /accounts/*"), (dee, "POST /accounts/*")],
+  }
+}
+
+// This finds each route by itself, including any that's added later.
+test "no route lets a designer change the rights, or a stranger in" {
+  set_time_limit(5m)
+  access_test.run(with_server, set_up_team, [:shared("/*")], read_rows: test_db.rows)
 }
