@@ -106,7 +106,7 @@ fn compare_flight(world: World, ids: Ids, flight: Flight, report: json.Node) {
 
   if world.can_show(flight, flight.first) {
     (last, blamed) = world.runs_out(flight)
-    named = report.at("runs_out").at("licenses").items().map(each => each.at("license_id").int())
+    named = report.at("runs_out").at("license_ids").items().map(each => each.int())
     expect report.at("runs_out").at("last_day").text() == date(last)
     expect Set.of(named) == Set.of(pick(ids.licenses, blamed.keys()))
   }

@@ -1,5 +1,6 @@
 // Checks a campaign against the licenses as they are now.
 import json { Json }
+import time { Date }
 import server/db { Tx }
 import server/http
 import server/verbs { Verbs }
@@ -16,14 +17,20 @@ import ./rights/quotes
 import ./views { FirstUse, Period, RunsOut }
 
 pub fn add_routes(edit router: http.Router<Text>) {
-  router.read("GET /campaigns/:id/check", check_campaign)
+  router.with(
+    http.Options { slow: :cut },
+    group => group.read("GET /campaigns/:id/check", check_campaign),
+  )
 }
 
-data Gap is Json { asset_id: Int, asset: Text, days: Period, is_renewable: Bool }
+data Gap is Json { asset_id: Int, days: Period, is_renewable: Bool }
+data FlightExpiry is Json { last_day: Date, license_ids: Set<Int> }
 
-// Using it would start these clocks, or start them sooner, which may cut other flights short.
-data Alternate is Json { cut_id: Int, name: Text, seconds: Int, starts_clocks: List<FirstUse> }
+// Using it would start these licenses' clocks, or start them sooner, which may cut other flights
+// short.
+data Alternate is Json { cut_id: Int, name: Text, seconds: Int, starts_clocks: List<Int> }
 
+// Assets and licenses are given by id, since names would be repeated for every flight.
 data FlightReport {
   cut_id: Int,
   territory: Text,
@@ -33,7 +40,7 @@ data FlightReport {
   is_cleared_by_quote: Bool,
   cleared: List<Period>,
   gaps: List<Gap>,
-  runs_out: RunsOut?,
+  runs_out: FlightExpiry?,
   alternates: List<Alternate>,
 }
 
@@ -41,6 +48,7 @@ FlightReport is Json { writes_null = true }
 
 data Renewal is Json { renewal_id: Int, license_id: Int, license: Text, days: Period, price: Money }
 data Quote is Json { total: Money, is_cheapest: Bool, renewals: List<Renewal> }
+data Named is Json { id: Int, name: Text }
 
 data Report {
   is_cleared: Bool,
@@ -49,6 +57,8 @@ data Report {
   runs_out: RunsOut?,
   clocks: List<FirstUse>,
   flights: List<FlightReport>,
+  assets: List<Named>,
+  licenses: List<Named>,
 }
 
 Report is Json { writes_null = true }
@@ -82,13 +92,16 @@ fn report(plan: Plan) -> Report {
     if first_expiry is some(found) { expiries.push((flight.span.last, found)) }
   }
 
+  names = views.names_in(plan.cuts)
   Report {
     is_cleared: reports.all(each => each.is_cleared),
     is_cleared_by_quote: reports.all(each => each.is_cleared_by_quote),
     quote: quote(plan.flights),
-    runs_out: views.runs_out(flights.first_of(expiries)),
+    runs_out: flights.first_of(expiries).map(found => views.runs_out(found, names)),
     clocks: clocks(plan.flights),
     flights: reports,
+    assets: names.assets.map((id, name) => Named { id, name }),
+    licenses: names.licenses.map((id, name) => Named { id, name }),
   }
 }
 
@@ -117,11 +130,13 @@ fn flight_report(flight: Flight, first_expiry: Expiry?, cuts: [Frozen<Cut>]) -> 
     cleared: flight.cut.windows(flight.showing(), flight.span).map(views.period),
     gaps: flight.gaps().map(gap => Gap {
       asset_id: gap.asset_id,
-      asset: gap.asset,
       days: views.period(gap.span),
       is_renewable: gap.is_renewable,
     }),
-    runs_out: views.runs_out(first_expiry),
+    runs_out: first_expiry.map(found => FlightExpiry {
+      last_day: Date.from_day_number(found.last_day),
+      license_ids: Set.of(found.endings.map(ending => ending.license_id)),
+    }),
     alternates: if is_cleared { [] } else { alternates(flight, cuts) },
   }
 }
@@ -131,7 +146,7 @@ fn alternates(flight: Flight, cuts: [Frozen<Cut>]) -> List<Alternate> {
   flight.alternates(cuts).map(cut => {
     unstarted =
       cut.licenses_with_clocks().filter(license => license.started_by(starts) is :supposition)
-    starts_clocks = unstarted.map(license => views.first_use(license, starts))
+    starts_clocks = unstarted.map(license => license.id)
     Alternate { cut_id: cut.id, name: cut.name, seconds: cut.seconds, starts_clocks }
   })
 }

@@ -30,9 +30,11 @@ test "a check says which days of each flight are cleared, and why the others are
     expect report.json_at("flights.1.gaps.0.days") == `{"from":"2027-07-01","to":"2027-07-01"}`
     expect report.json_at("flights.2.cleared") == "[]"
     expect report.int_at("flights.2.gaps.size") == 1
-      and report.text_at("flights.2.gaps.0.asset") == "Voice"
+      and report.int_at("flights.2.gaps.0.asset_id") == voice
+    expect report.json_at("assets.1") == "\{\"id\":{voice},\"name\":\"Voice\"}"
     expect report.text_at("runs_out.last_day") == "2027-06-30"
     expect report.int_at("runs_out.licenses.0.license_id") == recording
+    expect report.text_at("runs_out.licenses.0.asset") == "Voice"
     expect pat.get("/campaigns/99/check").status() == 404
   })
 }
@@ -75,7 +77,7 @@ test "an alternate is offered for a flight that isn't cleared, and clears it" {
     report = pat.get("/campaigns/{campaign}/check")
     expect report.int_at("flights.0.alternates.size") == 1
     expect report.int_at("flights.0.alternates.0.cut_id") == with_jingle
-    expect report.int_at("flights.0.alternates.0.starts_clocks.0.license_id") == unused
+    expect report.int_at("flights.0.alternates.0.starts_clocks.0") == unused
     expect report.json_at("flights.1.alternates") == "[]"
 
     swapped = studio.campaign_body([flight(with_jingle, "2027-06-01", "2027-08-31")])

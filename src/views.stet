@@ -1,8 +1,9 @@
 // How the results in rights/ are written in replies.
 import json { Json }
 import time { Date }
+import ./rights/clearance { Cut }
 import ./rights/days { Day, Span }
-import ./rights/expiry { Ending, Expiry }
+import ./rights/expiry { Expiry }
 import ./rights/grants { License, StartedBy }
 
 // `to` is the last day, or null if there's no end.
@@ -16,13 +17,34 @@ pub fn period(span: Span) -> Period {
   }
 }
 
+// The names of the assets and licenses in some cuts, by id.
+pub data Names { assets: Map<Int, Text> = Map(), licenses: Map<Int, Text> = Map() }
+
+pub fn names_in(cuts: [Frozen<Cut>]) -> Names {
+  var names = Names {}
+  for cut in cuts {
+    for ingredient in cut.ingredients {
+      if names.assets.has(ingredient.id) { continue }
+      names.assets[ingredient.id] = ingredient.name
+      for license in ingredient.licenses { names.licenses[license.id] = license.name }
+    }
+  }
+
+  names
+}
+
+pub data Ending is Json { license_id: Int, license: Text, asset_id: Int, asset: Text }
 pub data RunsOut is Json { last_day: Date, licenses: List<Ending> }
 
-pub fn runs_out(found: Expiry?) -> RunsOut? {
-  found.map(some_expiry => RunsOut {
-    last_day: Date.from_day_number(some_expiry.last_day),
-    licenses: some_expiry.endings,
+pub fn runs_out(found: Expiry, names: Names) -> RunsOut {
+  licenses = found.endings.map(ending => Ending {
+    license_id: ending.license_id,
+    license: names.licenses.get(ending.license_id) else panic("it's one of these cuts' licenses"),
+    asset_id: ending.asset_id,
+    asset: names.assets.get(ending.asset_id) else panic("it's one of these cuts' ingredients"),
   })
+
+  RunsOut { last_day: Date.from_day_number(found.last_day), licenses }
 }
 
 pub data FirstUse is Json { license_id: Int, license: Text, day: Date, by: StartedBy }

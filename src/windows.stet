@@ -13,7 +13,10 @@ import ./rights/survey
 import ./views
 
 pub fn add_routes(edit router: http.Router<Text>) {
-  router.read("GET /cuts/:id/windows", show_windows)
+  router.with(
+    http.Options { slow: :cut },
+    group => group.read("GET /cuts/:id/windows", show_windows),
+  )
 }
 
 // The answer supposes that the cut airs on `on`, which starts any clock that hasn't started by
@@ -49,7 +52,7 @@ fn show_windows(member: Member, request: http.Request, id: Int, question: Questi
   request.compute(() => answer(cut, question, on))
 }
 
-fn answer(cut: Cut, question: Question, on: Date) -> Answer {
+fn answer(cut: Frozen<Cut>, question: Question, on: Date) -> Answer {
   territories: List<Territory> = if question.territory is some(one) {
     [one]
   } else {
@@ -57,7 +60,7 @@ fn answer(cut: Cut, question: Question, on: Date) -> Answer {
   }
 
   media: List<Medium> = if question.medium is some(one) { [one] } else { copy Medium.all }
-  starts = on.day_number()
+  (starts, names) = (on.day_number(), views.names_in([cut]))
 
   Answer {
     on,
@@ -65,7 +68,7 @@ fn answer(cut: Cut, question: Question, on: Date) -> Answer {
       territories: region.territories,
       media: region.media,
       windows: region.outlook.windows.map(views.period),
-      runs_out: views.runs_out(region.outlook.expiry),
+      runs_out: region.outlook.expiry.map(found => views.runs_out(found, names)),
     }),
     clocks: cut.licenses_with_clocks().map(license => views.first_use(license, starts)),
     ingredients: cut.ingredients.map(ingredient => Ingredient {

@@ -10,7 +10,7 @@ pub type Need = List<Option>
 
 pub data Choice { options: Set<Option>, is_cheapest: Bool }
 
-// How many times a search may look at an option once it has an answer, which takes about a second.
+// How many times a search may look at an option once it has an answer, which takes under a second.
 const usual_effort = 20_000_000
 
 pub fn choose(needs: [Need], prices: Map<Option, Int>, effort: Int = usual_effort) -> Choice {

@@ -1,12 +1,10 @@
 // Finds the license that runs out first.
-import json { Json }
 import ./clearance { Cut, Ingredient }
 import ./days { Day }
 import ./grants { LicenseId, Showing }
 
 // A license that's the last to allow an ingredient.
-pub data Ending { license_id: LicenseId, license: Text, asset_id: Int, asset: Text }
-pub Ending is Json
+pub data Ending { license_id: LicenseId, asset_id: Int }
 
 // There are several endings if they fall on the same day.
 pub data Expiry { last_day: Day, endings: List<Ending> }
@@ -99,12 +97,7 @@ fn endings_on(ingredient: Ingredient, showing: Showing, day: Day) -> List<Ending
     spans = license.spans(showing)
     prove days.covers(spans, day) == license.permits(showing, day)
     if not spans.any(span => span.has(day)) { continue }
-    endings.push(Ending {
-      license_id: license.id,
-      license: license.name,
-      asset_id: ingredient.id,
-      asset: ingredient.name,
-    })
+    endings.push(Ending { license_id: license.id, asset_id: ingredient.id })
   }
 
   endings

@@ -42,14 +42,14 @@ pub fn Flight.alternates(self, cuts: [Frozen<Cut>]) -> List<Frozen<Cut>> {
 
 // Days of a flight on which one ingredient isn't licensed. It's renewable if the listed renewals
 // could fill all of it.
-pub data Gap { asset_id: Int, asset: Text, span: Span, is_renewable: Bool }
+pub data Gap { asset_id: Int, span: Span, is_renewable: Bool }
 
 pub fn Flight.gaps(self) -> List<Gap> {
   (now, renewed) = (@showing(), @showing(:everything))
   @cut.ingredients.flat_map(ingredient => {
     ingredient.gaps(now, @span).map(span => {
       is_renewable = ingredient.is_licensed_throughout(renewed, span)
-      Gap { asset_id: ingredient.id, asset: ingredient.name, span, is_renewable }
+      Gap { asset_id: ingredient.id, span, is_renewable }
     })
   })
 }

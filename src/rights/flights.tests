@@ -32,8 +32,7 @@ test "an alternate is another cut of the same ad that's cleared for the whole fl
 }
 
 fn ending_on(last_day: Day, license_ids: [Int]) -> Expiry {
-  endings =
-    license_ids.map(id => expiry.Ending { license_id: id, license: "", asset_id: 0, asset: "" })
+  endings = license_ids.map(id => expiry.Ending { license_id: id, asset_id: 0 })
   Expiry { last_day, endings }
 }
 

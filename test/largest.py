@@ -1,0 +1,124 @@
+#!/usr/bin/env python3
+"""Runs the built server on the largest lists that it accepts, and prints how long each answer took."""
+import datetime
+import http.client
+import json
+import os
+import subprocess
+import time
+
+TOKEN = "a token that's only for this script"
+LONGEST_NAME = 200
+MOST_IDS = 500
+MOST_FLIGHTS = 1000
+TERRITORIES = "US CA GB FR DE IT ES JP AU BR".split()
+MEDIA = "tv streaming online social cinema outdoor radio".split()
+
+
+def call(method, path, body=None, status=200):
+    connection = http.client.HTTPConnection("127.0.0.1", int(os.environ["PORT"]), timeout=120)
+    connection.request(
+        method,
+        path,
+        None if body is None else json.dumps(body),
+        {"authorization": f"Bearer {TOKEN}", "content-type": "application/json"},
+    )
+    reply = connection.getresponse()
+    text = reply.read()
+    connection.close()
+    assert reply.status == status, (method, path, reply.status, text[:500])
+    return json.loads(text) if text.startswith(b"{") else None
+
+
+def add(path, **body):
+    return call("POST", path, body, 201)["id"]
+
+
+def timed(path):
+    began = time.monotonic()
+    answer = call("GET", path)
+    print(f"{path}: {time.monotonic() - began:.2f} s")
+    return answer
+
+
+def wait_until_up(server):
+    for _ in range(600):
+        assert server.poll() is None, "the server stopped"
+        try:
+            return call("GET", "/healthz")
+        except (OSError, AssertionError):
+            time.sleep(0.1)
+    raise TimeoutError("the server didn't start")
+
+
+def months(length, after=0):
+    return {"type": "first_use", "length": length, "unit": "months", "after": after}
+
+
+def add_license(asset_ids, term):
+    return add("/licenses", name="License".ljust(LONGEST_NAME, "."), asset_ids=asset_ids, territories=["worldwide"], media=MEDIA, term=term)
+
+
+def flights_of(cut_id, last_day):
+    return [
+        {
+            "cut_id": cut_id,
+            "territory": TERRITORIES[at % len(TERRITORIES)],
+            "medium": MEDIA[at % len(MEDIA)],
+            "from": str(datetime.date(2030, 1, 1) + datetime.timedelta(days=at % 150)),
+            "to": last_day,
+        }
+        for at in range(MOST_FLIGHTS)
+    ]
+
+
+def check_largest():
+    # Each asset has its own license and renewal, and a package covers them all for a little less.
+    assets = [add("/assets", name=f"Clip {at}".ljust(LONGEST_NAME, "."), kind="footage") for at in range(MOST_IDS)]
+    for asset in assets:
+        add(f"/licenses/{add_license([asset], months(6))}/renewals", term=months(6, 6), price=10)
+    package = add(f"/licenses/{add_license(assets, months(1))}/renewals", term=months(12), price=4999)
+
+    # Each scene reuses the one before it, so the first is 500 deep.
+    scenes = []
+    for asset in assets:
+        scenes.append(add("/scenes", name="Scene", asset_ids=[asset], scene_ids=scenes[-1:]))
+
+    ad = add("/ads", name="Everything")
+    cut = add(f"/ads/{ad}/cuts", name="Full", seconds=30, asset_ids=assets, scene_ids=scenes)
+    for scene in scenes[-20:]:
+        add(f"/ads/{ad}/cuts", name="Nested", seconds=30, scene_ids=[scene])
+    logo = add("/assets", name="Logo", kind="lettering")
+    add_license([logo], {"type": "perpetual", "from": "2020-01-01"})
+    plain = add(f"/ads/{ad}/cuts", name="Logo only", seconds=6, asset_ids=[logo])
+
+    flights = flights_of(cut, "2030-06-30")
+    call("POST", "/campaigns", {"name": "Too many", "flights": flights + flights[:1]}, 400)
+    campaign = add("/campaigns", name="Launch", flights=flights)
+    assert timed(f"/campaigns/{campaign}/check")["is_cleared"]
+
+    [usable] = timed(f"/cuts/{cut}/windows?on=2030-03-01")["usable"]
+    assert len(usable["territories"]) == 250 and usable["media"] == MEDIA
+    assert usable["windows"] == [{"from": "2030-01-01", "to": "2030-06-30"}]
+
+    # Now every ingredient runs out, in every flight.
+    call("PUT", f"/campaigns/{campaign}", {"name": "Launch", "flights": flights_of(cut, "2030-12-31")}, 204)
+    report = timed(f"/campaigns/{campaign}/check")
+    assert report["is_cleared_by_quote"] and not report["is_cleared"]
+    assert report["quote"]["is_cheapest"] and report["quote"]["total"] == 4999
+    assert [each["renewal_id"] for each in report["quote"]["renewals"]] == [package]
+    for flight in report["flights"]:
+        assert len(flight["gaps"]) == MOST_IDS
+        assert [each["cut_id"] for each in flight["alternates"]] == [plain]
+
+    for path in ["/assets", "/scenes", "/cuts", "/licenses", f"/campaigns/{campaign}"]:
+        timed(path)
+
+
+server = subprocess.Popen([os.environ["PROGRAM"]], env={**os.environ, "ADMIN_TOKEN": TOKEN})
+try:
+    wait_until_up(server)
+    check_largest()
+finally:
+    server.terminate()
+    server.wait()
