@@ -24,3 +24,28 @@
 5. If I buy the renewals that I'm quoted, the flights that they were quoted for are cleared.
 6. An alternate cut that I'm offered is cleared for the whole flight.
 7. Only a producer changes licenses, renewals, airings or campaigns, or what an aired cut contains.
+
+## Other rules
+- An asset with no license is never cleared. Give the studio's own work a perpetual, worldwide one.
+- A scene or a cut has to list something, and a scene can't contain itself.
+- Changing a scene changes every cut that uses it. Once a cut has a recorded airing, changing its
+  contents, or those of a scene in it, gets 409 `has_aired`. A producer may pass
+  `?is_correction=true` to say that the new list is what aired, and clocks then follow that list.
+- A cut with an airing or a flight can't be deleted. Deleting a license deletes its renewals.
+- An airing is recorded whether or not it was cleared, but not for a day that hasn't yet begun
+  anywhere on earth. Other dates have no time zone, and "today" is in UTC.
+- A term of months ends the day before the same date comes round. If that month is too short, its
+  last day stands in, so a month from January 31 ends on February 27 in a common year.
+- A license only "runs out" if no other takes over the next day. One that ran out before the day in
+  question is still named, unless the ingredient has been licensed again since.
+- A campaign's `runs_out` is the earliest that cuts a flight short. If none does, it's the earliest
+  of all. A flight with an ingredient that was never licensed has a gap, but no license to blame.
+- Nothing is quoted for a flight that would still have a gap with every renewal bought.
+- If very many renewals overlap, the search for the cheapest may give up. The quote still clears its
+  flights, and has `is_cheapest: false`.
+- Each alternate is judged alone. Its `starts_clocks` lists the licenses whose clocks it would start
+  or bring forward, which may cut other flights short, so check again after swapping it in.
+- Scenes and cuts share one sequence of ids.
+- A name has at most 200 characters, a list of ids 500, and a campaign 1,000 flights. A price is from
+  0 to 1,000,000,000, with two decimal places. A cut lasts at most a day, and a first-use term's
+  `length` and `after` are at most 100,000.

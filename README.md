@@ -1,4 +1,111 @@
 # How Long This Ad Can Run
 
 An HTTP service on Postgres that intersects the licenses for everything in an advertisement, to find
-where and when each cut can be shown.
+where and when each cut can be shown. It checks planned campaigns, names the license that runs out
+first, prices the renewals that would close the gaps, and finds alternate cuts that remain usable.
+NOTES.md has the open questions and the finer rules.
+
+## Running it
+It needs Postgres 14 or later. This builds it, and serves http://127.0.0.1:8080 from a development
+database. To use your own, set `DATABASE_URL` and run `tmp/main` alone. `HOST` and `PORT` say where
+it listens, and `HOSTS` lists the names that it answers to.
+
+```sh
+stet build
+export ADMIN_TOKEN=$(openssl rand -hex 16)
+sh kit/bin/with-database tmp/main &
+```
+
+On an empty database, this enters a song with six months from first use, and plans nine:
+
+```sh
+api() { to=$1; shift; curl -s "127.0.0.1:8080$to" -H "Authorization: Bearer $ADMIN_TOKEN" "$@"; echo; }
+
+api /assets --json '{"name": "Night Drive", "kind": "music"}'
+api /scenes --json '{"name": "End card", "asset_ids": [1]}'
+api /ads --json '{"name": "Spring launch"}'
+api /ads/1/cuts --json '{"name": "Hero", "seconds": 30, "scene_ids": [1]}'
+api /licenses --json '{"name": "Night Drive sync", "asset_ids": [1], "territories": ["US", "CA"],
+  "media": ["tv", "online"], "term": {"type": "first_use", "length": 6, "unit": "months"}}'
+api /licenses/1/renewals --json '{"price": 1200,
+  "term": {"type": "first_use", "after": 6, "length": 6, "unit": "months"}}'
+api /campaigns --json '{"name": "North America", "flights": [
+  {"cut_id": 2, "territory": "US", "medium": "tv", "from": "2030-04-01", "to": "2030-12-31"}]}'
+
+api '/cuts/2/windows?on=2030-04-01'  # Usable from 2030-04-01 to 2030-09-30.
+api /campaigns/1/check               # Not cleared from 2030-10-01, and 1200.00 to renew.
+```
+
+## Routes
+Every route but `GET /healthz` takes a bearer token. Anyone signed in may read everything. A
+producer may also do what a designer may, and an admin what either may.
+
+| Who | Route | Body |
+|-|-|-|
+| Admin | `POST /accounts` | `name`, `role` (designer, producer or admin) |
+| Admin | `POST /accounts/:id/token` | None. It returns a new `token`, and ends the last one |
+| Designer | `POST /assets` | `name`, `kind` (music, footage, lettering, voice or other) |
+| Designer | `POST /scenes`, `PUT /scenes/:id` | `name`, `asset_ids`, `scene_ids` |
+| Designer | `POST /ads` | `name` |
+| Designer | `POST /ads/:id/cuts`, `PUT` or `DELETE /cuts/:id` | `name`, `seconds`, `asset_ids`, `scene_ids` |
+| Producer | `POST /licenses`, `PUT` or `DELETE /licenses/:id` | `name`, `asset_ids`, `territories`, `media`, `term` |
+| Producer | `POST /licenses/:id/renewals`, `DELETE /renewals/:id` | `term`, `price` |
+| Producer | `POST /renewals/:id/purchase` | None. It records that the renewal was bought |
+| Producer | `POST /airings`, `DELETE /airings/:id` | `cut_id`, `territory`, `medium`, `day` |
+| Producer | `POST /campaigns`, `PUT` or `DELETE /campaigns/:id` | `name`, and `flights` of `cut_id`, `territory`, `medium`, `from`, `to` |
+
+A `POST` that adds something returns its `id`, and is safe to retry under an `Idempotency-Key`.
+`GET` lists `/assets`, `/scenes`, `/ads`, `/cuts?ad_id=`, `/licenses?asset_id=`,
+`/licenses/:id/renewals`, `/airings?cut_id=` and `/campaigns`, a page at a time: pass a page's `next`
+as `after`. It also shows one scene, cut, license or campaign by its id.
+
+A **territory** is an ISO 3166-1 code such as GB, and a license may list `worldwide`. A **medium** is
+tv, streaming, online, social, cinema, outdoor or radio. A **term** includes both of its ends:
+
+    {"type": "fixed", "from": "2030-01-01", "to": "2030-06-30"}
+    {"type": "perpetual", "from": "2030-01-01"}
+    {"type": "first_use", "length": 13, "unit": "weeks"}
+
+The unit is days, weeks or months. With `"after": 13`, the last of those is the second 13 weeks.
+
+### `GET /cuts/:id/windows`
+`territory` and `medium` narrow the answer. It supposes that the cut airs on the day `on`, which is
+today unless you say, and so starts any clock that hasn't started by then.
+
+- `usable` groups the territories and media that have the same `windows`, with what `runs_out` first
+  there. A window whose `to` is null has no end. Markets with no window are left out.
+- `clocks` says when each first-use clock starts, and whether `by` an airing, a plan or supposition.
+- `ingredients` lists every asset, including those in scenes, with the ids of its licenses.
+
+### `GET /campaigns/:id/check`
+- `is_cleared` says whether every day of every flight is licensed, and `runs_out` names the license
+  that runs out first.
+- `quote` has the cheapest `renewals` that clear every flight that renewals can clear, and their
+  `total`. `is_cleared_by_quote` says whether that's all of them.
+- Each of the `flights` has those two answers too, its `cleared` days, each ingredient's `gaps`, and
+  what `runs_out` first. If it isn't cleared, `alternates` has the ad's other cuts that are.
+- `clocks` is as above, and `assets` and `licenses` give the names for the flights' ids.
+
+## What's proved, checked and tested
+The proofs are about the calculations in src/rights/, given a cut's ingredients, its licenses and the
+days that their terms cover. **Proved:**
+
+- A cut's windows are exactly the days on which every ingredient is licensed for that territory and
+  medium. A flight is cleared exactly when all of its days are such days.
+- A clock starts on the earliest of the first airing that was found, the first plan that was found
+  and the day that's asked about.
+- A cut that can start stays cleared through the day that's given as its last, and isn't cleared on
+  the next. Each license that's named for a cut allows an ingredient that day, which nothing allows
+  the next.
+- No renewal is in a quote twice, and its total is the sum of its lines.
+- An alternate is another cut of the same ad that's cleared for the whole flight, and no such cut
+  among those that were found is left out.
+
+**Checked on every call:** buying a quote's renewals clears every flight that renewals can clear.
+
+**Only tested:** finding the ingredients of nested scenes, and the earliest airings and plans (both
+in SQL); counting a first-use term's days, weeks and months; that a quote is the cheapest, at the
+listed prices; that every license that ties for first is named, and which is a whole campaign's
+first; grouping markets and writing replies; and who may change what. One test enters random studios
+through the routes, and compares the answers with a model that goes one day at a time.
+test/largest.py checks 1,000 flights of a cut with 500 ingredients, which takes about four seconds.
