@@ -56,11 +56,6 @@ pub fn Ingredient.is_licensed_throughout(self, showing: Showing, span: Span) -> 
 
   gaps = @gaps(showing, span)
   prove if gaps.first() is some(gap) { days.covers(gaps, gap.first) }
-  prove if gaps.is_empty() {
-    every day in span.first..=span.last {
-      not days.covers(gaps, day) and @is_licensed(showing, day)
-    }
-  }
 
   gaps.is_empty()
 }

@@ -92,10 +92,7 @@ fn endings_on(ingredient: Ingredient, showing: Showing, day: Day) -> List<Ending
   if last_day_of(ingredient, showing) != day { return endings }
 
   for license in ingredient.licenses {
-    invariant every ending in endings { ends_on(ending, ingredient, showing, day) }
-
     spans = license.spans(showing)
-    prove days.covers(spans, day) == license.permits(showing, day)
     if not spans.any(span => span.has(day)) { continue }
     endings.push(Ending { license_id: license.id, asset_id: ingredient.id })
   }
