@@ -75,6 +75,8 @@ fn Search.explore(edit self, spent: Int) {
   if tried.is_empty() { @best = Answer { options: @picked, cost: spent } }
   for option in tried {
     @picked.add(option)
+
+    // allow(may-not-terminate): each level meets another need, and picks an option not yet picked.
     @explore(spent + @price(option))
     @picked.swap_remove(option)
     @ruled_out.add(option)
