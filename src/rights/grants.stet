@@ -34,6 +34,8 @@ pub type Buying = nothing | everything | only(Frozen<Set<RenewalId>>)
 
 pub fn Showing.holds(self, renewal: Renewal) -> Bool {
   claim if @buying is :nothing { result == renewal.is_bought }
+  claim if @buying is :everything { result }
+  claim if @buying is :only(ids) { result == (renewal.is_bought or ids.has(renewal.id)) }
 
   renewal.is_bought or match @buying {
     :nothing => false
@@ -56,6 +58,11 @@ pub type StartedBy = airing | plan | supposition
 pub StartedBy is Json
 
 pub fn License.started_by(self, starts: Day) -> StartedBy {
+  // In a tie, an airing comes before a plan, and either before a supposition.
+  claim (result is :airing) == (@first_use(starts) == @first_aired)
+  claim (result is :supposition)
+    == ((@first_aired else starts + 1) > starts and (@first_planned else starts + 1) > starts)
+
   day = @first_use(starts)
   if day == @first_aired { :airing } else if day == @first_planned { :plan } else { :supposition }
 }
@@ -73,7 +80,15 @@ pub spec fn License.permits(self, showing: Showing, day: Int) -> Bool {
 }
 
 spec fn License.is_in_term(self, term: Term, showing: Showing, day: Int) -> Bool {
-  term.span(@first_use(showing.starts)) is some(span) and span.first <= day <= span.last
+  term.includes(@first_use(showing.starts), day)
+}
+
+// The catalog doesn't look for the airings and plans of a license that has no clock.
+pub proof fn only_a_clock_needs_airings(license: License, showing: Showing, day: Int) {
+  require not license.has_clock()
+
+  claim license.permits(showing, day)
+    == License { ..license, first_aired: none, first_planned: none }.permits(showing, day)
 }
 
 fn License.reaches(self, market: Market) -> Bool {
