@@ -71,7 +71,28 @@ pub fn first_to_run_out(cut: Cut, showing: Showing) -> Expiry? {
     }
   }
 
+  // Nothing runs out sooner, even if the cut can't start.
+  claim every ingredient in cut.ingredients {
+    every day: Day {
+      if runs_out_on(ingredient, showing, day) { result is some(expiry) and expiry.last_day <= day }
+    }
+  }
+
+  // A license is always named, and so is each one that ties with it.
+  claim if result is some(expiry) { not expiry.endings.is_empty() }
+  claim if result is some(expiry) {
+    every ingredient in cut.ingredients {
+      if runs_out_on(ingredient, showing, expiry.last_day) {
+        names_all(expiry.endings, ingredient, showing, expiry.last_day)
+      }
+    }
+  }
+
   last_day = try earliest_last_day(cut, showing)
+  prove every ingredient in cut.ingredients {
+    if runs_out_on(ingredient, showing, last_day) { is_first_lapse(ingredient, showing, last_day) }
+  }
+
   endings = cut.ingredients.flat_map(ingredient => endings_on(ingredient, showing, last_day))
   Expiry { last_day, endings }
 }
@@ -85,8 +106,26 @@ spec fn ends_on(ending: Ending, ingredient: Ingredient, showing: Showing, day: I
     }
 }
 
+// The endings name every license that allows the ingredient on this day.
+spec fn names_all(endings: [Ending], ingredient: Ingredient, showing: Showing, day: Int) -> Bool {
+  every license in ingredient.licenses {
+    if license.permits(showing, day) {
+      endings.has(Ending { license_id: license.id, asset_id: ingredient.id })
+    }
+  }
+}
+
+spec fn is_first_lapse(ingredient: Ingredient, showing: Showing, day: Int) -> Bool {
+  runs_out_on(ingredient, showing, day) and every other: Day {
+    if runs_out_on(ingredient, showing, other) { day <= other }
+  }
+}
+
 fn endings_on(ingredient: Ingredient, showing: Showing, day: Day) -> List<Ending> {
   claim every ending in result { ends_on(ending, ingredient, showing, day) }
+  claim if is_first_lapse(ingredient, showing, day) {
+    not result.is_empty() and names_all(result, ingredient, showing, day)
+  }
 
   var endings = List<Ending>()
   if last_day_of(ingredient, showing) != day { return endings }

@@ -72,6 +72,8 @@ pub fn License.has_clock(self) -> Bool {
 }
 
 pub spec fn License.permits(self, showing: Showing, day: Int) -> Bool {
+  opaque
+
   (@territories.has(showing.market.territory) or @territories.has(markets.worldwide))
     and @media.has(showing.market.medium)
     and (@is_in_term(@term, showing, day) or any renewal in @renewals {
