@@ -54,15 +54,63 @@ pub fn Flight.gaps(self) -> List<Gap> {
   })
 }
 
+// `first_of` tells that an expiry cuts its flight short by their last days. That never blames a
+// license for a flight that's cleared, and never misses one that stops a flight once it has begun.
+pub proof fn early_expiry_cuts_short(flight: Flight) {
+  spec first = expiry.first_to_run_out(flight.cut, flight.showing())
+
+  claim if first is some(found) and found.last_day < flight.span.last { not flight.is_cleared() }
+  claim if flight.cut.is_cleared_on(flight.showing(), flight.span.first)
+      and not flight.is_cleared() {
+    first is some(found) and flight.span.first <= found.last_day < flight.span.last
+  }
+}
+
+// An expiry can be a campaign's first if it cuts its flight short, or if none does.
+spec fn is_candidate(expiries: [(Day, Expiry)], ends: Day, found: Expiry) -> Bool {
+  found.last_day < ends or every (its_end, other) in expiries { other.last_day >= its_end }
+}
+
 // Returns what runs out first in a whole campaign, given each flight's last day and its own expiry.
 // One that cuts a flight short comes before an earlier one that harms nothing.
 pub fn first_of(expiries: [(Day, Expiry)]) -> Expiry? {
+  claim (result is none) == expiries.is_empty()
+
+  // Its day is the earliest of the candidates'.
+  claim if result is some(first) {
+    any (ends, found) in expiries {
+      is_candidate(expiries, ends, found) and found.last_day == first.last_day
+    }
+  }
+
+  claim every (ends, found) in expiries {
+    if is_candidate(expiries, ends, found) {
+      result is some(first) and first.last_day <= found.last_day
+    }
+  }
+
+  // It names exactly what the candidates on that day do.
+  claim if result is some(first) {
+    every ending: expiry.Ending {
+      first.endings.has(ending) == any (ends, found) in expiries {
+        is_candidate(expiries, ends, found)
+          and found.last_day == first.last_day
+          and found.endings.has(ending)
+      }
+    }
+  }
+
   too_soon = expiries.filter(((ends, found)) => found.last_day < ends)
   ranked = if too_soon.is_empty() { expiries } else { too_soon[..] }
   last_day = try ranked.map(((_, found)) => found.last_day).min()
 
   var endings = Set<expiry.Ending>()
-  for (_, found) in ranked {
+  for at, (_, found) in ranked {
+    invariant every ending: expiry.Ending {
+      endings.has(ending)
+        == any (_, done) in ranked[..at] { done.last_day == last_day and done.endings.has(ending) }
+    }
+
     if found.last_day == last_day { endings.extend(found.endings) }
   }
 
