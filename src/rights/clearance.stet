@@ -30,6 +30,7 @@ pub fn Ingredient.gaps(self, showing: Showing, within: Span) -> List<Span> {
   }
 
   claim days.are_separate(result)
+  claim every gap in result { within.first <= gap.first and gap.last <= within.last }
 
   within.without(@licenses.flat_map(license => license.spans(showing)))
 }

@@ -32,6 +32,7 @@ pub fn Span.without(self, others: [Span]) -> List<Span> {
   }
 
   claim are_separate(result)
+  claim every span in result { @first <= span.first and span.last <= @last }
 
   in_order = others.sorted_by(other => other.first)
   var left = List<Span>()

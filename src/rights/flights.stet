@@ -1,5 +1,5 @@
 // Checks a campaign's flights against the licenses.
-import ./clearance { Cut }
+import ./clearance { Cut, Ingredient }
 import ./days { Day, Span }
 import ./expiry { Expiry }
 import ./grants { Buying, Showing }
@@ -44,7 +44,31 @@ pub fn Flight.alternates(self, cuts: [Frozen<Cut>]) -> List<Frozen<Cut>> {
 // could fill all of it.
 pub data Gap { asset_id: Int, span: Span, is_renewable: Bool }
 
+// The gap is true of this ingredient.
+spec fn Flight.lacks(self, ingredient: Ingredient, gap: Gap) -> Bool {
+  Span { first, last } = gap.span
+  gap.asset_id == ingredient.id
+    and @span.first <= first
+    and last <= @span.last
+    and every day in first..=last { not ingredient.is_licensed(@showing(), day) }
+    and gap.is_renewable
+      == every day in first..=last { ingredient.is_licensed(@showing(:everything), day) }
+}
+
 pub fn Flight.gaps(self) -> List<Gap> {
+  claim every gap in result {
+    any ingredient in @cut.ingredients { @lacks(ingredient, gap) }
+  }
+
+  // No day is missed, for any ingredient.
+  claim every ingredient in @cut.ingredients {
+    every day in @span.first..=@span.last {
+      ingredient.is_licensed(@showing(), day) or any gap in result {
+        gap.asset_id == ingredient.id and gap.span.first <= day <= gap.span.last
+      }
+    }
+  }
+
   (now, renewed) = (@showing(), @showing(:everything))
   @cut.ingredients.flat_map(ingredient => {
     ingredient.gaps(now, @span).map(span => {
