@@ -10,6 +10,27 @@ pub data Outlook { windows: List<Span>, expiry: Expiry? }
 // The outlook is the same in each of these media, in each of these territories.
 pub data Region { territories: List<Territory>, media: List<Medium>, outlook: Outlook }
 
+spec fn showing_in(territory: Territory, medium: Medium, starts: Day) -> Showing {
+  Showing { market: Market { territory, medium }, starts, buying: :nothing }
+}
+
+// The windows are exactly the days on which the cut is cleared, and the expiry is that market's.
+spec fn Outlook.is_true_of(self, cut: Cut, showing: Showing) -> Bool {
+  opaque
+
+  not @windows.is_empty()
+    and every day: Day {
+      days.covers(@windows, day) == cut.is_cleared_on(showing, day)
+    }
+    and @expiry == expiry.first_to_run_out(cut, showing)
+}
+
+spec fn is_ever_cleared(cut: Cut, showing: Showing) -> Bool {
+  opaque
+
+  any day: Day { cut.is_cleared_on(showing, day) }
+}
+
 // Leaves out the markets in which the cut can never be shown.
 pub fn usable_regions(
   cut: Cut,
@@ -17,25 +38,112 @@ pub fn usable_regions(
   territories: [Territory],
   media: [Medium],
 ) -> List<Region> {
-  var media_by_area = Map<(Outlook, List<Territory>), List<Medium>>()
-  for medium in media {
-    var areas = Map<Outlook, List<Territory>>()
-    for territory in territories {
-      outlook =
-        outlook_of(cut, Showing { market: Market { territory, medium }, starts }) else continue
-      areas.get_or_insert(outlook, []).push(territory)
+  // A region's outlook holds for every pairing of its territories and media.
+  claim every region in result {
+    every medium in region.media {
+      every territory in region.territories {
+        media.has(medium)
+          and territories.has(territory)
+          and region.outlook.is_true_of(cut, showing_in(territory, medium, starts))
+      }
+    }
+  }
+
+  // No market that has a cleared day is missed.
+  claim every medium in media {
+    every territory in territories {
+      if is_ever_cleared(cut, showing_in(territory, medium, starts)) {
+        any region in result {
+          region.media.has(medium) and region.territories.has(territory)
+        }
+      }
+    }
+  }
+
+  var media_by_area: MediaByArea = Map()
+  for at, medium in media {
+    invariant every (outlook, area), same in media_by_area {
+      every done in same {
+        every territory in area {
+          media.has(done)
+            and territories.has(territory)
+            and outlook.is_true_of(cut, showing_in(territory, done, starts))
+        }
+      }
     }
 
-    for outlook, area in areas {
-      media_by_area.get_or_insert((outlook, area), []).push(medium)
+    invariant every done in media[..at] {
+      every territory in territories {
+        if is_ever_cleared(cut, showing_in(territory, done, starts)) {
+          lists(media_by_area, territory, done)
+        }
+      }
     }
+
+    add_medium(edit media_by_area, medium, areas_by_outlook(cut, starts, territories, medium))
   }
 
   media_by_area.map(((outlook, area), same) => Region { territories: area, media: same, outlook })
 }
 
+type Areas = Map<Outlook, List<Territory>>
+type MediaByArea = Map<(Outlook, List<Territory>), List<Medium>>
+
+spec fn lists(media_by_area: MediaByArea, territory: Territory, medium: Medium) -> Bool {
+  any (_, area), same in media_by_area { area.has(territory) and same.has(medium) }
+}
+
+fn add_medium(edit media_by_area: MediaByArea, medium: Medium, areas: Areas) {
+  claim every key, same in media_by_area {
+    every each in same {
+      (old media_by_area).get(key) is some(before) and before.has(each)
+        or each == medium and areas.get(key.0) == key.1
+    }
+  }
+
+  claim every key, before in old media_by_area {
+    media_by_area.get(key) is some(same) and every each in before { same.has(each) }
+  }
+
+  claim every outlook, area in areas {
+    media_by_area.get((outlook, area)) is some(same) and same.has(medium)
+  }
+
+  for outlook, area in areas {
+    media_by_area.get_or_insert((outlook, area), []).push(medium)
+  }
+}
+
+fn areas_by_outlook(cut: Cut, starts: Day, territories: [Territory], medium: Medium) -> Areas {
+  claim every outlook, area in result {
+    every territory in area {
+      territories.has(territory) and outlook.is_true_of(cut, showing_in(territory, medium, starts))
+    }
+  }
+
+  claim every territory in territories {
+    if is_ever_cleared(cut, showing_in(territory, medium, starts)) {
+      any _, area in result { area.has(territory) }
+    }
+  }
+
+  var areas = Map<Outlook, List<Territory>>()
+  for territory in territories {
+    outlook =
+      outlook_of(cut, Showing { market: Market { territory, medium }, starts }) else continue
+    areas.get_or_insert(outlook, []).push(territory)
+  }
+
+  areas
+}
+
 fn outlook_of(cut: Cut, showing: Showing) -> Outlook? {
+  claim (result is not none) == is_ever_cleared(cut, showing)
+  claim if result is some(outlook) { outlook.is_true_of(cut, showing) }
+
   windows = cut.windows(showing, days.all_time)
+  prove if windows.first() is some(window) { days.covers(windows, window.first) }
+
   if windows.is_empty() { return none }
   Outlook { windows, expiry: expiry.first_to_run_out(cut, showing) }
 }
