@@ -123,7 +123,21 @@ pub data Offer {
   span: Span,
 }
 
+// The offer is one of this license's renewals that hasn't been bought, with its price and its days.
+pub spec fn License.lists(self, offer: Offer, starts: Day) -> Bool {
+  opaque
+
+  offer.license_id == @id and offer.license == @name and any renewal in @renewals {
+    renewal.id == offer.renewal_id
+      and not renewal.is_bought
+      and renewal.price == offer.price
+      and renewal.term.span(@first_use(starts)) == offer.span
+  }
+}
+
 pub fn License.offers(self, showing: Showing) -> List<Offer> {
+  claim every offer in result { @lists(offer, showing.starts) }
+
   if not @reaches(showing.market) { return [] }
   @renewals.filter_map(renewal => {
     if showing.holds(renewal) { return none }

@@ -17,7 +17,20 @@ pub type Quote {
   claim @total == @renewals.sum(offer => offer.price)
 
 pub fn Quote.purchase(self) -> Buying {
+  claim result is :only(ids) and every id: RenewalId {
+    ids.has(id) == any offer in @renewals { offer.renewal_id == id }
+  }
+
   :only(Frozen.of(Set.of(@renewals.map(offer => offer.renewal_id))))
+}
+
+// A license for one of the flight's ingredients lists the offer.
+spec fn is_listed_for(offer: Offer, flight: Flight) -> Bool {
+  opaque
+
+  any ingredient in flight.cut.ingredients {
+    any license in ingredient.licenses { license.lists(offer, flight.span.first) }
+  }
 }
 
 // Returns the cheapest renewals that clear every flight that renewals can clear. Nothing is quoted
@@ -25,6 +38,13 @@ pub fn Quote.purchase(self) -> Buying {
 pub fn quote(planned: [Flight]) -> Quote {
   claim every flight in planned {
     if flight.is_cleared(:everything) { flight.is_cleared(result.purchase()) }
+  }
+
+  // Nobody is quoted a price that isn't listed, or a renewal that they've already bought.
+  claim every offer in result.renewals {
+    any flight in planned {
+      flight.is_cleared(:everything) and is_listed_for(offer, flight)
+    }
   }
 
   proposed = propose(planned.filter(flight => flight.is_cleared(:everything)))
@@ -36,17 +56,37 @@ pub fn quote(planned: [Flight]) -> Quote {
   proposed
 }
 
+spec fn are_listed(on_sale: Map<RenewalId, Offer>, planned: [Flight]) -> Bool {
+  every id, offer in on_sale {
+    offer.renewal_id == id and any flight in planned { is_listed_for(offer, flight) }
+  }
+}
+
 fn propose(renewable: [Flight]) -> Quote {
+  claim every offer in result.renewals {
+    any flight in renewable { is_listed_for(offer, flight) }
+  }
+
   var needs = Set<Need>(), on_sale = Map<RenewalId, Offer>()
   for flight in renewable {
+    invariant are_listed(on_sale, renewable)
+
     showing = flight.showing()
     for ingredient in flight.cut.ingredients {
+      invariant are_listed(on_sale, renewable)
+
       gaps = ingredient.gaps(showing, flight.span)
       if gaps.is_empty() { continue }
 
       offers = ingredient.licenses.flat_map(license => license.offers(showing))
+      prove every offer in offers { is_listed_for(offer, flight) }
+
       for gap in gaps { needs.extend(needs_of(gap, offers)) }
-      for offer in take offers { on_sale[offer.renewal_id] = offer }
+      for offer in take offers {
+        invariant are_listed(on_sale, renewable)
+
+        on_sale[offer.renewal_id] = offer
+      }
     }
   }
 
