@@ -1,5 +1,6 @@
 // The tables.
 import server/db
+import server/db_rules
 import server/idempotency_sql
 
 pub type Migrations {}
@@ -113,5 +114,32 @@ pub Migrations is db.Schema {
         create index flight_by_cut on flight (cut_id, first_day)
         """,
     ),
+
+    // With nothing to license, a scene or a cut would be cleared everywhere and forever. Older
+    // builds' handlers keep these rules too, so it's safe to go back to one.
+    db_rules.always(
+      "timeline_lists_something",
+      "timeline",
+      """
+        exists (select 1 from timeline_asset where timeline_id = timeline.id)
+          or exists (select 1 from timeline_scene where timeline_id = timeline.id)
+        """,
+    ).ignorable(),
+
+    // Scenes that only listed each other would keep the rule above, and still have no ingredient.
+    db_rules.on_insert("new_link_is_not_circular", "timeline_scene", is_not_circular).ignorable(),
+    db_rules.on_update("changed_link_is_not_circular", "timeline_scene", is_not_circular)
+      .ignorable(),
   ]
 }
+
+// It looks outward from the link, so that a cut's links cost nothing: nothing contains a cut. This
+// is part of two steps, so never edit it.
+const is_not_circular: Literal = """
+  not exists (
+    with recursive around (id) as (
+      select new.timeline_id
+      union
+      select link.timeline_id from timeline_scene link join around on link.scene_id = around.id)
+    select 1 from around where around.id = new.scene_id)
+  """
