@@ -8,3 +8,6 @@ limits src/main.stet
   // One file says which rows a statement can reach. Plain SQL can reach any (stet doc POSTGRES).
   only src/access may use server/tables
   nobody may use db.unchecked
+
+  // One file changes what scenes and cuts contain, since it knows what has aired.
+  only src/timelines may use src/access.timeline_assets_to_edit, src/access.timeline_scenes_to_edit

@@ -28,6 +28,8 @@ expect producer_rank == Int(Role.producer)
 
 // For a route that anyone may call, but that lets a producer do more.
 pub fn require_producer(member: Member) {
+  claim succeeds == (member.role >= Int(Role.producer))
+
   if member.role < producer_rank { fail error.forbidden() }
 }
 
@@ -78,15 +80,17 @@ pub fn timelines(_: Member) -> sql.Writable<Timelines, sql.Everyone> { Timelines
 
 pub type TimelineAssets {}
 TimelineAssets is tables.Shared { name = "timeline_asset" }
+pub fn timeline_assets(_: Member) -> sql.Rows<TimelineAssets> { TimelineAssets.rows().read_only() }
 
-pub fn timeline_assets(_: Member) -> sql.Writable<TimelineAssets, sql.Everyone> {
+pub fn timeline_assets_to_edit(_: Member) -> sql.Writable<TimelineAssets, sql.Everyone> {
   TimelineAssets.rows()
 }
 
 pub type TimelineScenes {}
 TimelineScenes is tables.Shared { name = "timeline_scene" }
+pub fn timeline_scenes(_: Member) -> sql.Rows<TimelineScenes> { TimelineScenes.rows().read_only() }
 
-pub fn timeline_scenes(_: Member) -> sql.Writable<TimelineScenes, sql.Everyone> {
+pub fn timeline_scenes_to_edit(_: Member) -> sql.Writable<TimelineScenes, sql.Everyone> {
   TimelineScenes.rows()
 }
 

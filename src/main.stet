@@ -19,7 +19,12 @@ import ./database
 import ./licenses
 import ./renewals
 import ./scenes
+import ./timelines
 import ./windows
+
+// With the limits in package.stet, this leaves no way to change contents but past the test of
+// whether they've aired.
+claim never uses timelines.set_contents except [timelines.add, timelines.replace]
 
 fn add_routes(edit router: http.Router<Text>) {
   accounts.add_routes(edit router)

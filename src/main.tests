@@ -33,6 +33,8 @@ fn set_up_team(name: Str) -> Customer {
   expect dee.delete("/cuts/{draft}").status() == 204
 
   license = studio.add_license(pat, [song], term, ["US", "CA"], ["tv", "online"])
+  corrected = studio.license_body([song], term, ["US", "GB"], ["tv", "cinema"])
+  expect pat.put("/licenses/{license}", corrected).status() == 204
   _ = studio.add_renewal(pat, license, term, "5")
   _ = studio.add_airing(pat, aired, "2027-02-01")
   _ = studio.add_campaign(pat, [studio.flight(aired, "2027-05-01", "2027-05-31")])

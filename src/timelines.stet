@@ -26,6 +26,11 @@ pub data Reason is http.Query { is_correction: Bool = false }
 // Clocks are worked out from what the aired cuts contain, so changing that would reset or start
 // one.
 pub fn replace(edit tx: Tx, member: Member, id: Int, why: Reason, asset_ids: Ids, scene_ids: Ids) {
+  claim before set_contents(_, _, changed, _, _) {
+    last has_aired(id: changed) returned false
+      or why.is_correction and member.role >= Int(access.Role.producer)
+  }
+
   current = error.found(tx.find<Contents>(contents(member), id))
   if Set.of(current.asset_ids) == asset_ids and Set.of(current.scene_ids) == scene_ids { return }
 
@@ -62,14 +67,14 @@ fn set_contents(edit tx: Tx, member: Member, id: Int, asset_ids: Ids, scene_ids:
     fail error.conflict("a scene can't contain itself", code: "circular")
   }
 
-  tx.execute("delete from {access.timeline_assets(member)} where timeline_id = {id}")
-  tx.execute("delete from {access.timeline_scenes(member)} where timeline_id = {id}")
+  tx.execute("delete from {access.timeline_assets_to_edit(member)} where timeline_id = {id}")
+  tx.execute("delete from {access.timeline_scenes_to_edit(member)} where timeline_id = {id}")
   _ = tx.insert_all(
-    access.timeline_assets(member),
+    access.timeline_assets_to_edit(member),
     asset_ids.map(asset_id => AssetLink { timeline_id: id, asset_id }),
   )
   _ = tx.insert_all(
-    access.timeline_scenes(member),
+    access.timeline_scenes_to_edit(member),
     scene_ids.map(scene_id => SceneLink { timeline_id: id, scene_id }),
   )
 }
