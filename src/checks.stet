@@ -85,6 +85,10 @@ fn load_plan(edit tx: Tx, member: Member, id: Int) -> Plan {
 }
 
 fn report(plan: Plan) -> Report {
+  claim result.is_cleared == every flight in plan.flights { flight.is_cleared() }
+  claim result.is_cleared_by_quote
+    == every flight in plan.flights { flight.is_cleared(:everything) }
+
   var reports = List<FlightReport>(), expiries = List<(days.Day, Expiry)>()
   for flight in plan.flights {
     first_expiry = expiry.first_to_run_out(flight.cut, flight.showing())
@@ -106,6 +110,9 @@ fn report(plan: Plan) -> Report {
 }
 
 fn quote(planned: [Flight]) -> Quote {
+  claim result.total == result.renewals.sum(line => line.price)
+  claim result.renewals.all_distinct(line => line.renewal_id)
+
   found = quotes.quote(planned)
   renewals = found.renewals.map(offer => Renewal {
     renewal_id: offer.renewal_id,
@@ -119,6 +126,9 @@ fn quote(planned: [Flight]) -> Quote {
 }
 
 fn flight_report(flight: Flight, first_expiry: Expiry?, cuts: [Frozen<Cut>]) -> FlightReport {
+  claim result.is_cleared == flight.is_cleared()
+  claim result.is_cleared_by_quote == flight.is_cleared(:everything)
+
   is_cleared = flight.is_cleared()
   FlightReport {
     cut_id: flight.cut.id,

@@ -11,6 +11,9 @@ pub data Period { from: Date, to: Date? }
 pub Period is Json { writes_null = true }
 
 pub fn period(span: Span) -> Period {
+  claim result.from.day_number() == span.first
+  claim (result.to?.day_number() else days.last_day) == span.last
+
   Period {
     from: Date.from_day_number(span.first),
     to: if span.last == days.last_day { none } else { Date.from_day_number(span.last) },
