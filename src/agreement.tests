@@ -1,30 +1,24 @@
 // Enters a random studio through the routes, and compares the server's answers with the model's.
 import json
 import keys
-import time { Date }
 import server/scenarios { TestClient }
-import ./model { Flight, Term, World, numbers }
+import ./model { Flight, Term, World, date, numbers }
 import ./studio
 
 with scenarios
 with Keys, KeyChecks = studio.fake_keys()
 
-// Day 0 is early enough for the airings to be in the past.
-fn date(day: Int) -> Text {
-  "{Date.of(2027, 1, 20)?.plus_days(day) else panic("that's a date")}"
-}
-
 fn term_json(term: Term) -> Text {
-  if not term.is_from_first_use {
-    return studio.fixed(date(term.offset), date(term.offset + term.length - 1))
+  match term {
+    :fixed(first, last) => studio.fixed(date(first), date(last))
+    :perpetual(first) => json.object().put("type", "perpetual").put("from", date(first)).finish()
+    :first_use(countdown) => json.object()
+      .put("type", "first_use")
+      .put("unit", countdown.unit.name)
+      .put("length", countdown.length)
+      .put("after", countdown.after)
+      .finish()
   }
-
-  json.object()
-    .put("type", "first_use")
-    .put("unit", "days")
-    .put("length", term.length)
-    .put("after", term.offset)
-    .finish()
 }
 
 // The server's ids, by the model's positions.
@@ -55,8 +49,8 @@ fn enter(pat: TestClient, world: World) -> Ids {
       pat,
       pick(assets, each.assets),
       term_json(each.term),
-      [each.territory],
-      [each.medium],
+      each.territories.map(name => name[..]),
+      each.media.map(name => name[..]),
     )
   })
 
@@ -85,7 +79,7 @@ fn enter(pat: TestClient, world: World) -> Ids {
 }
 
 fn days_in(periods: [json.Node]) -> List<Int> {
-  dates = periods.map(period => (period.at("from").text(), period.at("to").text()))
+  dates = periods.map(period => (period.at("from").text(), period.at("to").opt_text() else "9999"))
   numbers(model.horizon).filter(day => dates.any(((from, to)) => from <= date(day) <= to))
 }
 
@@ -105,7 +99,9 @@ fn compare_flight(world: World, ids: Ids, flight: Flight, report: json.Node) {
   }
 
   if world.can_show(flight, flight.first) {
-    (last, blamed) = world.runs_out(flight)
+    expected = world.runs_out(flight)
+    expect report.at("runs_out").has_value() == (expected is not none)
+    (last, blamed) = expected else return
     named = report.at("runs_out").at("license_ids").items().map(each => each.int())
     expect report.at("runs_out").at("last_day").text() == date(last)
     expect Set.of(named) == Set.of(pick(ids.licenses, blamed.keys()))

@@ -3,8 +3,10 @@ import random
 
 pub data Timeline { assets: List<Int>, scenes: List<Int> }
 pub data Cut { ad: Int, timeline: Timeline }
-pub data Term { is_from_first_use: Bool, offset: Int, length: Int }
-pub data License { assets: List<Int>, territory: Text, medium: Text, term: Term }
+pub type Unit = days | weeks | months
+pub data Countdown { unit: Unit, after: Int, length: Int }
+pub type Term = fixed(Int, Int) | perpetual(Int) | first_use(Countdown)
+pub data License { assets: List<Int>, territories: List<Text>, media: List<Text>, term: Term }
 pub data Renewal { license: Int, term: Term, price: Int, is_bought: Bool }
 pub data Airing { cut: Int, day: Int }
 pub data Flight { cut: Int, territory: Text, medium: Text, first: Int, last: Int }
@@ -21,8 +23,51 @@ pub data World {
 
 pub const asset_count = 4
 
-// Every term has ended by then.
-pub const horizon = 60
+// Every term that has an end has ended before then.
+pub const horizon = 110
+
+// Day 0 is January 20, so that airings are in the past, and some months end in a short February.
+const days_before_day_0 = 19
+const month_lengths = [31, 28, 31, 30, 31, 30]
+
+// Returns the month and the day of the month, both counted from 0.
+fn month_and_day(day: Int) -> (Int, Int) {
+  var month = 0, left = day + days_before_day_0
+  while left >= month_lengths[month] {
+    left -= month_lengths[month]
+    month += 1
+  }
+
+  (month, left)
+}
+
+pub fn date(day: Int) -> Text {
+  (month, of_month) = month_and_day(day)
+  "2027-{(month + 1).zero_pad(2)}-{(of_month + 1).zero_pad(2)}"
+}
+
+fn later(day: Int, count: Int, unit: Unit) -> Int {
+  match unit {
+    :days => day + count
+    :weeks => day + 7 * count
+    :months => {
+      (month, of_month) = month_and_day(day)
+      first_of_month = month_lengths[..month + count].sum() - days_before_day_0
+      first_of_month + min(of_month, month_lengths[month + count] - 1)
+    }
+  }
+}
+
+expect date(11) == "2027-01-31" and date(later(11, 1, :months)) == "2027-02-28"
+
+fn Term.has(self, day: Int, clock: Int) -> Bool {
+  match self {
+    :fixed(first, last) => first <= day <= last
+    :perpetual(first) => first <= day
+    :first_use(Countdown { unit, after, length }) =>
+      later(clock, after, unit) <= day < later(clock, after + length, unit)
+  }
+}
 
 pub fn numbers(count: Size) -> List<Int> { List.filled_by(count, at => Int(at)) }
 
@@ -37,9 +82,8 @@ pub fn World.ingredients(self, cut: Int) -> List<Int> {
 // `bought` has a bit for each renewal that's supposed to be bought as well.
 pub fn World.allows(self, license: Int, flight: Flight, day: Int, bought: Int = 0) -> Bool {
   held = @licenses[license]
-  if held.medium != flight.medium or not ["worldwide", flight.territory[..]].has(held.territory) {
-    return false
-  }
+  is_in_territory = held.territories.has(flight.territory) or held.territories.has("worldwide")
+  if not is_in_territory or not held.media.has(flight.medium) { return false }
 
   uses = @airings + (@flights + [flight]).map(each => Airing { cut: each.cut, day: each.first })
   clock = uses
@@ -55,10 +99,7 @@ pub fn World.allows(self, license: Int, flight: Flight, day: Int, bought: Int = 
     }
   }
 
-  terms.any(term => {
-    begins = term.offset + if term.is_from_first_use { clock } else { 0 }
-    begins <= day < begins + term.length
-  })
+  terms.any(term => term.has(day, clock))
 }
 
 pub fn World.is_licensed(self, asset: Int, flight: Flight, day: Int, bought: Int = 0) -> Bool {
@@ -82,9 +123,9 @@ pub fn World.alternates(self, flight: Flight) -> List<Int> {
 }
 
 // For a flight that can start, returns the last day that it could run, and the licenses to blame.
-pub fn World.runs_out(self, flight: Flight) -> (Int, Set<Int>) {
-  var last = flight.first
-  while @can_show(flight, last + 1) { last += 1 }
+pub fn World.runs_out(self, flight: Flight) -> (Int, Set<Int>)? {
+  last =
+    try numbers(horizon).first_where(day => day >= flight.first and not @can_show(flight, day + 1))
   lacking = @ingredients(flight.cut).filter(asset => not @is_licensed(asset, flight, last + 1))
   blamed = numbers(@licenses.size).filter(at => {
     @licenses[at].assets.any(asset => lacking.has(asset)) and @allows(at, flight, last)
@@ -116,17 +157,45 @@ fn random_timeline(edit rng: random.Rng, scene_count: Size) -> Timeline {
   Timeline { assets: if needs_asset { some_of(edit rng, asset_count, 1) } else { [] }, scenes }
 }
 
-fn random_term(edit rng: random.Rng, earliest: Int) -> Term {
-  Term {
-    is_from_first_use: rng.below(2) == 0,
-    offset: earliest + rng.below(3),
-    length: 6 + rng.below(12),
+// A renewal begins at about the time that a license ends, so some overlap and some leave a gap.
+fn random_term(edit rng: random.Rng, is_renewal: Bool) -> Term {
+  delay = rng.below(3) + if is_renewal { 6 + rng.below(6) } else { 0 }
+  length = 6 + rng.below(12)
+  match rng.below(8) {
+    0 => :perpetual(delay)
+    1 | 2 => :first_use(Countdown {
+      unit: :months,
+      after: if is_renewal { rng.below(2) } else { 0 },
+      length: 1,
+    })
+    3 => :first_use(Countdown { unit: :weeks, after: delay / 6, length: length / 6 })
+    4 => :first_use(Countdown { unit: :days, after: delay, length })
+    else => :fixed(delay, delay + length - 1)
   }
 }
 
 // Most licenses and flights are for the same market, so that they meet.
 fn mostly(edit rng: random.Rng, usual: Str, other: Str) -> Text {
   if rng.below(8) == 0 { other } else { usual }
+}
+
+fn random_license(edit rng: random.Rng) -> License {
+  var territories: List<Text> = [
+    mostly(edit rng, if rng.below(2) == 0 { "US" } else { "worldwide" }, "CA"),
+  ]
+  var media: List<Text> = [mostly(edit rng, "tv", "radio")]
+  if rng.below(2) == 0 { territories.insert(rng.below(2), "FR") }
+  if rng.below(2) == 0 { media.insert(rng.below(2), "cinema") }
+
+  assets = some_of(edit rng, asset_count, 2)
+  License { assets, territories, media, term: random_term(edit rng, is_renewal: false) }
+}
+
+// A few are late enough to meet the end of a month's term.
+fn random_flight(edit rng: random.Rng) -> Flight {
+  (territory, medium) = (mostly(edit rng, "US", "FR"), mostly(edit rng, "tv", "cinema"))
+  first = 2 + rng.below(14) + if rng.below(5) == 0 { 24 } else { 0 }
+  Flight { cut: rng.below(5), territory, medium, first, last: first + rng.below(10) }
 }
 
 pub fn random_world(seed: u64) -> World {
@@ -136,20 +205,13 @@ pub fn random_world(seed: u64) -> World {
     world.cuts.push(Cut { ad: at / 4, timeline: random_timeline(edit rng, 3) })
   }
 
-  for _ in 0..7 {
-    world.licenses.push(License {
-      assets: some_of(edit rng, asset_count, 2),
-      territory: mostly(edit rng, if rng.below(2) == 0 { "US" } else { "worldwide" }, "FR"),
-      medium: mostly(edit rng, "tv", "cinema"),
-      term: random_term(edit rng, 0),
-    })
-  }
+  for _ in 0..7 { world.licenses.push(random_license(edit rng)) }
 
   for _ in 0..6 {
     (license, price, is_bought) = (rng.below(7), rng.below(9), rng.below(6) == 0)
     world.renewals.push(Renewal {
       license,
-      term: random_term(edit rng, 6 + rng.below(6)),
+      term: random_term(edit rng, is_renewal: true),
       price,
       is_bought,
     })
@@ -159,17 +221,7 @@ pub fn random_world(seed: u64) -> World {
     world.airings.push(Airing { cut: rng.below(5), day: rng.below(10) })
   }
 
-  for _ in 0..5 {
-    (territory, medium) = (mostly(edit rng, "US", "FR"), mostly(edit rng, "tv", "cinema"))
-    first = 2 + rng.below(14)
-    world.flights.push(Flight {
-      cut: rng.below(5),
-      territory,
-      medium,
-      first,
-      last: first + rng.below(10),
-    })
-  }
+  for _ in 0..5 { world.flights.push(random_flight(edit rng)) }
 
   world
 }
