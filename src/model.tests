@@ -79,19 +79,42 @@ pub fn World.ingredients(self, cut: Int) -> List<Int> {
   numbers(asset_count).filter(asset => @contains(@cuts[cut].timeline, asset))
 }
 
+fn World.is_under(self, cut: Int, license: Int) -> Bool {
+  @licenses[license].assets.any(asset => @contains(@cuts[cut].timeline, asset))
+}
+
+pub data Start { day: Int, by: Text }
+
+// In a tie, the first that's listed here wins.
+pub fn World.clock(self, license: Int, supposed: [Flight]) -> Start? {
+  uses = @airings.map(each => (each.cut, Start { day: each.day, by: "airing" }))
+    + @flights.map(each => (each.cut, Start { day: each.first, by: "plan" }))
+    + supposed.map(each => (each.cut, Start { day: each.first, by: "supposition" }))
+  starts =
+    uses.filter_map(((cut, start)) => if @is_under(cut, license) { copy start } else { none })
+  starts.sorted_by(start => start.day).first()
+}
+
+// Returns the cut's licenses that have a first-use term or renewal.
+pub fn World.clocked(self, cut: Int) -> List<Int> {
+  numbers(@licenses.size).filter(at => {
+    @is_under(cut, at)
+      and (@licenses[at].term is :first_use(_)
+        or @renewals.any(each => each.license == at and each.term is :first_use(_)))
+  })
+}
+
+pub fn World.clocks_moved_by(self, flight: Flight) -> List<Int> {
+  @clocked(flight.cut).filter(at => @clock(at, [flight])?.day != @clock(at, [])?.day)
+}
+
 // `bought` has a bit for each renewal that's supposed to be bought as well.
 pub fn World.allows(self, license: Int, flight: Flight, day: Int, bought: Int = 0) -> Bool {
   held = @licenses[license]
   is_in_territory = held.territories.has(flight.territory) or held.territories.has("worldwide")
   if not is_in_territory or not held.media.has(flight.medium) { return false }
 
-  uses = @airings + (@flights + [flight]).map(each => Airing { cut: each.cut, day: each.first })
-  clock = uses
-      .filter(each => @ingredients(each.cut).any(asset => held.assets.has(asset)))
-      .map(each => each.day)
-      .min()
-    else return false
-
+  clock = @clock(license, [flight]) else return false
   var terms: List<Term> = [held.term]
   for at, renewal in @renewals {
     if renewal.license == license and (renewal.is_bought or (bought >> at) & 1 == 1) {
@@ -99,7 +122,7 @@ pub fn World.allows(self, license: Int, flight: Flight, day: Int, bought: Int = 
     }
   }
 
-  terms.any(term => term.has(day, clock))
+  terms.any(term => term.has(day, clock.day))
 }
 
 pub fn World.is_licensed(self, asset: Int, flight: Flight, day: Int, bought: Int = 0) -> Bool {
@@ -122,16 +145,40 @@ pub fn World.alternates(self, flight: Flight) -> List<Int> {
     .filter(cut => @cuts[cut].ad == @cuts[flight.cut].ad and @is_cleared(Flight { ..flight, cut }))
 }
 
-// For a flight that can start, returns the last day that it could run, and the licenses to blame.
-pub fn World.runs_out(self, flight: Flight) -> (Int, Set<Int>)? {
-  last =
-    try numbers(horizon).first_where(day => day >= flight.first and not @can_show(flight, day + 1))
-  lacking = @ingredients(flight.cut).filter(asset => not @is_licensed(asset, flight, last + 1))
-  blamed = numbers(@licenses.size).filter(at => {
-    @licenses[at].assets.any(asset => lacking.has(asset)) and @allows(at, flight, last)
-  })
+// Each ending is a license and an asset.
+pub data Expiry { last: Int, endings: List<(Int, Int)> }
 
-  (last, Set.of(blamed))
+fn earliest(expiries: [Expiry]) -> Expiry? {
+  last = try expiries.map(each => each.last).min()
+  Expiry {
+    last,
+    endings: expiries.filter(each => each.last == last).flat_map(each => copy each.endings),
+  }
+}
+
+fn World.asset_runs_out(self, asset: Int, flight: Flight) -> Expiry? {
+  licensed = numbers(horizon + 1).filter(day => @is_licensed(asset, flight, day))
+  var last = try (licensed.last_where(day => day <= flight.first) else licensed.first())
+  while licensed.has(last + 1) { last += 1 }
+  if last == horizon { return none }
+
+  blamed = numbers(@licenses.size)
+    .filter(at => @licenses[at].assets.has(asset) and @allows(at, flight, last))
+  Expiry { last, endings: blamed.map(at => (at, asset)) }
+}
+
+pub fn World.runs_out(self, flight: Flight) -> Expiry? {
+  earliest(@ingredients(flight.cut).filter_map(asset => @asset_runs_out(asset, flight)))
+}
+
+pub fn World.campaign_runs_out(self, flights: [Flight]) -> Expiry? {
+  var harmful = List<Expiry>(), harmless = List<Expiry>()
+  for flight in flights {
+    found = @runs_out(flight) else continue
+    if found.last < flight.last { harmful.push(found) } else { harmless.push(found) }
+  }
+
+  earliest(harmful) else earliest(harmless)
 }
 
 // Tries every set of renewals.
