@@ -1,8 +1,10 @@
-// Enters a random studio through the routes, and compares the server's answers with the model's.
+// Enters and changes a random studio through the routes, and compares the server's answers with the
+// model's.
 import json
 import keys
-import server/scenarios { TestClient }
-import ./model { Expiry, Flight, Term, World, date, numbers }
+import random
+import server/scenarios { Reply, TestClient }
+import ./model { Change, Expiry, Flight, License, Term, World, date, numbers }
 import ./studio
 
 with scenarios
@@ -24,15 +26,31 @@ fn term_json(term: Term) -> Text {
 // The server's ids, by the model's positions.
 data Ids {
   assets: List<Int>,
+  scenes: List<Int>,
   cuts: List<Int>,
   licenses: List<Int>,
   renewals: List<Int>,
-  campaign: Int,
+  airings: List<Int>,
+  campaigns: List<Int>,
 }
 
 fn pick(ids: [Int], positions: [Int]) -> List<Int> { positions.map(at => ids[at]) }
 
-// The last flight is in a campaign of its own, so it only starts clocks.
+fn license_json(asset_ids: [Int], license: License) -> Text {
+  studio.license_body(
+    pick(asset_ids, license.assets),
+    term_json(license.term),
+    license.territories.map(name => name[..]),
+    license.media.map(name => name[..]),
+  )
+}
+
+fn campaign_json(cut_ids: [Int], flights: [Flight]) -> Text {
+  studio.campaign_body(flights.map(each => {
+    studio.flight(cut_ids[each.cut], date(each.first), date(each.last), each.territory, each.medium)
+  }))
+}
+
 fn enter(pat: TestClient, world: World) -> Ids {
   assets = numbers(model.asset_count).map(_ => studio.add_asset(pat, "Asset"))
   var scenes = List<Int>()
@@ -50,16 +68,8 @@ fn enter(pat: TestClient, world: World) -> Ids {
     )
   })
 
-  licenses = world.licenses.map(each => {
-    studio.add_license(
-      pat,
-      pick(assets, each.assets),
-      term_json(each.term),
-      each.territories.map(name => name[..]),
-      each.media.map(name => name[..]),
-    )
-  })
-
+  licenses =
+    world.licenses.map(each => studio.added(pat.post("/licenses", license_json(assets, each))))
   renewals = world.renewals.map(renewal => {
     id = studio.add_renewal(
       pat,
@@ -74,21 +84,57 @@ fn enter(pat: TestClient, world: World) -> Ids {
     id
   })
 
-  for airing in world.airings {
-    _ = studio.add_airing(pat, cuts[airing.cut], date(airing.day))
+  airings = world.airings.map(each => studio.add_airing(pat, cuts[each.cut], date(each.day)))
+  campaigns =
+    world.campaigns.map(each => studio.added(pat.post("/campaigns", campaign_json(cuts, each))))
+  Ids { assets, scenes, cuts, licenses, renewals, airings, campaigns }
+}
+
+// It keeps the ids in step with the change that's about to be made to `world`.
+fn send(pat: TestClient, world: World, edit ids: Ids, change: Change) -> Reply {
+  match change {
+    :edit_scene(new) => {
+      body = studio.contents(
+        pick(ids.assets, new.timeline.assets),
+        pick(ids.scenes, new.timeline.scenes),
+      )
+      pat.put("/scenes/{ids.scenes[new.at]}?is_correction={new.is_correction}", body.finish())
+    }
+    :edit_cut(new) => {
+      body = studio.cut_body(
+        pick(ids.assets, new.timeline.assets),
+        pick(ids.scenes, new.timeline.scenes),
+      )
+      pat.put("/cuts/{ids.cuts[new.at]}?is_correction={new.is_correction}", body)
+    }
+    :correct_license(at, license) =>
+      pat.put("/licenses/{ids.licenses[at]}", license_json(ids.assets, license))
+    :delete_license(at) => {
+      kept = numbers(world.renewals.size).filter(each => world.renewals[each].license != at)
+      ids.renewals = pick(ids.renewals, kept)
+      pat.delete("/licenses/{ids.licenses.remove(at)}")
+    }
+    :buy_renewal(at) => pat.post("/renewals/{ids.renewals[at]}/purchase", "")
+    :delete_renewal(at) => pat.delete("/renewals/{ids.renewals.remove(at)}")
+    :add_airing(airing) => {
+      reply = pat.post("/airings", studio.airing_body(ids.cuts[airing.cut], date(airing.day)))
+      ids.airings.push(studio.added(reply))
+      reply
+    }
+    :delete_airing(at) => pat.delete("/airings/{ids.airings.remove(at)}")
+    :replace_campaign(at, flights) =>
+      pat.put("/campaigns/{ids.campaigns[at]}", campaign_json(ids.cuts, flights))
+    :delete_campaign(at) => pat.delete("/campaigns/{ids.campaigns.remove(at)}")
   }
+}
 
-  flights = world.flights.map(each => {
-    studio.flight(cuts[each.cut], date(each.first), date(each.last), each.territory, each.medium)
-  })
-
-  _ = studio.add_campaign(pat, flights.last_items(1))
-  Ids {
-    assets,
-    cuts,
-    licenses,
-    renewals,
-    campaign: studio.add_campaign(pat, flights[..flights.size - 1]),
+fn change_both(pat: TestClient, edit world: World, edit ids: Ids, change: Change) {
+  reply = send(pat, world, edit ids, change)
+  if world.refusal(change) is some(code) {
+    expect reply.status() == 409 and reply.text_at("code") == code
+  } else {
+    expect reply.status() == if change is :add_airing(_) { 201 } else { 204 }
+    world.apply(change)
   }
 }
 
@@ -224,17 +270,50 @@ fn compare_market(world: World, ids: Ids, flight: Flight, usable: json.Node) {
   }
 }
 
+fn check_first_campaign(pat: TestClient, ids: Ids) -> json.Doc {
+  json.parse(pat.get("/campaigns/{ids.campaigns[0]}/check").body)
+}
+
+fn compare(pat: TestClient, world: World, ids: Ids, cut: Int) {
+  compare_campaign(world, ids, world.campaigns[0], check_first_campaign(pat, ids).root())
+
+  // This one hasn't been planned, so it may start a clock sooner.
+  compare_windows(pat, world, ids, Flight { ..world.campaigns[0][0], cut, first: 4 })
+}
+
+fn expect_quote_to_clear(pat: TestClient, ids: Ids) {
+  before = check_first_campaign(pat, ids)
+  for line in before.at("quote").at("renewals").items() {
+    expect pat.post("/renewals/{line.at("renewal_id").int()}/purchase", "").status() == 204
+  }
+
+  after = check_first_campaign(pat, ids)
+  expect after.at("quote").at("renewals").json() == "[]"
+  expect after.at("flights").items().map(each => each.at("is_cleared").bool())
+    == before.at("flights").items().map(each => each.at("is_cleared_by_quote").bool())
+}
+
 test "the server agrees with a model that goes one day at a time" (seed: u64) {
   set_time_limit(5m)
-  world = model.random_world(seed)
+  var rng = random.new(seed)
+  var world = model.random_world(edit rng)
   studio.with_server(() => {
     pat = studio.add_member("pat", "producer")
-    ids = enter(pat, world)
-    checked = world.flights[..world.flights.size - 1]
-    report = json.parse(pat.get("/campaigns/{ids.campaign}/check").body)
-    compare_campaign(world, ids, checked, report.root())
+    var ids = enter(pat, world)
+    compare(pat, world, ids, cut: 4)
 
-    // This one hasn't been planned, so it may start a clock sooner.
-    compare_windows(pat, world, ids, Flight { ..checked[0], cut: 4, first: 4 })
+    // Every run has each kind of change, so that a quick one does too.
+    var kinds = numbers(model.kinds_of_change)
+    rng.shuffle(edit kinds)
+    for batch in kinds.chunks(5) {
+      for kind in batch {
+        change = world.random_change(edit rng, kind) else continue
+        change_both(pat, edit world, edit ids, change)
+      }
+
+      compare(pat, world, ids, rng.below(world.cuts.size))
+    }
+
+    expect_quote_to_clear(pat, ids)
   })
 }

@@ -18,7 +18,7 @@ pub data World {
   licenses: List<License> = [],
   renewals: List<Renewal> = [],
   airings: List<Airing> = [],
-  flights: List<Flight> = [],
+  campaigns: List<List<Flight>> = [],
 }
 
 pub const asset_count = 4
@@ -87,8 +87,9 @@ pub data Start { day: Int, by: Text }
 
 // In a tie, the first that's listed here wins.
 pub fn World.clock(self, license: Int, supposed: [Flight]) -> Start? {
+  planned = @campaigns.flat_map(flights => copy flights)
   uses = @airings.map(each => (each.cut, Start { day: each.day, by: "airing" }))
-    + @flights.map(each => (each.cut, Start { day: each.first, by: "plan" }))
+    + planned.map(each => (each.cut, Start { day: each.first, by: "plan" }))
     + supposed.map(each => (each.cut, Start { day: each.first, by: "supposition" }))
   starts =
     uses.filter_map(((cut, start)) => if @is_under(cut, license) { copy start } else { none })
@@ -181,16 +182,84 @@ pub fn World.campaign_runs_out(self, flights: [Flight]) -> Expiry? {
   earliest(harmful) else earliest(harmless)
 }
 
+fn World.cost(self, bought: Int) -> Int {
+  numbers(@renewals.size).sum(at => ((bought >> at) & 1) * @renewals[at].price)
+}
+
 // Tries every set of renewals.
 pub fn World.least_cost(self, flights: [Flight]) -> Int {
   subsets = 1 << @renewals.size
   renewable = flights.filter(flight => @is_cleared(flight, subsets - 1))
-  enough = numbers(subsets).filter(bought => renewable.all(flight => @is_cleared(flight, bought)))
-  costs = enough.map(
-    bought => numbers(@renewals.size).sum(at => ((bought >> at) & 1) * @renewals[at].price)
-  )
-  costs.min() else panic("buying everything is enough")
+  cheapest_first = numbers(subsets).sorted_by(bought => @cost(bought))
+  enough =
+    cheapest_first.first_where(bought => renewable.all(flight => @is_cleared(flight, bought)))
+  @cost(enough else panic("buying everything is enough"))
 }
+
+// ## Changes
+
+pub data Edit { at: Int, timeline: Timeline, is_correction: Bool }
+
+pub type Change =
+  | edit_scene(Edit)
+  | edit_cut(Edit)
+  | correct_license(Int, License)
+  | delete_license(Int)
+  | buy_renewal(Int)
+  | delete_renewal(Int)
+  | add_airing(Airing)
+  | delete_airing(Int)
+  | replace_campaign(Int, List<Flight>)
+  | delete_campaign(Int)
+
+fn World.reuses(self, timeline: Timeline, scene: Int) -> Bool {
+  timeline.scenes.any(inner => inner == scene or @reuses(@scenes[inner], scene))
+}
+
+fn Edit.would_rewrite(self, aired: Timeline) -> Bool {
+  not @is_correction
+    and (Set.of(@timeline.assets) != Set.of(aired.assets)
+      or Set.of(@timeline.scenes) != Set.of(aired.scenes))
+}
+
+// Returns the code with which a producer's change is refused, if it is.
+pub fn World.refusal(self, change: Change) -> Text? {
+  match change {
+    :edit_scene(new) => {
+      has_aired = @airings.any(airing => @reuses(@cuts[airing.cut].timeline, new.at))
+      if has_aired and new.would_rewrite(@scenes[new.at]) { return "has_aired" }
+      if @reuses(new.timeline, new.at) { "circular" } else { none }
+    }
+    :edit_cut(new) => {
+      has_aired = @airings.any(airing => airing.cut == new.at)
+      if has_aired and new.would_rewrite(@cuts[new.at].timeline) { "has_aired" } else { none }
+    }
+    else => none
+  }
+}
+
+pub fn World.apply(edit self, change: Change) {
+  match change {
+    :edit_scene(new) => @scenes[new.at] = new.timeline
+    :edit_cut(new) => @cuts[new.at].timeline = new.timeline
+    :correct_license(at, license) => @licenses[at] = license
+    :delete_license(at) => {
+      @licenses.remove(at)
+      @renewals.retain(renewal => renewal.license != at)
+      for edit renewal in @renewals {
+        if renewal.license > at { renewal.license -= 1 }
+      }
+    }
+    :buy_renewal(at) => @renewals[at].is_bought = true
+    :delete_renewal(at) => @renewals.remove(at)
+    :add_airing(airing) => @airings.push(airing)
+    :delete_airing(at) => @airings.remove(at)
+    :replace_campaign(at, flights) => @campaigns[at] = flights
+    :delete_campaign(at) => @campaigns.remove(at)
+  }
+}
+
+// ## Random studios
 
 fn some_of(edit rng: random.Rng, count: Size, most: Int) -> List<Int> {
   var all = numbers(count)
@@ -245,8 +314,16 @@ fn random_flight(edit rng: random.Rng) -> Flight {
   Flight { cut: rng.below(5), territory, medium, first, last: first + rng.below(10) }
 }
 
-pub fn random_world(seed: u64) -> World {
-  var rng = random.new(seed), world = World {}
+fn random_airing(edit rng: random.Rng) -> Airing {
+  Airing { cut: rng.below(5), day: rng.below(10) }
+}
+
+fn random_edit(edit rng: random.Rng, at: Int, scene_count: Size) -> Edit {
+  Edit { at, timeline: random_timeline(edit rng, scene_count), is_correction: rng.below(2) == 0 }
+}
+
+pub fn random_world(edit rng: random.Rng) -> World {
+  var world = World {}
   for count in 0..3 { world.scenes.push(random_timeline(edit rng, count)) }
   for at in 0..5 {
     world.cuts.push(Cut { ad: at / 4, timeline: random_timeline(edit rng, 3) })
@@ -264,11 +341,35 @@ pub fn random_world(seed: u64) -> World {
     })
   }
 
-  for _ in 0..rng.below(3) {
-    world.airings.push(Airing { cut: rng.below(5), day: rng.below(10) })
+  for _ in 0..rng.below(3) { world.airings.push(random_airing(edit rng)) }
+  for count in [4, 1] {
+    world.campaigns.push(List.filled_by(count, _ => random_flight(edit rng)))
   }
 
-  for _ in 0..5 { world.flights.push(random_flight(edit rng)) }
-
   world
+}
+
+pub const kinds_of_change = 10
+
+// It's none if there's nothing to make that kind of change to.
+pub fn World.random_change(self, edit rng: random.Rng, kind: Int) -> Change? {
+  match kind {
+    0 => {
+      // It may list the scene itself, or a later one that contains it.
+      at = rng.below(3)
+      :edit_scene(random_edit(edit rng, at, if rng.below(3) == 0 { 3 } else { at }))
+    }
+    1 => :edit_cut(random_edit(edit rng, rng.below(5), 3))
+    2 => :correct_license(try rng.choice(numbers(@licenses.size)), random_license(edit rng))
+    3 => :delete_license(try rng.choice(numbers(@licenses.size)))
+    4 => :buy_renewal(try rng.choice(numbers(@renewals.size)))
+    5 => :delete_renewal(try rng.choice(numbers(@renewals.size)))
+    6 => :add_airing(random_airing(edit rng))
+    7 => :delete_airing(try rng.choice(numbers(@airings.size)))
+    8 => {
+      flights = List.filled_by(1 + rng.below(4), _ => random_flight(edit rng))
+      :replace_campaign(try rng.choice(numbers(@campaigns.size)), flights)
+    }
+    else => :delete_campaign(try rng.choice(numbers(@campaigns.size)))
+  }
 }
