@@ -45,6 +45,8 @@
   flights, and has `is_cheapest: false`.
 - Each alternate is judged alone. Its `starts_clocks` lists the licenses whose clocks it would start
   or bring forward, which may cut other flights short, so check again after swapping it in.
+- An airing's or a flight's dates are in the years 1 to 9999. A period that reaches 9999-12-31 is
+  reported as having no end.
 - Scenes and cuts share one sequence of ids.
 - A name has at most 200 characters, a list of ids 500, and a campaign 1,000 flights. A price is from
   0 to 1,000,000,000, with two decimal places. A cut lasts at most a day, and a first-use term's

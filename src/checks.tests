@@ -119,3 +119,31 @@ test "a shared renewal is quoted once, and buying it clears the flights that it 
     }
   })
 }
+
+test "a campaign and an airing may be at the very ends of the calendar" {
+  with_server(() => {
+    pat = add_member("pat", "producer")
+    song = add_asset(pat, "Song")
+    cut = add_cut(pat, add_ad(pat), [song])
+    license = add_license(pat, [song], months_from_first_use(100_000))
+    _ = studio.add_renewal(
+      pat,
+      license,
+      months_from_first_use(100_000, after: 100_000),
+      "1000000000",
+    )
+    campaign = add_campaign(pat, [flight(cut, "0001-01-02", "9999-12-31")])
+    _ = studio.add_airing(pat, cut, "0001-01-01")
+
+    report = pat.get("/campaigns/{campaign}/check")
+    expect report.text_at("clocks.0.day") == "0001-01-01"
+    expect report.json_at("flights.0.cleared") == `[{"from":"0001-01-02","to":"8334-04-30"}]`
+    expect report.json_at("quote.renewals.0.days") == `{"from":"8334-05-01","to":null}`
+    expect report.json_at("quote.total") == "1000000000.00"
+
+    // Postgres has no year 0.
+    too_early = studio.campaign_body([flight(cut, "0000-02-29", "9999-12-31")])
+    expect pat.post("/campaigns", too_early).status() == 400
+    expect pat.post("/airings", studio.airing_body(cut, "0000-01-01")).status() == 400
+  })
+}
