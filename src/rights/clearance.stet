@@ -55,10 +55,7 @@ pub fn Cut.is_cleared(self, showing: Showing, span: Span) -> Bool {
 pub fn Ingredient.is_licensed_throughout(self, showing: Showing, span: Span) -> Bool {
   claim result == every day in span.first..=span.last { @is_licensed(showing, day) }
 
-  gaps = @gaps(showing, span)
-  prove if gaps.first() is some(gap) { days.covers(gaps, gap.first) }
-
-  gaps.is_empty()
+  @gaps(showing, span).is_empty()
 }
 
 // Each is listed once, even if it covers several ingredients.

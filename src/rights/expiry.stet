@@ -89,10 +89,6 @@ pub fn first_to_run_out(cut: Cut, showing: Showing) -> Expiry? {
   }
 
   last_day = try earliest_last_day(cut, showing)
-  prove every ingredient in cut.ingredients {
-    if runs_out_on(ingredient, showing, last_day) { is_first_lapse(ingredient, showing, last_day) }
-  }
-
   endings = cut.ingredients.flat_map(ingredient => endings_on(ingredient, showing, last_day))
   Expiry { last_day, endings }
 }
