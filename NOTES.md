@@ -20,14 +20,15 @@
 2. A first-use clock starts with the earliest airing of any cut that uses the license, whatever
    order the airings were entered in.
 3. The license that's named as running out first is the one that really stops the cut.
-4. A renewal is counted once in a cost, however many flights, cuts or ingredients need it.
+4. A renewal is counted once in a cost, however many flights, cuts or ingredients need it. I'm only
+   quoted a renewal that's listed and that I haven't bought, and at its listed price.
 5. If I buy the renewals that I'm quoted, the flights that they were quoted for are cleared.
 6. An alternate cut that I'm offered is cleared for the whole flight.
 7. Only a producer changes licenses, renewals, airings or campaigns, or what an aired cut contains.
+8. A scene or a cut has to list something, and a scene can't contain itself.
 
 ## Other rules
 - An asset with no license is never cleared. Give the studio's own work a perpetual, worldwide one.
-- A scene or a cut has to list something, and a scene can't contain itself.
 - Changing a scene changes every cut that uses it. Once a cut has a recorded airing, changing its
   contents, or those of a scene in it, gets 409 `has_aired`. A producer may pass
   `?is_correction=true` to say that the new list is what aired, and clocks then follow that list.

@@ -87,25 +87,48 @@ today unless you say, and so starts any clock that hasn't started by then.
 - `clocks` is as above, and `assets` and `licenses` give the names for the flights' ids.
 
 ## What's proved, checked and tested
-The proofs are about the calculations in src/rights/, given a cut's ingredients, its licenses and the
-days that their terms cover. **Proved:**
+The proofs about rights start from a cut's ingredients and licenses, as they were read from the
+database. They cover the calls that return, and not those that panic or hit a limit. **Proved:**
 
-- A cut's windows are exactly the days on which every ingredient is licensed for that territory and
-  medium. A flight is cleared exactly when all of its days are such days.
+- A term covers exactly the days that it should, whether it's fixed, perpetual, or so many days,
+  weeks or months from first use.
 - A clock starts on the earliest of the first airing that was found, the first plan that was found
-  and the day that's asked about.
+  and the day that's asked about, and is put down to the right one of those.
+- A cut's windows are exactly the days on which every ingredient is licensed for that territory and
+  medium. Where markets are grouped, a group's windows and what runs out hold for each market in it,
+  and no market that was asked about and has a window is left out.
+- A flight is cleared exactly when all of its days are such days, and a campaign when all of its
+  flights are. A flight's gaps are exactly each ingredient's unlicensed days, and a gap is renewable
+  exactly when buying every renewal would fill it.
 - A cut that can start stays cleared through the day that's given as its last, and isn't cleared on
-  the next. Each license that's named for a cut allows an ingredient that day, which nothing allows
-  the next.
-- No renewal is in a quote twice, and its total is the sum of its lines.
+  the next. Whether or not it can start, no ingredient runs out before that day. The licenses that
+  are named are exactly those that allow an ingredient which runs out then, and there's at least one.
+- Of its flights' expiries, a campaign's is the earliest that cuts a flight short, or else the
+  earliest of all, and it names every license in a tie.
+- Each line of a quote is a listed, unbought renewal at its listed price, of a license for a flight
+  that renewals can clear. No renewal is in a quote twice, and its total is the sum of its lines.
 - An alternate is another cut of the same ad that's cleared for the whole flight, and no such cut
   among those that were found is left out.
+- What a scene or a cut contains is only replaced if no airing of it was found, or by a producer's
+  correction. The compiler checks that only src/timelines.stet writes contents.
 
 **Checked on every call:** buying a quote's renewals clears every flight that renewals can clear.
 
-**Only tested:** finding the ingredients of nested scenes, and the earliest airings and plans (both
-in SQL); counting a first-use term's days, weeks and months; that a quote is the cheapest, at the
-listed prices; that every license that ties for first is named, and which is a whole campaign's
-first; grouping markets and writing replies; and who may change what. One test enters random studios
-through the routes, and compares the answers with a model that goes one day at a time.
+**Checked by the database at every commit,** whichever program writes: no scene or cut is empty, and
+no scene contains itself.
+
+**Only tested:**
+
+- All the SQL, which includes finding the ingredients of nested scenes, the earliest airings and
+  plans, and whether something has aired.
+- Passing each calculation the right market, day and flights, and writing its answer in the reply.
+  Of a reply, only whether flights and campaigns are cleared, a period's dates, and that a quote
+  adds up with no line twice are proved.
+- That a quote is the cheapest, which licenses `clocks` and `starts_clocks` list, and that a market
+  is in just one group.
+- Signing in, and who may call each route.
+
+One test enters a random studio through the routes, with every kind of term. It edits scenes, cuts,
+licenses and campaigns, buys renewals, adds airings and deletes things, and compares the windows and
+checks with a model that goes one day at a time. Last, it buys what it's quoted.
 test/largest.py checks 1,000 flights of a cut with 500 ingredients, which takes about four seconds.
