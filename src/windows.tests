@@ -70,3 +70,25 @@ test "a first-use clock starts with the earliest airing of any cut that uses the
     expect pat.get(path).text_at("clocks.0.day") == "2027-02-20"
   })
 }
+
+test "a license that ends before a cut's first window isn't the one that runs out" {
+  with_server(() => {
+    pat = add_member("pat", "producer")
+    (song, voice) = (add_asset(pat, "Song"), add_asset(pat, "Voice", "voice"))
+    cut = add_cut(pat, add_ad(pat), [song, voice])
+    _ = add_license(pat, [song], fixed("2027-01-01", "2027-03-31"))
+    _ = add_license(pat, [song], fixed("2027-06-01", "2027-12-31"))
+    recording = add_license(pat, [voice], fixed("2027-07-01", "2027-09-30"))
+
+    for on in ["2026-12-01", "2027-03-01", "2027-05-01", "2027-06-15", "2027-08-01"] {
+      answer = pat.get("/cuts/{cut}/windows?on={on}")
+      expect answer.json_at("usable.0.windows") == `[{"from":"2027-07-01","to":"2027-09-30"}]`
+      expect answer.text_at("usable.0.runs_out.last_day") == "2027-09-30"
+      expect answer.int_at("usable.0.runs_out.licenses.0.license_id") == recording
+
+      campaign = studio.add_campaign(pat, [studio.flight(cut, on, "2027-12-31")])
+      expect pat.get("/campaigns/{campaign}/check").json_at("runs_out")
+        == answer.json_at("usable.0.runs_out")
+    }
+  })
+}
