@@ -18,6 +18,12 @@ pub spec fn runs_out_on(ingredient: Ingredient, showing: Showing, day: Int) -> B
     and every later in (day + 1)..=showing.starts { not ingredient.is_licensed(showing, later) }
 }
 
+// The cut is cleared on some day, but only after this one.
+spec fn opens_after(cut: Cut, showing: Showing, day: Int) -> Bool {
+  (any later: Day { cut.is_cleared_on(showing, later) })
+    and every earlier in days.first_day..=day { not cut.is_cleared_on(showing, earlier) }
+}
+
 fn last_day_of(ingredient: Ingredient, showing: Showing) -> Day? {
   claim if result is some(last) { runs_out_on(ingredient, showing, last) }
   claim if ingredient.is_licensed(showing, showing.starts) {
@@ -64,6 +70,9 @@ pub fn first_to_run_out(cut: Cut, showing: Showing) -> Expiry? {
   }
 
   claim if result is some(expiry) { not cut.is_cleared_on(showing, expiry.last_day + 1) }
+
+  // Nobody is told that a cut runs out before its first window has begun.
+  claim if result is some(expiry) { not opens_after(cut, showing, expiry.last_day) }
 
   claim if result is some(expiry) {
     every ending in expiry.endings {
