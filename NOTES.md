@@ -38,7 +38,8 @@
 - A term of months ends the day before the same date comes round. If that month is too short, its
   last day stands in, so a month from January 31 ends on February 27 in a common year.
 - A license only "runs out" if no other takes over the next day. One that ran out before the day in
-  question is still named, unless the ingredient has been licensed again since.
+  question is still named, unless the ingredient has been licensed again since. One that ends before
+  the cut's first window in that market is never named, though a flight's `gaps` still show it.
 - A campaign's `runs_out` is the earliest that cuts a flight short. If none does, it's the earliest
   of all. A flight with an ingredient that was never licensed has a gap, but no license to blame.
 - Nothing is quoted for a flight that would still have a gap with every renewal bought.

@@ -101,8 +101,9 @@ database. They cover the calls that return, and not those that panic or hit a li
   flights are. A flight's gaps are exactly each ingredient's unlicensed days, and a gap is renewable
   exactly when buying every renewal would fill it.
 - A cut that can start stays cleared through the day that's given as its last, and isn't cleared on
-  the next. Whether or not it can start, no ingredient runs out before that day. The licenses that
-  are named are exactly those that allow an ingredient which runs out then, and there's at least one.
+  the next. Whether or not it can start, that day is never before its first window, and no
+  ingredient runs out between that window's start and that day. The licenses that are named are
+  exactly those that allow an ingredient which runs out then, and there's at least one.
 - Of its flights' expiries, a campaign's is the earliest that cuts a flight short, or else the
   earliest of all, and it names every license in a tie.
 - Each line of a quote is a listed, unbought renewal at its listed price, of a license for a flight

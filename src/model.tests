@@ -157,8 +157,8 @@ fn earliest(expiries: [Expiry]) -> Expiry? {
   }
 }
 
-fn World.asset_runs_out(self, asset: Int, flight: Flight) -> Expiry? {
-  licensed = numbers(horizon + 1).filter(day => @is_licensed(asset, flight, day))
+fn World.asset_runs_out(self, asset: Int, flight: Flight, since: Int) -> Expiry? {
+  licensed = numbers(horizon + 1).filter(day => day >= since and @is_licensed(asset, flight, day))
   var last = try (licensed.last_where(day => day <= flight.first) else licensed.first())
   while licensed.has(last + 1) { last += 1 }
   if last == horizon { return none }
@@ -169,7 +169,10 @@ fn World.asset_runs_out(self, asset: Int, flight: Flight) -> Expiry? {
 }
 
 pub fn World.runs_out(self, flight: Flight) -> Expiry? {
-  earliest(@ingredients(flight.cut).filter_map(asset => @asset_runs_out(asset, flight)))
+  first_usable = numbers(horizon).first_where(day => @can_show(flight, day)) else 0
+  earliest(
+    @ingredients(flight.cut).filter_map(asset => @asset_runs_out(asset, flight, first_usable))
+  )
 }
 
 pub fn World.campaign_runs_out(self, flights: [Flight]) -> Expiry? {

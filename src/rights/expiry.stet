@@ -24,40 +24,55 @@ spec fn opens_after(cut: Cut, showing: Showing, day: Int) -> Bool {
     and every earlier in days.first_day..=day { not cut.is_cleared_on(showing, earlier) }
 }
 
-fn last_day_of(ingredient: Ingredient, showing: Showing) -> Day? {
-  claim if result is some(last) { runs_out_on(ingredient, showing, last) }
-  claim if ingredient.is_licensed(showing, showing.starts) {
+// Returns the first day of the cut's first window, or of the calendar if it has no window.
+fn opening_day(cut: Cut, showing: Showing) -> Day {
+  claim every day: Day { opens_after(cut, showing, day) == (day < result) }
+
+  windows = cut.windows(showing, days.all_time)
+  window = windows.first() else return days.first_day
+  prove days.covers(windows, window.first)
+
+  window.first
+}
+
+fn last_day_of(ingredient: Ingredient, showing: Showing, opens: Day) -> Day? {
+  claim if result is some(last) { opens <= last and runs_out_on(ingredient, showing, last) }
+  claim if opens <= showing.starts and ingredient.is_licensed(showing, showing.starts) {
     every day in showing.starts..=(result else days.last_day) {
       ingredient.is_licensed(showing, day)
     }
   }
 
   claim every day: Day {
-    if runs_out_on(ingredient, showing, day) { result is some(last) and last <= day }
+    if opens <= day and runs_out_on(ingredient, showing, day) {
+      result is some(last) and last <= day
+    }
   }
 
   gaps = ingredient.gaps(showing, days.all_time)
-  gap = try gaps.first_where(each => each.first > days.first_day and each.last >= showing.starts)
+  gap = try gaps.first_where(each => each.first > opens and each.last >= showing.starts)
   gap.first - 1
 }
 
-// Returns the earliest day on which any of the cut's ingredients runs out.
-fn earliest_last_day(cut: Cut, showing: Showing) -> Day? {
+// Returns the earliest day, from `opens` on, on which any of the cut's ingredients runs out.
+fn earliest_last_day(cut: Cut, showing: Showing, opens: Day) -> Day? {
   claim if result is some(last) {
-    any ingredient in cut.ingredients { runs_out_on(ingredient, showing, last) }
+    opens <= last and any ingredient in cut.ingredients { runs_out_on(ingredient, showing, last) }
   }
 
   claim every ingredient in cut.ingredients {
     every day: Day {
-      if runs_out_on(ingredient, showing, day) { result is some(last) and last <= day }
+      if opens <= day and runs_out_on(ingredient, showing, day) {
+        result is some(last) and last <= day
+      }
     }
   }
 
-  claim if cut.is_cleared_on(showing, showing.starts) {
+  claim if opens <= showing.starts and cut.is_cleared_on(showing, showing.starts) {
     every day in showing.starts..=(result else days.last_day) { cut.is_cleared_on(showing, day) }
   }
 
-  cut.ingredients.filter_map(ingredient => last_day_of(ingredient, showing)).min()
+  cut.ingredients.filter_map(ingredient => last_day_of(ingredient, showing, opens)).min()
 }
 
 // It's none if nothing runs out, which is also so of an ingredient that was never licensed.
@@ -80,10 +95,12 @@ pub fn first_to_run_out(cut: Cut, showing: Showing) -> Expiry? {
     }
   }
 
-  // Nothing runs out sooner, even if the cut can't start.
+  // From then on, nothing runs out sooner, even if the cut can't start.
   claim every ingredient in cut.ingredients {
     every day: Day {
-      if runs_out_on(ingredient, showing, day) { result is some(expiry) and expiry.last_day <= day }
+      if runs_out_on(ingredient, showing, day) and not opens_after(cut, showing, day) {
+        result is some(expiry) and expiry.last_day <= day
+      }
     }
   }
 
@@ -97,8 +114,9 @@ pub fn first_to_run_out(cut: Cut, showing: Showing) -> Expiry? {
     }
   }
 
-  last_day = try earliest_last_day(cut, showing)
-  endings = cut.ingredients.flat_map(ingredient => endings_on(ingredient, showing, last_day))
+  opens = opening_day(cut, showing)
+  last_day = try earliest_last_day(cut, showing, opens)
+  endings = cut.ingredients.flat_map(ingredient => endings_on(ingredient, showing, opens, last_day))
   Expiry { last_day, endings }
 }
 
@@ -120,20 +138,20 @@ spec fn names_all(endings: [Ending], ingredient: Ingredient, showing: Showing, d
   }
 }
 
-spec fn is_first_lapse(ingredient: Ingredient, showing: Showing, day: Int) -> Bool {
-  runs_out_on(ingredient, showing, day) and every other: Day {
-    if runs_out_on(ingredient, showing, other) { day <= other }
+spec fn is_first_lapse(ingredient: Ingredient, showing: Showing, opens: Day, day: Int) -> Bool {
+  opens <= day and runs_out_on(ingredient, showing, day) and every other: Day {
+    if opens <= other and runs_out_on(ingredient, showing, other) { day <= other }
   }
 }
 
-fn endings_on(ingredient: Ingredient, showing: Showing, day: Day) -> List<Ending> {
+fn endings_on(ingredient: Ingredient, showing: Showing, opens: Day, day: Day) -> List<Ending> {
   claim every ending in result { ends_on(ending, ingredient, showing, day) }
-  claim if is_first_lapse(ingredient, showing, day) {
+  claim if is_first_lapse(ingredient, showing, opens, day) {
     not result.is_empty() and names_all(result, ingredient, showing, day)
   }
 
   var endings = List<Ending>()
-  if last_day_of(ingredient, showing) != day { return endings }
+  if last_day_of(ingredient, showing, opens) != day { return endings }
 
   for license in ingredient.licenses {
     spans = license.spans(showing)

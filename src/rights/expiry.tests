@@ -32,6 +32,13 @@ test "a license that has already run out is named, until the ingredient is licen
   expect named([copy music], 0) == (10, [1])
 }
 
+test "a lapse before the first window doesn't count, unless there's no window at all" {
+  music = [license(1, fixed(1, 10)), license(2, fixed(20, 30))]
+  expect named([copy music, [license(3, fixed(11, 25))]], each(0..30)) == (25, [3])
+  expect named([copy music, [license(3, fixed(10, 25))]], 5) == (10, [1])
+  expect named([copy music, [license(3, fixed(40, 50))]], 5) == (10, [1])
+}
+
 test "nothing runs out if it's perpetual, or was never licensed" {
   expect named([[license(1, :perpetual(Start { from: Date.from_day_number(1) }))], []], 5) is none
 }
