@@ -60,3 +60,10 @@ test "a search that gives up says so, and still meets every need" {
   choice = choose(needs, priced(prices), effort: 10_000)
   expect meets(choice, needs) and not choice.is_cheapest
 }
+
+test "a search that gives up doesn't pay for a month as well as the season that includes it" {
+  // April is the best value, so it's picked first. The season is then the cheapest way to get May.
+  (april, may, season) = (0, 1, 2)
+  needs: List<Need> = [[april, season], [may, season]]
+  expect choose(needs, priced([80, 250, 200]), effort: 0).options == Set.of([season])
+}
