@@ -67,3 +67,17 @@ test "a search that gives up doesn't pay for a month as well as the season that 
   needs: List<Need> = [[april, season], [may, season]]
   expect choose(needs, priced([80, 250, 200]), effort: 0).options == Set.of([season])
 }
+
+test "however soon the search gives up, no option could be left out" (seed: u64) {
+  var rng = random.new(seed)
+  prices = List.filled_by(12, _ => Int(rng.below(12)))
+  needs = random_needs(edit rng, rng.below(24), 12, 5)
+  for effort in [0, 100, 1000, usual_effort] {
+    choice = choose(needs, priced(prices), effort)
+    expect meets(choice, needs)
+    for option in choice.options {
+      others = choice.options.difference(Set.of([option]))
+      expect not meets(Choice { ..choice, options: others }, needs)
+    }
+  }
+}
