@@ -44,7 +44,7 @@
   of all. A flight with an ingredient that was never licensed has a gap, but no license to blame.
 - Nothing is quoted for a flight that would still have a gap with every renewal bought.
 - If very many renewals overlap, the search for the cheapest may give up. The quote still clears its
-  flights, and has `is_cheapest: false`.
+  flights, with no line that could be left out, and has `is_cheapest: false`.
 - Each alternate is judged alone. Its `starts_clocks` lists the licenses whose clocks it would start
   or bring forward, which may cut other flights short, so check again after swapping it in.
 - An airing's or a flight's dates are in the years 1 to 9999. A period that reaches 9999-12-31 is

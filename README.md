@@ -125,8 +125,8 @@ no scene contains itself.
 - Passing each calculation the right market, day and flights, and writing its answer in the reply.
   Of a reply, only whether flights and campaigns are cleared, a period's dates, and that a quote
   adds up with no line twice are proved.
-- That a quote is the cheapest, which licenses `clocks` and `starts_clocks` list, and that a market
-  is in just one group.
+- That a quote is the cheapest and has no line to spare, which licenses `clocks` and `starts_clocks`
+  list, and that a market is in just one group.
 - Signing in, and who may call each route.
 
 One test enters a random studio through the routes, with every kind of term. It edits scenes, cuts,

@@ -22,7 +22,7 @@ pub fn choose(needs: [Need], prices: Map<Option, Int>, effort: Int = usual_effor
     search.explore(0)
 
     best = search.best else panic("a search doesn't stop before it has an answer")
-    choice.options.add_all(best.options)
+    choice.options.add_all(search.without_spares(best.options))
     if search.was_cut_short { choice.is_cheapest = false }
     effort_left = search.effort_left
   }
@@ -58,6 +58,17 @@ type Search {
 
 fn Search.price(self, option: Option) -> Int {
   @prices.get(option) else panic("an option has a price")
+}
+
+// A later pick may meet every need that an earlier one did. The dearest spares are dropped first.
+fn Search.without_spares(self, options: Set<Option>) -> Set<Option> {
+  var kept = options
+  for option in options.keys().sorted_by(each => -@price(each)) {
+    kept.swap_remove(option)
+    if not @needs.all(need => need.any(other => kept.has(other))) { kept.add(option) }
+  }
+
+  kept
 }
 
 // Tries each way to add to the options that are picked, which cost `spent`.
