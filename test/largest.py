@@ -6,16 +6,18 @@ import json
 import os
 import subprocess
 import time
+from concurrent.futures import ThreadPoolExecutor
 
 TOKEN = "a token that's only for this script"
 LONGEST_NAME = 200
 MOST_IDS = 500
 MOST_FLIGHTS = 1000
+CALLERS = 4
 TERRITORIES = "US CA GB FR DE IT ES JP AU BR".split()
 MEDIA = "tv streaming online social cinema outdoor radio".split()
 
 
-def call(method, path, body=None, status=200):
+def send(method, path, body=None, status=200):
     connection = http.client.HTTPConnection("127.0.0.1", int(os.environ["PORT"]), timeout=120)
     connection.request(
         method,
@@ -27,6 +29,11 @@ def call(method, path, body=None, status=200):
     text = reply.read()
     connection.close()
     assert reply.status == status, (method, path, reply.status, text[:500])
+    return text
+
+
+def call(method, path, body=None, status=200):
+    text = send(method, path, body, status)
     return json.loads(text) if text.startswith(b"{") else None
 
 
@@ -41,6 +48,14 @@ def timed(path):
     return answer
 
 
+def asked_at_once(path):
+    began = time.monotonic()
+    with ThreadPoolExecutor(CALLERS) as callers:
+        [text] = set(callers.map(lambda _: send("GET", path), range(CALLERS)))
+    print(f"{path}: {time.monotonic() - began:.2f} s for {CALLERS} replies of {len(text) >> 20} MiB")
+    return json.loads(text)
+
+
 def wait_until_up(server):
     for _ in range(600):
         assert server.poll() is None, "the server stopped"
@@ -51,12 +66,24 @@ def wait_until_up(server):
     raise TimeoutError("the server didn't start")
 
 
+def day(number):
+    return str(datetime.date(2030, 1, 1) + datetime.timedelta(days=number))
+
+
+def long_name(start):
+    return (start + '"é' * LONGEST_NAME)[:LONGEST_NAME]
+
+
 def months(length, after=0):
     return {"type": "first_use", "length": length, "unit": "months", "after": after}
 
 
-def add_license(asset_ids, term):
-    return add("/licenses", name="License".ljust(LONGEST_NAME, "."), asset_ids=asset_ids, territories=["worldwide"], media=MEDIA, term=term)
+def add_clips():
+    return [add("/assets", name=long_name(f"Clip {at}"), kind="footage") for at in range(MOST_IDS)]
+
+
+def add_license(asset_ids, term, territories=("worldwide",)):
+    return add("/licenses", name=long_name("License"), asset_ids=asset_ids, territories=territories, media=MEDIA, term=term)
 
 
 def flights_of(cut_id, last_day):
@@ -65,7 +92,7 @@ def flights_of(cut_id, last_day):
             "cut_id": cut_id,
             "territory": TERRITORIES[at % len(TERRITORIES)],
             "medium": MEDIA[at % len(MEDIA)],
-            "from": str(datetime.date(2030, 1, 1) + datetime.timedelta(days=at % 150)),
+            "from": day(at % 150),
             "to": last_day,
         }
         for at in range(MOST_FLIGHTS)
@@ -74,7 +101,7 @@ def flights_of(cut_id, last_day):
 
 def check_largest():
     # Each asset has its own license and renewal, and a package covers them all for a little less.
-    assets = [add("/assets", name=f"Clip {at}".ljust(LONGEST_NAME, "."), kind="footage") for at in range(MOST_IDS)]
+    assets = add_clips()
     for asset in assets:
         add(f"/licenses/{add_license([asset], months(6))}/renewals", term=months(6, 6), price=10)
     package = add(f"/licenses/{add_license(assets, months(1))}/renewals", term=months(12), price=4999)
@@ -115,10 +142,35 @@ def check_largest():
         timed(path)
 
 
+def check_long_replies():
+    assets = add_clips()
+
+    # Each flight has two gaps for every ingredient, which is quick to work out but long to write.
+    add_license(assets, {"type": "fixed", "from": "2030-07-01", "to": "2030-07-31"})
+    ad = add("/ads", name="July")
+    cut = add(f"/ads/{ad}/cuts", name="Full", seconds=30, asset_ids=assets)
+    campaign = add("/campaigns", name="All year", flights=flights_of(cut, "2030-12-31"))
+    report = asked_at_once(f"/campaigns/{campaign}/check")
+    assert [len(flight["gaps"]) for flight in report["flights"]] == [2 * MOST_IDS] * MOST_FLIGHTS
+
+    # A voice begins on another day in each territory, so each repeats the names of all that runs out.
+    territories = call("GET", f"/cuts/{cut}/windows")["usable"][0]["territories"]
+    voice = add("/assets", name="Voice", kind="voice")
+    for at, territory in enumerate(territories):
+        add_license([voice], {"type": "perpetual", "from": day(at)}, [territory])
+    assets = add_clips()
+    add_license(assets, {"type": "fixed", "from": "2030-01-01", "to": "2030-12-31"})
+    scene = add("/scenes", name="Clips", asset_ids=assets)
+    voiced = add(f"/ads/{ad}/cuts", name="Voiced", seconds=30, asset_ids=[voice], scene_ids=[scene])
+    usable = asked_at_once(f"/cuts/{voiced}/windows?medium=tv")["usable"]
+    assert [len(each["runs_out"]["licenses"]) for each in usable] == [MOST_IDS] * len(territories)
+
+
 server = subprocess.Popen([os.environ["PROGRAM"]], env={**os.environ, "ADMIN_TOKEN": TOKEN})
 try:
     wait_until_up(server)
     check_largest()
+    check_long_replies()
 finally:
     server.terminate()
     server.wait()
