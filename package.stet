@@ -11,3 +11,6 @@ limits src/main.stet
 
   // One file changes what scenes and cuts contain, since it knows what has aired.
   only src/timelines may use src/access.timeline_assets_to_edit, src/access.timeline_scenes_to_edit
+
+  // A long reply has to be encoded where it's computed, or it runs into the request's CPU limit.
+  only src/api may use http.Request.compute
