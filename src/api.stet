@@ -2,6 +2,7 @@
 import error
 import json { Json }
 import sql { Row }
+import server/http
 import server/owned
 
 pub type Name = Text where 1 <= it.char_count() <= 200
@@ -19,4 +20,13 @@ pub fn require_found(field: Str, wanted: Set<Int>, found: [Int]) {
     error.bad_request("nothing has the id {missing}", code: "unknown_id"),
     field,
   )
+}
+
+// For the routes that call `compute_reply`. With a time limit of their own, the CPU limit only
+// counts each stretch on the core. With `slow`, a computation that ends near it still gets a 500.
+pub const long_read = http.Options { time_limit: 30s }
+
+// Works out a reply and encodes it while other requests run. Either part may be the longer.
+pub fn compute_reply<T: Json>(request: http.Request, work: pure fn() -> T) -> http.Response {
+  request.compute(() => http.json(200, json.encode(work())))
 }

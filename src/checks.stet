@@ -5,6 +5,7 @@ import server/db { Tx }
 import server/http
 import server/verbs { Verbs }
 import ./access { Member }
+import ./api
 import ./campaigns
 import ./catalog
 import ./rights/clearance { Cut }
@@ -17,10 +18,7 @@ import ./rights/quotes
 import ./views { FirstUse, Period, RunsOut }
 
 pub fn add_routes(edit router: http.Router<Text>) {
-  router.with(
-    http.Options { slow: :cut },
-    group => group.read("GET /campaigns/:id/check", check_campaign),
-  )
+  router.with(api.long_read, group => group.read("GET /campaigns/:id/check", check_campaign))
 }
 
 data Gap is Json { asset_id: Int, days: Period, is_renewable: Bool }
@@ -64,9 +62,9 @@ data Report {
 Report is Json { writes_null = true }
 
 // The calculation holds no database connection, and lets other requests run.
-fn check_campaign(member: Member, request: http.Request, id: Int) -> Report {
+fn check_campaign(member: Member, request: http.Request, id: Int) -> http.Response {
   plan = db.snapshot(tx => load_plan(edit tx, member, id))
-  request.compute(() => report(plan))
+  api.compute_reply(request, () => report(plan))
 }
 
 // The cuts are all those of the ads that the flights show.

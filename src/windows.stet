@@ -6,6 +6,7 @@ import server/db
 import server/http
 import server/verbs { Verbs }
 import ./access { Member }
+import ./api
 import ./catalog
 import ./rights/clearance { Cut }
 import ./rights/markets { Medium, Territory }
@@ -13,10 +14,7 @@ import ./rights/survey
 import ./views
 
 pub fn add_routes(edit router: http.Router<Text>) {
-  router.with(
-    http.Options { slow: :cut },
-    group => group.read("GET /cuts/:id/windows", show_windows),
-  )
+  router.with(api.long_read, group => group.read("GET /cuts/:id/windows", show_windows))
 }
 
 // The answer supposes that the cut airs on `on`, which starts any clock that hasn't started by
@@ -45,11 +43,16 @@ data Answer is Json {
   ingredients: List<Ingredient>,
 }
 
-fn show_windows(member: Member, request: http.Request, id: Int, question: Question) -> Answer {
+fn show_windows(
+  member: Member,
+  request: http.Request,
+  id: Int,
+  question: Question,
+) -> http.Response {
   cuts = db.snapshot(tx => catalog.load_cuts(edit tx, member, [id]))
   cut = error.found(cuts.get(id))
   on = question.on else time.date(Clock.now())
-  request.compute(() => answer(cut, question, on))
+  api.compute_reply(request, () => answer(cut, question, on))
 }
 
 fn answer(cut: Frozen<Cut>, question: Question, on: Date) -> Answer {

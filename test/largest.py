@@ -149,9 +149,12 @@ def check_long_replies():
     add_license(assets, {"type": "fixed", "from": "2030-07-01", "to": "2030-07-31"})
     ad = add("/ads", name="July")
     cut = add(f"/ads/{ad}/cuts", name="Full", seconds=30, asset_ids=assets)
-    campaign = add("/campaigns", name="All year", flights=flights_of(cut, "2030-12-31"))
-    report = asked_at_once(f"/campaigns/{campaign}/check")
-    assert [len(flight["gaps"]) for flight in report["flights"]] == [2 * MOST_IDS] * MOST_FLIGHTS
+
+    # Whatever the machine's speed, one of these should take about as long as the usual CPU limit.
+    for count in range(100, MOST_FLIGHTS + 1, 100):
+        campaign = add("/campaigns", name="All year", flights=flights_of(cut, "2030-12-31")[:count])
+        report = asked_at_once(f"/campaigns/{campaign}/check")
+        assert [len(flight["gaps"]) for flight in report["flights"]] == [2 * MOST_IDS] * count
 
     # A voice begins on another day in each territory, so each repeats the names of all that runs out.
     territories = call("GET", f"/cuts/{cut}/windows")["usable"][0]["territories"]
