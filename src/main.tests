@@ -19,6 +19,14 @@ test "only an admin hands out tokens, and a new token ends the last one" {
   })
 }
 
+test "the first admin's token can't be replaced by a route, since it's a setting" {
+  with_server(() => {
+    refusal = admin().post("/accounts/1/token", "")
+    expect refusal.status() == 409 and refusal.text_at("code") == "token_is_a_setting"
+    expect admin().get("/ads").status() == 200
+  })
+}
+
 fn set_up_team(name: Str) -> Customer {
   (pat, dee) = (add_member("{name} pat", "producer"), add_member("{name} dee", "designer"))
   (song, term) = (studio.add_asset(dee, name), studio.months_from_first_use(6))
