@@ -27,6 +27,17 @@ test "the first admin's token can't be replaced by a route, since it's a setting
   })
 }
 
+test "any account's token stops working exactly when it's given another" {
+  with_server(() => {
+    holders = [admin()][..] + Role.all.map(role => add_member("new {role.name}", role.name))
+    at = each(0..holders.size)
+    is_replaced = admin().post("/accounts/{at + 1}/token", "").status() == 201
+    for other, holder in holders {
+      expect holder.get("/ads").status() == if is_replaced and other == at { 401 } else { 200 }
+    }
+  })
+}
+
 fn set_up_team(name: Str) -> Customer {
   (pat, dee) = (add_member("{name} pat", "producer"), add_member("{name} dee", "designer"))
   (song, term) = (studio.add_asset(dee, name), studio.months_from_first_use(6))
