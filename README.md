@@ -54,6 +54,9 @@ producer may also do what a designer may, and an admin what either may.
 | Producer | `POST /airings`, `DELETE /airings/:id` | `cut_id`, `territory`, `medium`, `day` |
 | Producer | `POST /campaigns`, `PUT` or `DELETE /campaigns/:id` | `name`, and `flights` of `cut_id`, `territory`, `medium`, `from`, `to` |
 
+Account 1 is the first admin. Its only token is `ADMIN_TOKEN`, so asking for another gets 409. To
+replace it, change that setting and restart.
+
 A `POST` that adds something returns its `id`, and is safe to retry under an `Idempotency-Key`.
 `GET` lists `/assets`, `/scenes`, `/ads`, `/cuts?ad_id=`, `/licenses?asset_id=`,
 `/licenses/:id/renewals`, `/airings?cut_id=` and `/campaigns`, a page at a time: pass a page's `next`

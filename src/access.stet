@@ -34,7 +34,7 @@ pub fn require_producer(member: Member) {
 }
 
 // The first migration adds this account, which is an admin.
-const admin_id: Str = "1"
+pub const admin_id = 1
 
 data TokenOwner is Row { id: Int, role: Role }
 
@@ -45,11 +45,12 @@ pub fn sign_in(request: http.SignInRequest, admin_token: keys.Key) -> auth.SignI
   }
 
   if proof is not none {
-    return auth.by_proof_lookup(proof, _ => :found(copy admin_id, Int(Role.admin)))
+    return auth.by_proof_lookup(proof, _ => :found("{admin_id}", Int(Role.admin)))
   }
 
   auth.by_hash(request.bearer(), hash => {
     owner = Accounts.whole().find_by_token<TokenOwner>("token_hash", hash) else return :unknown
+    if owner.id == admin_id { return :unknown }  // It would outlive a change of the setting.
     :found("{owner.id}", Int(owner.role))
   })
 }

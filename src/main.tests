@@ -27,6 +27,20 @@ test "the first admin's token can't be replaced by a route, since it's a setting
   })
 }
 
+test "a token that's stored for the first admin signs nobody in" {
+  with_server(() => {
+    ada = add_member("ada", "admin")
+    with db.Pool = db.new_pool(), db.Db = test_db.of_scene() {
+      db.transaction(tx => {
+        tx.execute("delete from account where id = 1")
+        tx.execute("update account set id = 1 where id = 2")
+      })
+    }
+
+    expect ada.get("/ads").status() == 401
+  })
+}
+
 test "any account's token stops working exactly when it's given another" {
   with_server(() => {
     holders = [admin()][..] + Role.all.map(role => add_member("new {role.name}", role.name))
