@@ -83,7 +83,7 @@ fn load_plan(edit tx: Tx, member: Member, id: Int) -> Plan {
 }
 
 fn report(plan: Plan) -> Report {
-  claim result.is_cleared == every flight in plan.flights { flight.is_cleared() }
+  claim result.is_cleared == every flight in plan.flights { flight.is_cleared(:nothing) }
   claim result.is_cleared_by_quote
     == every flight in plan.flights { flight.is_cleared(:everything) }
 
@@ -124,7 +124,7 @@ fn quote(planned: [Flight]) -> Quote {
 }
 
 fn flight_report(flight: Flight, first_expiry: Expiry?, cuts: [Frozen<Cut>]) -> FlightReport {
-  claim result.is_cleared == flight.is_cleared()
+  claim result.is_cleared == flight.is_cleared(:nothing)
   claim result.is_cleared_by_quote == flight.is_cleared(:everything)
 
   is_cleared = flight.is_cleared()

@@ -8,6 +8,9 @@ import ./markets { Market }
 pub data Flight { cut: Frozen<Cut>, market: Market, span: Span }
 
 pub fn Flight.showing(self, buying: Buying = :nothing) -> Showing {
+  // The claims about flights all go through this, so a slip here would change them too.
+  claim result.market == @market and result.starts == @span.first and result.buying == buying
+
   Showing { market: @market, starts: @span.first, buying }
 }
 
@@ -22,14 +25,14 @@ pub fn Flight.is_cleared(self, buying: Buying = :nothing) -> Bool {
 // it aired from the flight's first day, which may start one of its own clocks.
 pub fn Flight.alternates(self, cuts: [Frozen<Cut>]) -> List<Frozen<Cut>> {
   claim every cut in result {
-    every day in @span.first..=@span.last { cut.is_cleared_on(@showing(), day) }
+    every day in @span.first..=@span.last { cut.is_cleared_on(@showing(:nothing), day) }
   }
 
   claim every cut in result { cut.ad_id == @cut.ad_id and cut.id != @cut.id }
 
   // None is missed.
   claim every cut in cuts {
-    if cut.ad_id == @cut.ad_id and cut.id != @cut.id and cut.is_cleared(@showing(), @span) {
+    if cut.ad_id == @cut.ad_id and cut.id != @cut.id and cut.is_cleared(@showing(:nothing), @span) {
       any found in result { found.id == cut.id }
     }
   }
@@ -50,7 +53,7 @@ spec fn Flight.lacks(self, ingredient: Ingredient, gap: Gap) -> Bool {
   gap.asset_id == ingredient.id
     and @span.first <= first
     and last <= @span.last
-    and every day in first..=last { not ingredient.is_licensed(@showing(), day) }
+    and every day in first..=last { not ingredient.is_licensed(@showing(:nothing), day) }
     and gap.is_renewable
       == every day in first..=last { ingredient.is_licensed(@showing(:everything), day) }
 }
@@ -63,7 +66,7 @@ pub fn Flight.gaps(self) -> List<Gap> {
   // No day is missed, for any ingredient.
   claim every ingredient in @cut.ingredients {
     every day in @span.first..=@span.last {
-      ingredient.is_licensed(@showing(), day) or any gap in result {
+      ingredient.is_licensed(@showing(:nothing), day) or any gap in result {
         gap.asset_id == ingredient.id and gap.span.first <= day <= gap.span.last
       }
     }

@@ -138,6 +138,13 @@ pub spec fn License.lists(self, offer: Offer, starts: Day) -> Bool {
 pub fn License.offers(self, showing: Showing) -> List<Offer> {
   claim every offer in result { @lists(offer, showing.starts) }
 
+  // Each day that buying more would gain is on offer, and none that it wouldn't allow.
+  claim every day: Day {
+    @permits(Showing { ..showing, buying: :everything }, day)
+      == (@permits(showing, day)
+        or any offer in result { offer.span.first <= day <= offer.span.last })
+  }
+
   if not @reaches(showing.market) { return [] }
   @renewals.filter_map(renewal => {
     if showing.holds(renewal) { return none }
