@@ -52,6 +52,34 @@ test "any account's token stops working exactly when it's given another" {
   })
 }
 
+test "nobody but an admin adds an account, or gets a token for one" {
+  with_server(() => {
+    _ = add_member("ada", "admin")
+    caller = add_member("sam", each("designer", "producer"))
+    before = test_db.rows("select account::text from account order by id")
+    expect caller.post("/accounts", `{"name":"sam","role":"admin"}`).status() == 403
+    for id in 1..=3 {
+      expect caller.post("/accounts/{id}/token", "").status() == 403
+    }
+
+    expect test_db.rows("select account::text from account order by id") == before
+  })
+}
+
+test "while the database is down, nobody is told that a token is wrong or a cut is missing" {
+  with_server(() => {
+    pat = add_member("pat", "producer")
+    cut = studio.add_cut(pat, studio.add_ad(pat), [studio.add_asset(pat, "Song")])
+    caller = if each(true, false) { pat } else { admin() }
+
+    scenarios.set_peer("sql", :down)
+    expect caller.get("/cuts/{cut}/windows").status() == 503
+    scenarios.set_peer("sql", :ok)
+    scenarios.wait(10s)
+    expect caller.get("/cuts/{cut}/windows").status() == 200
+  })
+}
+
 fn set_up_team(name: Str) -> Customer {
   (pat, dee) = (add_member("{name} pat", "producer"), add_member("{name} dee", "designer"))
   (song, term) = (studio.add_asset(dee, name), studio.months_from_first_use(6))
