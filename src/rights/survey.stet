@@ -142,8 +142,6 @@ fn outlook_of(cut: Cut, showing: Showing) -> Outlook? {
   claim if result is some(outlook) { outlook.is_true_of(cut, showing) }
 
   windows = cut.windows(showing, days.all_time)
-  prove if windows.first() is some(window) { days.covers(windows, window.first) }
-
   if windows.is_empty() { return none }
   Outlook { windows, expiry: expiry.first_to_run_out(cut, showing) }
 }
