@@ -16,6 +16,9 @@ export ADMIN_TOKEN=$(openssl rand -hex 16)
 sh kit/bin/with-database tmp/main &
 ```
 
+On a small database, Postgres's JIT can add 0.15 s to each check. `alter role NAME set jit = off`,
+with the service's role, avoids that.
+
 On an empty database, this enters a song with six months from first use, and plans nine:
 
 ```sh
@@ -109,17 +112,19 @@ database. They cover the calls that return, and not those that panic or hit a li
   exactly those that allow an ingredient which runs out then, and there's at least one.
 - Of its flights' expiries, a campaign's is the earliest that cuts a flight short, or else the
   earliest of all, and it names every license in a tie.
+- The renewals that a license offers cover every day that buying them all would gain.
 - Each line of a quote is a listed, unbought renewal at its listed price, of a license for a flight
   that renewals can clear. No renewal is in a quote twice, and its total is the sum of its lines.
 - An alternate is another cut of the same ad that's cleared for the whole flight, and no such cut
   among those that were found is left out.
 - What a scene or a cut contains is only replaced if no airing of it was found, or by a producer's
-  correction. The compiler checks that only src/timelines.stet writes contents.
+  correction. The compiler checks that only src/timelines.stet writes contents, which otherwise
+  only go when their cut is deleted.
 
 **Checked on every call:** buying a quote's renewals clears every flight that renewals can clear.
 
 **Checked by the database at every commit,** whichever program writes: no scene or cut is empty, and
-no scene contains itself.
+no link that's written makes a scene contain itself.
 
 **Only tested:**
 
@@ -135,4 +140,5 @@ no scene contains itself.
 One test enters a random studio through the routes, with every kind of term. It edits scenes, cuts,
 licenses and campaigns, buys renewals, adds airings and deletes things, and compares the windows and
 checks with a model that goes one day at a time. Last, it buys what it's quoted.
-test/largest.py checks 1,000 flights of a cut with 500 ingredients, which takes about four seconds.
+test/largest.py checks 1,000 flights of a cut with 500 ingredients, which takes a few seconds, and
+has several callers ask at once for replies of about 100 MB.
