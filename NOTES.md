@@ -1,32 +1,12 @@
 # Notes
 
 ## Open questions about the spec
-- **Which airings start a first-use clock?** The spec says "the earliest airing of any cut". That's
-  read as any cut, of any ad, that contains one of the license's assets. It counts even if it was
-  in a territory or a medium that the license doesn't cover, or before the license was entered. A
-  cut that has none of those assets starts nothing.
-- **Does a plan start a clock?** It's taken to. Every saved campaign counts as airing from each
-  flight's first day, or two campaigns could each be cleared on the same six months. So delete a
-  campaign that's called off, and record the airings of one that ran before you delete it. A
-  plan that slipped still counts, even ahead of a later recorded airing. The alternative is to count
-  only the plans that are still to come.
 - **Should a flight that has begun lock its cut?** Only a recorded airing does. Until one is
   entered, a designer may take a song out of a cut that ran, which resets the song's clock and can
   clear another campaign. The alternative is to need a producer's correction from the first day on.
 - **When is an unaired cut supposed to start?** On `on`, or else today, even if it isn't cleared
   then. So six months of music from first use, with a voice that's licensed from next year, shows no
   window unless you pass a later `on`. The alternative is to suppose the first day that it could air.
-- **How large can a check be?** It lists each gap of each ingredient of each flight, and gets 507
-  past about 1.5 million, as with 1,000 flights of 500 ingredients that have four gaps each. The
-  alternative is to page the flights, or list a gap once with all its assets, which changes the reply.
-- **Is a quote that may not be the cheapest good enough?** The search can give up when a package
-  ties together 15 or more ingredients that each have dozens of renewals. The quote says so, and in
-  trials was up to 6% dearer than it need be. The alternative is a longer or more elaborate search.
-- **What is a renewal?** It's taken to be a further period of the same license, at a listed price,
-  for the same assets, territories and media. Each can be bought without the others.
-- **What is an alternate?** It's taken to be another cut of the same ad, of any length.
-- **Who uses it?** One studio, with one currency. Everyone who's signed in may read everything,
-  including prices.
 
 ## Rules that must always hold
 1. A cut is cleared for a day only if every ingredient, including those in reused scenes, is
@@ -42,6 +22,17 @@
 8. A scene or a cut has to list something, and a scene can't contain itself.
 
 ## Other rules
+- It serves one studio, with one currency. Everyone who's signed in may read everything, including
+  prices.
+- Any airing of any cut with one of a license's assets starts its clock, in any market, however long
+  ago. That includes a market that the license doesn't cover, and a day before it was entered.
+- Every saved campaign starts clocks, as if it aired from each flight's first day. So delete a
+  campaign that's called off, and record the airings of one that ran before you delete it.
+- A plan whose day has passed still counts, even ahead of a later recorded airing, since nothing
+  says whether it ran.
+- A renewal is a further period of the same license, at a listed price, for the same assets,
+  territories and media. Each can be bought without the others.
+- An alternate is another cut of the same ad, of any length.
 - An asset with no license is never cleared. Give the studio's own work a perpetual, worldwide one.
 - Changing a scene changes every cut that uses it. Once a cut has a recorded airing, changing its
   contents, or those of a scene in it, gets 409 `has_aired`. A producer may pass

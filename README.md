@@ -3,7 +3,7 @@
 An HTTP service on Postgres that intersects the licenses for everything in an advertisement, to find
 where and when each cut can be shown. It checks planned campaigns, names the license that runs out
 first, prices the renewals that would close the gaps, and finds alternate cuts that remain usable.
-NOTES.md has the open questions and the finer rules.
+NOTES.md has the finer rules.
 
 ## Running it
 It needs Postgres 14 or later. This builds it, and serves http://127.0.0.1:8080 from a development
@@ -74,6 +74,10 @@ tv, streaming, online, social, cinema, outdoor or radio. A **term** includes bot
 
 The unit is days, weeks or months. With `"after": 13`, the last of those is the second 13 weeks.
 
+**A fresh deal for an asset that has already aired needs a fixed term.** A first-use term counts
+from the asset's earliest airing, in any market and however long ago, so it may be over as soon as
+it's entered.
+
 ### `GET /cuts/:id/windows`
 `territory` and `medium` narrow the answer. It supposes that the cut airs on the day `on`, which is
 today unless you say, and so starts any clock that hasn't started by then.
@@ -91,6 +95,14 @@ today unless you say, and so starts any clock that hasn't started by then.
 - Each of the `flights` has those two answers too, its `cleared` days, each ingredient's `gaps`, and
   what `runs_out` first. If it isn't cleared, `alternates` has the ad's other cuts that are.
 - `clocks` is as above, and `assets` and `licenses` give the names for the flights' ids.
+
+A check has two limits:
+
+- It may get 507 past about 1.5 million gaps, as with 1,000 flights of 500 ingredients that have
+  four gaps each.
+- The search for the cheapest renewals may give up, as when a package ties together 15 or more
+  ingredients that each have dozens of renewals. The quote then has `is_cheapest: false`. It still
+  clears its flights, but may cost more than it need.
 
 ## What's proved, checked and tested
 The proofs about rights start from a cut's ingredients and licenses, as they were read from the
