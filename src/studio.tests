@@ -94,6 +94,13 @@ pub fn add_license(
   added(client.post("/licenses", license_body(asset_ids, term, territories, media)))
 }
 
+// Adds an asset, and a license for it on television everywhere.
+pub fn add_licensed(client: TestClient, name: Str, term: Str) -> Int {
+  asset_id = add_asset(client, name)
+  _ = add_license(client, [asset_id], term, ["worldwide"])
+  asset_id
+}
+
 pub fn renewal_body(term: Str, price: Str) -> Text {
   json.object().raw("term", term).raw("price", price).finish()
 }
