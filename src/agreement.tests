@@ -51,6 +51,11 @@ fn campaign_json(cut_ids: [Int], flights: [Flight]) -> Text {
   }))
 }
 
+const scene_starts = 40
+expect date(scene_starts) == "2027-03-01"
+
+fn go_to_day(day: Int) { scenarios.move_clock(24h * (day - scene_starts)) }
+
 fn enter(pat: TestClient, world: World) -> Ids {
   assets = numbers(model.asset_count).map(_ => studio.add_asset(pat, "Asset"))
   var scenes = List<Int>()
@@ -91,45 +96,45 @@ fn enter(pat: TestClient, world: World) -> Ids {
 }
 
 // It keeps the ids in step with the change that's about to be made to `world`.
-fn send(pat: TestClient, world: World, edit ids: Ids, change: Change) -> Reply {
+fn send(caller: TestClient, world: World, edit ids: Ids, change: Change) -> Reply {
   match change {
     :edit_scene(new) => {
       body = studio.contents(
         pick(ids.assets, new.timeline.assets),
         pick(ids.scenes, new.timeline.scenes),
       )
-      pat.put("/scenes/{ids.scenes[new.at]}?is_correction={new.is_correction}", body.finish())
+      caller.put("/scenes/{ids.scenes[new.at]}?is_correction={new.is_correction}", body.finish())
     }
     :edit_cut(new) => {
       body = studio.cut_body(
         pick(ids.assets, new.timeline.assets),
         pick(ids.scenes, new.timeline.scenes),
       )
-      pat.put("/cuts/{ids.cuts[new.at]}?is_correction={new.is_correction}", body)
+      caller.put("/cuts/{ids.cuts[new.at]}?is_correction={new.is_correction}", body)
     }
     :correct_license(at, license) =>
-      pat.put("/licenses/{ids.licenses[at]}", license_json(ids.assets, license))
+      caller.put("/licenses/{ids.licenses[at]}", license_json(ids.assets, license))
     :delete_license(at) => {
       kept = numbers(world.renewals.size).filter(each => world.renewals[each].license != at)
       ids.renewals = pick(ids.renewals, kept)
-      pat.delete("/licenses/{ids.licenses.remove(at)}")
+      caller.delete("/licenses/{ids.licenses.remove(at)}")
     }
-    :buy_renewal(at) => pat.post("/renewals/{ids.renewals[at]}/purchase", "")
-    :delete_renewal(at) => pat.delete("/renewals/{ids.renewals.remove(at)}")
+    :buy_renewal(at) => caller.post("/renewals/{ids.renewals[at]}/purchase", "")
+    :delete_renewal(at) => caller.delete("/renewals/{ids.renewals.remove(at)}")
     :add_airing(airing) => {
-      reply = pat.post("/airings", studio.airing_body(ids.cuts[airing.cut], date(airing.day)))
+      reply = caller.post("/airings", studio.airing_body(ids.cuts[airing.cut], date(airing.day)))
       ids.airings.push(studio.added(reply))
       reply
     }
-    :delete_airing(at) => pat.delete("/airings/{ids.airings.remove(at)}")
+    :delete_airing(at) => caller.delete("/airings/{ids.airings.remove(at)}")
     :replace_campaign(at, flights) =>
-      pat.put("/campaigns/{ids.campaigns[at]}", campaign_json(ids.cuts, flights))
-    :delete_campaign(at) => pat.delete("/campaigns/{ids.campaigns.remove(at)}")
+      caller.put("/campaigns/{ids.campaigns[at]}", campaign_json(ids.cuts, flights))
+    :delete_campaign(at) => caller.delete("/campaigns/{ids.campaigns.remove(at)}")
   }
 }
 
-fn change_both(pat: TestClient, edit world: World, edit ids: Ids, change: Change) {
-  reply = send(pat, world, edit ids, change)
+fn change_both(caller: TestClient, edit world: World, edit ids: Ids, change: Change) {
+  reply = send(caller, world, edit ids, change)
   if world.refusal(change) is some(code) {
     expect reply.status() == 409 and reply.text_at("code") == code
   } else {
@@ -298,6 +303,7 @@ test "the server agrees with a model that goes one day at a time" (seed: u64) {
   var rng = random.new(seed)
   var world = model.random_world(edit rng)
   studio.with_server(() => {
+    go_to_day(world.today)
     pat = studio.add_member("pat", "producer")
     var ids = enter(pat, world)
     compare(pat, world, ids, cut: 4)
@@ -316,4 +322,28 @@ test "the server agrees with a model that goes one day at a time" (seed: u64) {
 
     expect_quote_to_clear(pat, ids)
   })
+}
+
+test "exactly the cuts and scenes that the model locks can't be changed" (seed: u64) {
+  set_time_limit(5m)
+  var rng = random.new(seed)
+  var world = model.random_world(edit rng)
+  studio.with_server(() => {
+    go_to_day(world.today)
+    var ids = enter(studio.add_member("pat", "producer"), world)
+    dee = studio.add_member("dee", "designer")
+    for at in numbers(world.scenes.size) {
+      change_both(dee, edit world, edit ids, :edit_scene(plain_edit(at)))
+    }
+
+    for at in numbers(world.cuts.size) {
+      change_both(dee, edit world, edit ids, :edit_cut(plain_edit(at)))
+    }
+  })
+}
+
+// No random timeline lists every asset, so this always changes it.
+fn plain_edit(at: Int) -> model.Edit {
+  timeline = model.Timeline { assets: numbers(model.asset_count), scenes: [] }
+  model.Edit { at, timeline, is_correction: false }
 }

@@ -13,6 +13,7 @@ pub data Flight { cut: Int, territory: Text, medium: Text, first: Int, last: Int
 
 // Everything is known by its position in a list, and days count from 0.
 pub data World {
+  today: Int,
   scenes: List<Timeline> = [],
   cuts: List<Cut> = [],
   licenses: List<License> = [],
@@ -26,7 +27,7 @@ pub const asset_count = 4
 // Every term that has an end has ended before then.
 pub const horizon = 110
 
-// Day 0 is January 20, so that airings are in the past, and some months end in a short February.
+// Day 0 is January 20, so that some months end in a short February.
 const days_before_day_0 = 19
 const month_lengths = [31, 28, 31, 30, 31, 30]
 
@@ -225,17 +226,23 @@ fn Edit.would_rewrite(self, aired: Timeline) -> Bool {
       or Set.of(@timeline.scenes) != Set.of(aired.scenes))
 }
 
-// Returns the code with which a producer's change is refused, if it is.
+// Returns the cuts that have an airing, or a flight that has begun.
+fn World.locked_cuts(self) -> List<Int> {
+  begun = @campaigns.flat_map(flights => flights.filter(flight => flight.first <= @today))
+  @airings.map(airing => airing.cut) + begun.map(flight => flight.cut)
+}
+
+// Returns the code with which a change is refused, if it is, though the caller's role allows it.
 pub fn World.refusal(self, change: Change) -> Text? {
   match change {
     :edit_scene(new) => {
-      has_aired = @airings.any(airing => @reuses(@cuts[airing.cut].timeline, new.at))
-      if has_aired and new.would_rewrite(@scenes[new.at]) { return "has_aired" }
+      is_locked = @locked_cuts().any(cut => @reuses(@cuts[cut].timeline, new.at))
+      if is_locked and new.would_rewrite(@scenes[new.at]) { return "has_aired" }
       if @reuses(new.timeline, new.at) { "circular" } else { none }
     }
     :edit_cut(new) => {
-      has_aired = @airings.any(airing => airing.cut == new.at)
-      if has_aired and new.would_rewrite(@cuts[new.at].timeline) { "has_aired" } else { none }
+      is_locked = @locked_cuts().has(new.at)
+      if is_locked and new.would_rewrite(@cuts[new.at].timeline) { "has_aired" } else { none }
     }
     else => none
   }
@@ -317,8 +324,8 @@ fn random_flight(edit rng: random.Rng) -> Flight {
   Flight { cut: rng.below(5), territory, medium, first, last: first + rng.below(10) }
 }
 
-fn random_airing(edit rng: random.Rng) -> Airing {
-  Airing { cut: rng.below(5), day: rng.below(10) }
+fn World.random_airing(self, edit rng: random.Rng) -> Airing {
+  Airing { cut: rng.below(5), day: rng.below(@today + 1) }
 }
 
 fn random_edit(edit rng: random.Rng, at: Int, scene_count: Size) -> Edit {
@@ -326,7 +333,7 @@ fn random_edit(edit rng: random.Rng, at: Int, scene_count: Size) -> Edit {
 }
 
 pub fn random_world(edit rng: random.Rng) -> World {
-  var world = World {}
+  var world = World { today: rng.below(12) }
   for count in 0..3 { world.scenes.push(random_timeline(edit rng, count)) }
   for at in 0..5 {
     world.cuts.push(Cut { ad: at / 4, timeline: random_timeline(edit rng, 3) })
@@ -344,7 +351,7 @@ pub fn random_world(edit rng: random.Rng) -> World {
     })
   }
 
-  for _ in 0..rng.below(3) { world.airings.push(random_airing(edit rng)) }
+  for _ in 0..rng.below(3) { world.airings.push(world.random_airing(edit rng)) }
   for count in [4, 1] {
     world.campaigns.push(List.filled_by(count, _ => random_flight(edit rng)))
   }
@@ -367,7 +374,7 @@ pub fn World.random_change(self, edit rng: random.Rng, kind: Int) -> Change? {
     3 => :delete_license(try rng.choice(numbers(@licenses.size)))
     4 => :buy_renewal(try rng.choice(numbers(@renewals.size)))
     5 => :delete_renewal(try rng.choice(numbers(@renewals.size)))
-    6 => :add_airing(random_airing(edit rng))
+    6 => :add_airing(@random_airing(edit rng))
     7 => :delete_airing(try rng.choice(numbers(@airings.size)))
     8 => {
       flights = List.filled_by(1 + rng.below(4), _ => random_flight(edit rng))

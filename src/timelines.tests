@@ -59,3 +59,19 @@ test "a flight that starts today locks its cut, until it's moved or deleted" {
     expect dee.put("/cuts/{cut}", changed).status() == 204
   })
 }
+
+// The clock starts at 09:00 UTC, and March 2 first begins an hour later, in Kiribati.
+test "a flight has begun exactly when an airing could be recorded for its first day" {
+  with_server(() => {
+    (pat, dee) = (add_member("pat", "producer"), add_member("dee", "designer"))
+    cut = add_cut(dee, add_ad(dee), [add_asset(dee, "Song")])
+    _ = add_campaign(pat, [flight(cut, "2027-03-02", "2027-03-03")])
+    passed = each(59m, 61m, 16h, 100h)
+    scenarios.move_clock(passed)
+
+    changed = dee.put("/cuts/{cut}", cut_body([add_asset(dee, "Jingle")]))
+    recorded = pat.post("/airings", studio.airing_body(cut, "2027-03-02"))
+    expect (changed.status(), recorded.status())
+      == if passed < 1h { (204, 400) } else { (409, 201) }
+  })
+}
