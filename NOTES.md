@@ -1,9 +1,6 @@
 # Notes
 
 ## Open questions about the spec
-- **Should a flight that has begun lock its cut?** Only a recorded airing does. Until one is
-  entered, a designer may take a song out of a cut that ran, which resets the song's clock and can
-  clear another campaign. The alternative is to need a producer's correction from the first day on.
 - **When is an unaired cut supposed to start?** On `on`, or else today, even if it isn't cleared
   then. So six months of music from first use, with a voice that's licensed from next year, shows no
   window unless you pass a later `on`. The alternative is to suppose the first day that it could air.
@@ -18,7 +15,8 @@
    quoted a renewal that's listed and that I haven't bought, and at its listed price.
 5. If I buy the renewals that I'm quoted, the flights that they were quoted for are cleared.
 6. An alternate cut that I'm offered is cleared for the whole flight.
-7. Only a producer changes licenses, renewals, airings or campaigns, or what an aired cut contains.
+7. Only a producer changes licenses, renewals, airings or campaigns. Nothing that a designer does
+   changes what a cut contains once it has aired or one of its flights has begun.
 8. A scene or a cut has to list something, and a scene can't contain itself.
 
 ## Other rules
@@ -34,9 +32,12 @@
   territories and media. Each can be bought without the others.
 - An alternate is another cut of the same ad, of any length.
 - An asset with no license is never cleared. Give the studio's own work a perpetual, worldwide one.
-- Changing a scene changes every cut that uses it. Once a cut has a recorded airing, changing its
-  contents, or those of a scene in it, gets 409 `has_aired`. A producer may pass
-  `?is_correction=true` to say that the new list is what aired, and clocks then follow that list.
+- Changing a scene changes every cut that uses it. Once a cut has a recorded airing or a flight that
+  has begun, changing its contents, or those of a scene in it at any depth, gets 409 `has_aired`. A
+  producer may pass `?is_correction=true` to say that the new list is what aired, and clocks then
+  follow that list.
+- A flight has begun once an airing could be recorded for its first day. If a producer deletes it,
+  or moves it to a day that's still to come, it no longer locks anything.
 - A cut with an airing or a flight can't be deleted. Deleting a license deletes its renewals.
 - An airing is recorded whether or not it was cleared, but not for a day that hasn't yet begun
   anywhere on earth. Other dates have no time zone, and "today" is in UTC.

@@ -129,9 +129,9 @@ database. They cover the calls that return, and not those that panic or hit a li
   that renewals can clear. No renewal is in a quote twice, and its total is the sum of its lines.
 - An alternate is another cut of the same ad that's cleared for the whole flight, and no such cut
   among those that were found is left out.
-- What a scene or a cut contains is only replaced if no airing of it was found, or by a producer's
-  correction. The compiler checks that only src/timelines.stet writes contents, which otherwise
-  only go when their cut is deleted.
+- What a scene or a cut contains is only replaced if the search for its airings and begun flights
+  found none, or by a producer's correction. The compiler checks that only src/timelines.stet writes
+  contents, which otherwise only go when their cut is deleted.
 
 **Checked on every call:** buying a quote's renewals clears every flight that renewals can clear.
 
@@ -141,7 +141,7 @@ no link that's written makes a scene contain itself.
 **Only tested:**
 
 - All the SQL, which includes finding the ingredients of nested scenes, the earliest airings and
-  plans, and whether something has aired.
+  plans, and whether something has aired or has a flight that has begun.
 - Passing each calculation the right market, day and flights, and writing its answer in the reply.
   Of a reply, only whether flights and campaigns are cleared, a period's dates, and that a quote
   adds up with no line twice are proved.

@@ -25,8 +25,11 @@ data Airing is Json, Row { id: Int, cut_id: Int, territory: Text, medium: Medium
 // No time zone is further ahead of UTC than this.
 const furthest_ahead = 14h
 
+// Returns the latest day that has begun anywhere, and so the latest that an airing can be on.
+pub fn latest_day() -> Date { time.date(Clock.now() + furthest_ahead) }
+
 fn add_airing(producer: Producer, edit tx: Tx, new: NewAiring) -> Created<Added> {
-  if new.day > time.date(Clock.now() + furthest_ahead) {
+  if new.day > latest_day() {
     fail error.with_field(error.bad_request("that day hasn't come yet", code: "in_future"), "day")
   }
 

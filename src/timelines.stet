@@ -6,6 +6,7 @@ import server/db { Tx }
 import server/http
 import server/row
 import ./access { Member }
+import ./airings
 import ./api { Ids }
 import ./assets
 
@@ -46,10 +47,17 @@ pub fn replace(edit tx: Tx, member: Member, id: Int, why: Reason, asset_ids: Ids
   set_contents(edit tx, member, id, asset_ids, scene_ids)
 }
 
+// A flight that has begun counts too, since its airings may not have been entered yet.
 fn has_aired(edit tx: Tx, member: Member, id: Int) -> Bool {
   around = enclosing(edit tx, member, id)
-  tx.one<Int>("select id from {access.airings(member)} where cut_id = any({around}) limit 1")
-    is not none
+  shown = tx.one<Int>("""
+    select cut_id from {access.airings(member)} where cut_id = any({around})
+    union all
+    select cut_id from {access.flights(member)}
+    where cut_id = any({around}) and first_day <= {airings.latest_day()}
+    limit 1
+    """)
+  shown is not none
 }
 
 fn set_contents(edit tx: Tx, member: Member, id: Int, asset_ids: Ids, scene_ids: Ids) {
