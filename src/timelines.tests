@@ -1,4 +1,5 @@
 import keys
+import tasks
 import server/scenarios
 import ./studio {
   add_ad, add_asset, add_campaign, add_cut, add_licensed, add_member, add_scene, campaign_body,
@@ -73,5 +74,35 @@ test "a flight has begun exactly when an airing could be recorded for its first 
     recorded = pat.post("/airings", studio.airing_body(cut, "2027-03-02"))
     expect (changed.status(), recorded.status())
       == if passed < 1h { (204, 400) } else { (409, 201) }
+  })
+}
+
+test "a change that's under way isn't saved after a flight or an airing has locked the cut" {
+  set_time_limit(5m)
+  with_server(() => {
+    (pat, dee) = (add_member("pat", "producer"), add_member("dee", "designer"))
+    (song, jingle) = (add_asset(dee, "Song"), add_asset(dee, "Jingle"))
+    scene = add_scene(dee, [song])
+    cut = add_cut(dee, add_ad(dee), [song], [add_scene(dee, [], [scene])])
+    (edited, contents) = each(
+      ("/scenes/{scene}", studio.contents([jingle]).finish()),
+      ("/cuts/{cut}", cut_body([jingle])),
+    )
+    (path, body) = each(
+      ("/campaigns", campaign_body([flight(cut, "2027-03-01", "2027-03-31")])),
+      ("/airings", studio.airing_body(cut, "2027-03-01")),
+    )
+
+    replies = simulate(only: [], () => {
+      tasks.map_index(2, at => {
+        if at == 0 { return dee.put(edited, contents) }
+        expect pat.post(path, body).status() == 201
+        pat.get(edited)
+      })
+    })
+
+    (changed, once_locked) = (replies[0], replies[1])
+    expect pat.get(edited).body == once_locked.body
+    expect [(204, jingle), (409, song)].has((changed.status(), once_locked.int_at("asset_ids.0")))
   })
 }
