@@ -12,6 +12,7 @@ import ./access { Member, Producer }
 import ./api { Added, Paging }
 import ./cuts
 import ./rights/markets { Medium, Territory }
+import ./timelines
 
 pub fn add_routes(edit router: http.Router<Text>) {
   router.change("POST /airings", add_airing)
@@ -33,7 +34,9 @@ fn add_airing(producer: Producer, edit tx: Tx, new: NewAiring) -> Created<Added>
     fail error.with_field(error.bad_request("that day hasn't come yet", code: "in_future"), "day")
   }
 
-  cuts.require_known(edit tx, producer.caller, Set.of([new.cut_id]))
+  cut_ids = Set.of([new.cut_id])
+  cuts.require_known(edit tx, producer.caller, cut_ids)
+  timelines.pin_contents(edit tx, producer.caller, cut_ids)
   Created(row.required(tx.execute_one<Added>("""
     insert into {access.airings_to_edit(producer)} (cut_id, territory, medium, day)
     values ({new.cut_id}, {new.territory}, {new.medium}, {new.day}) returning id

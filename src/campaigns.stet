@@ -11,6 +11,7 @@ import ./access { Member, Producer }
 import ./api { Added, Name, Paging }
 import ./cuts
 import ./rights/markets { Medium, Territory }
+import ./timelines
 
 pub fn add_routes(edit router: http.Router<Text>) {
   router.read("GET /campaigns", list_campaigns)
@@ -58,7 +59,9 @@ fn replace_campaign(producer: Producer, edit tx: Tx, id: Int, new: NewCampaign) 
 }
 
 fn set_flights(edit tx: Tx, producer: Producer, id: Int, flights: [Flight]) {
-  cuts.require_known(edit tx, producer.caller, Set.of(flights.map(flight => flight.cut_id)))
+  cut_ids = Set.of(flights.map(flight => flight.cut_id))
+  cuts.require_known(edit tx, producer.caller, cut_ids)
+  timelines.pin_contents(edit tx, producer.caller, cut_ids)
   tx.execute("delete from {access.flights_to_edit(producer)} where campaign_id = {id}")
   rows = List.filled_by(flights.size, position => FlightRow {
     campaign_id: id,

@@ -60,6 +60,18 @@ fn has_aired(edit tx: Tx, member: Member, id: Int) -> Bool {
   shown is not none
 }
 
+// Call this when saving an airing or a flight of these cuts. Reading what they contain conflicts
+// with any change to it that's under way, which could otherwise be saved after they were locked.
+pub fn pin_contents(edit tx: Tx, member: Member, cut_ids: Set<Int>) {
+  _ = tx.one<Int>("""
+    with recursive part (timeline_id) as (
+      select id from {access.cuts(member)} where id = any({cut_ids})
+      union
+      select link.scene_id from part join {access.timeline_scenes(member)} link using (timeline_id))
+    select count(*) from part join {access.timeline_assets(member)} link using (timeline_id)
+    """)
+}
+
 fn set_contents(edit tx: Tx, member: Member, id: Int, asset_ids: Ids, scene_ids: Ids) {
   // With nothing to license, a cut would be cleared everywhere and forever.
   if asset_ids.is_empty() and scene_ids.is_empty() {
