@@ -92,3 +92,68 @@ test "a license that ends before a cut's first window isn't the one that runs ou
     }
   })
 }
+
+test "an unaired cut is supposed to start on its first possible day" {
+  with_server(() => {
+    pat = add_member("pat", "producer")
+    song = studio.add_licensed(pat, "Song", months_from_first_use(6))
+    voice = studio.add_licensed(pat, "Voice", fixed("2090-01-01", "2090-12-31"))
+    path = "/cuts/{add_cut(pat, add_ad(pat), [song, voice])}/windows"
+
+    answer = pat.get(path)
+    expect answer.json_at("usable.0.windows") == `[{"from":"2090-01-01","to":"2090-06-30"}]`
+    expect answer.text_at("on") == "2090-01-01" and answer.text_at("clocks.0.day") == "2090-01-01"
+    expect answer.text_at("clocks.0.by") == "supposition"
+    expect pat.get("{path}?on=2080-01-01").json_at("usable") == "[]"
+
+    no_clock = pat.get("/cuts/{add_cut(pat, add_ad(pat), [voice])}/windows")
+    expect no_clock.text_at("on") == "2027-03-01"
+    expect no_clock.json_at("usable.0.windows") == `[{"from":"2090-01-01","to":"2090-12-31"}]`
+  })
+}
+
+test "the first possible day is that of the markets that are asked about" {
+  with_server(() => {
+    pat = add_member("pat", "producer")
+    song = studio.add_licensed(pat, "Song", months_from_first_use(6))
+    voice = add_asset(pat, "Voice", "voice")
+    _ = add_license(pat, [voice], fixed("2090-01-01", "2090-12-31"), ["US"])
+    _ = add_license(pat, [voice], fixed("2090-09-01", "2091-12-31"), ["GB"])
+    path = "/cuts/{add_cut(pat, add_ad(pat), [song, voice])}/windows"
+
+    anywhere = pat.get(path)
+    expect anywhere.text_at("on") == "2090-01-01" and anywhere.int_at("usable.size") == 1
+    expect anywhere.json_at("usable.0.territories") == `["US"]`
+
+    in_gb = pat.get("{path}?territory=GB")
+    expect in_gb.text_at("on") == "2090-09-01"
+    expect in_gb.json_at("usable.0.windows") == `[{"from":"2090-09-01","to":"2091-02-28"}]`
+
+    for query in ["territory=DE", "medium=radio"] {
+      unlicensed = pat.get("{path}?{query}")
+      expect unlicensed.text_at("on") == "2027-03-01" and unlicensed.json_at("usable") == "[]"
+    }
+  })
+}
+
+test "another cut's plan can start the clock before the first possible day" {
+  with_server(() => {
+    pat = add_member("pat", "producer")
+    song = studio.add_licensed(pat, "Song", months_from_first_use(6))
+    voice = studio.add_licensed(pat, "Voice", fixed("2090-01-01", "2090-12-31"))
+    path = "/cuts/{add_cut(pat, add_ad(pat), [song, voice])}/windows"
+    other = add_cut(pat, add_ad(pat), [song])
+    campaign = studio.add_campaign(pat, [studio.flight(other, "2089-10-01", "2089-10-31")])
+
+    answer = pat.get(path)
+    expect answer.text_at("on") == "2090-01-01"
+    expect answer.json_at("usable.0.windows") == `[{"from":"2090-01-01","to":"2090-03-31"}]`
+    expect answer.text_at("clocks.0.day") == "2089-10-01"
+      and answer.text_at("clocks.0.by") == "plan"
+
+    moved = studio.campaign_body([studio.flight(other, "2089-01-01", "2089-01-31")])
+    expect pat.put("/campaigns/{campaign}", moved).status() == 204
+    too_late = pat.get(path)
+    expect too_late.text_at("on") == "2027-03-01" and too_late.json_at("usable") == "[]"
+  })
+}
