@@ -9,6 +9,7 @@ import ./access { Member }
 import ./api
 import ./catalog
 import ./rights/clearance { Cut }
+import ./rights/days { Day }
 import ./rights/markets { Medium, Territory }
 import ./rights/survey
 import ./views
@@ -23,6 +24,14 @@ data Question is http.Query {
   territory: Territory? = none,
   medium: Medium? = none,
   on: Date? = none,
+}
+
+fn Question.territories(self) -> List<Territory> {
+  if @territory is some(one) { [one] } else { markets.all_territories() }
+}
+
+fn Question.media(self) -> List<Medium> {
+  if @medium is some(one) { [one] } else { copy Medium.all }
 }
 
 data Ingredient is Json { asset_id: Int, asset: Text, license_ids: List<Int> }
@@ -51,18 +60,24 @@ fn show_windows(
 ) -> http.Response {
   cuts = db.snapshot(tx => catalog.load_cuts(edit tx, member, [id]))
   cut = error.found(cuts.get(id))
-  on = question.on else time.date(Clock.now())
-  api.compute_reply(request, () => answer(cut, question, on))
+  today = time.date(Clock.now()).day_number()
+  api.compute_reply(request, () => answer(cut, question, today))
 }
 
-fn answer(cut: Frozen<Cut>, question: Question, on: Date) -> Answer {
-  territories: List<Territory> = if question.territory is some(one) {
-    [one]
-  } else {
-    markets.all_territories()
+fn answer(cut: Frozen<Cut>, question: Question, today: Day) -> Answer {
+  claim if question.on is some(given) { result.on == given }
+
+  // Nobody is told that a cut can't be shown, when it could still start.
+  claim every day: Day {
+    if question.on is none
+        and day >= today
+        and survey.can_start_on(cut, day, question.territories(), question.media()) {
+      not result.usable.is_empty()
+    }
   }
 
-  media: List<Medium> = if question.medium is some(one) { [one] } else { copy Medium.all }
+  (territories, media) = (question.territories(), question.media())
+  on = question.on else Date.from_day_number(today)
   (starts, names) = (on.day_number(), views.names_in([cut]))
 
   Answer {
@@ -79,5 +94,12 @@ fn answer(cut: Frozen<Cut>, question: Question, on: Date) -> Answer {
       asset: ingredient.name,
       license_ids: ingredient.licenses.map(license => license.id),
     }),
+  }
+}
+
+pub proof fn named_day_gives_same_answer(cut: Frozen<Cut>, question: Question, today: Day) {
+  claim if answer(cut, question, today) returns first
+      and answer(cut, Question { ..question, on: first.on }, today) returns again {
+    again == first
   }
 }

@@ -31,6 +31,13 @@ spec fn is_ever_cleared(cut: Cut, showing: Showing) -> Bool {
   any day: Day { cut.is_cleared_on(showing, day) }
 }
 
+// If the cut started on this day, it would be cleared that day in one of these markets.
+pub spec fn can_start_on(cut: Cut, day: Day, territories: [Territory], media: [Medium]) -> Bool {
+  any medium in media {
+    any territory in territories { cut.is_cleared_on(showing_in(territory, medium, day), day) }
+  }
+}
+
 // Leaves out the markets in which the cut can never be shown.
 pub fn usable_regions(
   cut: Cut,
