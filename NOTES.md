@@ -1,9 +1,7 @@
 # Notes
 
 ## Open questions about the spec
-- **When is an unaired cut supposed to start?** On `on`, or else today, even if it isn't cleared
-  then. So six months of music from first use, with a voice that's licensed from next year, shows no
-  window unless you pass a later `on`. The alternative is to suppose the first day that it could air.
+None.
 
 ## Rules that must always hold
 1. A cut is cleared for a day only if every ingredient, including those in reused scenes, is
@@ -18,6 +16,10 @@
 7. Only a producer changes licenses, renewals, airings or campaigns. Nothing that a designer does
    changes what a cut contains once it has aired or one of its flights has begun.
 8. A scene or a cut has to list something, and a scene can't contain itself.
+9. The windows that I get without `on` are exactly those that I get by passing the day that the
+   reply names.
+10. If a cut could start today or on a later day, in a market that I ask about without `on`, I'm
+    shown a window.
 
 ## Other rules
 - It serves one studio, with one currency. Everyone who's signed in may read everything, including
@@ -28,6 +30,9 @@
   campaign that's called off, and record the airings of one that ran before you delete it.
 - A plan whose day has passed still counts, even ahead of a later recorded airing, since nothing
   says whether it ran.
+- Today "would start a clock" if, with today as `on`, any entry of `clocks` would be by supposition.
+  That includes bringing forward a planned one, and one whose license is for another market or whose
+  only first-use term is an unbought renewal.
 - A renewal is a further period of the same license, at a listed price, for the same assets,
   territories and media. Each can be bought without the others.
 - An alternate is another cut of the same ad, of any length.

@@ -79,9 +79,15 @@ from the asset's earliest airing, in any market and however long ago, so it may 
 it's entered.
 
 ### `GET /cuts/:id/windows`
-`territory` and `medium` narrow the answer. It supposes that the cut airs on the day `on`, which is
-today unless you say, and so starts any clock that hasn't started by then.
+`territory` and `medium` narrow the answer. It supposes that the cut airs on the day `on`, and so
+starts any clock that hasn't started by then.
 
+If you don't give `on`, it's today, unless today would start a clock. Then it's the cut's first
+possible day: the earliest, today or later, on which the cut would be cleared in some market that
+you ask about if it started that day. If there's no such day, it's today. One day serves for all the
+markets, so ask about a market alone to find its own first day.
+
+- `on` is the day that was supposed.
 - `usable` groups the territories and media that have the same `windows`, with what `runs_out` first
   there. A window whose `to` is null has no end. Markets with no window are left out.
 - `clocks` says when each first-use clock starts, and whether `by` an airing, a plan or supposition.
@@ -115,6 +121,9 @@ database. They cover the calls that return, and not those that panic or hit a li
 - A cut's windows are exactly the days on which every ingredient is licensed for that territory and
   medium. Where markets are grouped, a group's windows and what runs out hold for each market in it,
   and no market that was asked about and has a window is left out.
+- The first possible day that's found is the earliest on which the cut could start, and one is found
+  whenever there is one. If a cut could start today or later in a market that's asked about without
+  `on`, `usable` isn't empty. Passing the day that a reply names gives the same reply.
 - A flight is cleared exactly when all of its days are such days, and a campaign when all of its
   flights are. A flight's gaps are exactly each ingredient's unlicensed days, and a gap is renewable
   exactly when buying every renewal would fill it.
@@ -143,8 +152,9 @@ no link that's written makes a scene contain itself.
 - All the SQL, which includes finding the ingredients of nested scenes, the earliest airings and
   plans, and whether something has aired or has a flight that has begun.
 - Passing each calculation the right market, day and flights, and writing its answer in the reply.
-  Of a reply, only whether flights and campaigns are cleared, a period's dates, and that a quote
-  adds up with no line twice are proved.
+  Of a reply, only whether flights and campaigns are cleared, a period's dates, that a quote adds up
+  with no line twice, and what's said above of `on` are proved.
+- That the first possible day is supposed exactly when today would start a clock.
 - That a quote is the cheapest and has no line to spare, which licenses `clocks` and `starts_clocks`
   list, and that a market is in just one group.
 - Signing in, and who may call each route.

@@ -19,7 +19,7 @@ pub fn add_routes(edit router: http.Router<Text>) {
 }
 
 // The answer supposes that the cut airs on `on`, which starts any clock that hasn't started by
-// then.
+// then. If it isn't given, `survey.day_to_suppose` chooses it.
 data Question is http.Query {
   territory: Territory? = none,
   medium: Medium? = none,
@@ -77,7 +77,7 @@ fn answer(cut: Frozen<Cut>, question: Question, today: Day) -> Answer {
   }
 
   (territories, media) = (question.territories(), question.media())
-  on = question.on else Date.from_day_number(today)
+  on = question.on else Date.from_day_number(survey.day_to_suppose(cut, today, territories, media))
   (starts, names) = (on.day_number(), views.names_in([cut]))
 
   Answer {

@@ -1,6 +1,7 @@
 // Intersects the licenses for a cut's ingredients.
-import ./days { Span }
+import ./days { Day, Span }
 import ./grants { License, Showing }
+import ./markets { Market }
 
 // An asset, and every license that lists it. Many ingredients may share a license.
 pub data Ingredient { id: Int, name: Text, licenses: List<Frozen<License>> }
@@ -56,6 +57,47 @@ pub fn Ingredient.is_licensed_throughout(self, showing: Showing, span: Span) -> 
   claim result == every day in span.first..=span.last { @is_licensed(showing, day) }
 
   @gaps(showing, span).is_empty()
+}
+
+// Returns the days within a span on which the cut would be cleared if it started that day. They
+// aren't a window, since each of them may start a clock.
+pub fn Cut.start_days(self, market: Market, within: Span) -> List<Span> {
+  claim every day: Day {
+    days.covers(result, day)
+      == (within.has(day)
+        and @is_cleared_on(Showing { market, starts: day, buying: :nothing }, day))
+  }
+
+  claim days.are_separate(result)
+
+  within.without(@ingredients.flat_map(ingredient => ingredient.start_gaps(market, within)))
+}
+
+fn Ingredient.start_gaps(self, market: Market, within: Span) -> List<Span> {
+  claim every day: Day {
+    days.covers(result, day)
+      == (within.has(day)
+        and not @is_licensed(Showing { market, starts: day, buying: :nothing }, day))
+  }
+
+  within.without(@licenses.flat_map(license => license.start_days(market)))
+}
+
+// Whether airing on this day would start one of the cut's clocks, or start it sooner.
+pub fn Cut.would_start_clock(self, starts: Day) -> Bool {
+  // If not, a later start changes nothing.
+  claim every market: Market {
+    every day: Day {
+      if not result and day >= starts {
+        @is_cleared_on(Showing { market, starts: day, buying: :nothing }, day)
+          == @is_cleared_on(Showing { market, starts, buying: :nothing }, day)
+      }
+    }
+  }
+
+  @ingredients.any(ingredient => {
+    ingredient.licenses.any(license => license.would_start_clock(starts))
+  })
 }
 
 // Each is listed once, even if it covers several ingredients.

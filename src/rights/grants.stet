@@ -71,6 +71,10 @@ pub fn License.has_clock(self) -> Bool {
   @term is :first_use(_) or @renewals.any(renewal => renewal.term is :first_use(_))
 }
 
+pub fn License.would_start_clock(self, starts: Day) -> Bool {
+  @has_clock() and @started_by(starts) is :supposition
+}
+
 pub spec fn License.permits(self, showing: Showing, day: Int) -> Bool {
   opaque
 
@@ -109,6 +113,24 @@ pub fn License.spans(self, showing: Showing) -> List<Span> {
   if @term.span(first_use) is some(span) { spans.push(span) }
   for renewal in @renewals {
     if showing.holds(renewal) and renewal.term.span(first_use) is some(span) { spans.push(span) }
+  }
+
+  spans
+}
+
+// Returns the days that the license would allow if a cut started on them, in no order.
+pub fn License.start_days(self, market: Market) -> List<Span> {
+  claim every day: Day {
+    days.covers(result, day) == @permits(Showing { market, starts: day, buying: :nothing }, day)
+  }
+
+  var spans = List<Span>()
+  if not @reaches(market) { return spans }
+
+  latest_use = @first_use(days.last_day)
+  if @term.start_days(latest_use) is some(span) { spans.push(span) }
+  for renewal in @renewals {
+    if renewal.is_bought and renewal.term.start_days(latest_use) is some(span) { spans.push(span) }
   }
 
   spans

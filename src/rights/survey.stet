@@ -38,6 +38,38 @@ pub spec fn can_start_on(cut: Cut, day: Day, territories: [Territory], media: [M
   }
 }
 
+// Returns the day on which a cut is supposed to start, if nobody says.
+pub fn day_to_suppose(cut: Cut, today: Day, territories: [Territory], media: [Medium]) -> Day {
+  if not cut.would_start_clock(today) { return today }
+  first_possible_day(cut, today, territories, media) else today
+}
+
+// Returns the earliest day, today or later, on which the cut could start in one of these markets.
+fn first_possible_day(cut: Cut, today: Day, territories: [Territory], media: [Medium]) -> Day? {
+  claim if result is some(first) {
+    first >= today and can_start_on(cut, first, territories, media)
+  }
+
+  claim every day: Day {
+    if day >= today and can_start_on(cut, day, territories, media) {
+      result is some(first) and first <= day
+    }
+  }
+
+  ahead = Span { first: today, last: days.last_day }
+  var earliest: Day? = none
+  for medium in media {
+    for territory in territories {
+      spans = cut.start_days(Market { territory, medium }, ahead)
+      span = spans.first() else continue
+      if span.first == today { return today }
+      earliest = min(span.first, earliest else span.first)
+    }
+  }
+
+  earliest
+}
+
 // Leaves out the markets in which the cut can never be shown.
 pub fn usable_regions(
   cut: Cut,

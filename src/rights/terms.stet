@@ -77,6 +77,19 @@ pub fn Term.span(self, first_use: Day) -> Span? {
   }
 }
 
+// Returns the days that the term would cover if a cut started on them. Starting on a day before
+// `latest_use` makes that day the first use.
+pub fn Term.start_days(self, latest_use: Day) -> Span? {
+  claim every day: Day {
+    (result is some(span) and span.first <= day <= span.last)
+      == @includes(min(day, latest_use), day)
+  }
+
+  span = try @span(latest_use)
+  begins_at_once = self is :first_use(countdown) and countdown.after == 0
+  if begins_at_once { Span { first: days.first_day, last: span.last } } else { span }
+}
+
 fn Countdown.span(self, first_use: Day) -> Span? {
   first = try @unit.advance(first_use, @after)
   expired = @unit.advance(first_use, @after + @length)
