@@ -324,6 +324,25 @@ test "the server agrees with a model that goes one day at a time" (seed: u64) {
   })
 }
 
+test "without a day, the server supposes the one that the model does" (seed: u64) {
+  set_time_limit(5m)
+  var rng = random.new(seed)
+  world = model.random_young_world(edit rng)
+  studio.with_server(() => {
+    go_to_day(world.today)
+    pat = studio.add_member("pat", "producer")
+    ids = enter(pat, world)
+
+    // The model takes long to find that a cut has no possible day, so this only tries two.
+    for cut in 0..2 {
+      path = "/cuts/{ids.cuts[cut]}/windows?territory=US&medium=tv"
+      (reply, on) = (pat.get(path), date(world.day_to_suppose(cut, "US", "tv")))
+      expect reply.text_at("on") == on
+      expect reply.body == pat.get("{path}&on={on}").body
+    }
+  })
+}
+
 test "exactly the cuts and scenes that the model locks can't be changed" (seed: u64) {
   set_time_limit(5m)
   var rng = random.new(seed)

@@ -29,7 +29,7 @@ pub const horizon = 110
 
 // Day 0 is January 20, so that some months end in a short February.
 const days_before_day_0 = 19
-const month_lengths = [31, 28, 31, 30, 31, 30]
+const month_lengths = [31, 28, 31, 30, 31, 30, 31]
 
 // Returns the month and the day of the month, both counted from 0.
 fn month_and_day(day: Int) -> (Int, Int) {
@@ -134,6 +134,16 @@ pub fn World.is_licensed(self, asset: Int, flight: Flight, day: Int, bought: Int
 
 pub fn World.can_show(self, flight: Flight, day: Int, bought: Int = 0) -> Bool {
   @ingredients(flight.cut).all(asset => @is_licensed(asset, flight, day, bought))
+}
+
+pub fn World.day_to_suppose(self, cut: Int, territory: Str, medium: Str) -> Int {
+  flight = Flight { cut, territory, medium, first: @today, last: horizon }
+  if @clocks_moved_by(flight).is_empty() { return @today }
+  for day in @today..horizon {
+    if @can_show(Flight { ..flight, first: day }, day) { return day }
+  }
+
+  @today
 }
 
 pub fn Flight.days(self) -> List<Int> { numbers(@last - @first + 1).map(at => @first + at) }
@@ -357,6 +367,12 @@ pub fn random_world(edit rng: random.Rng) -> World {
   }
 
   world
+}
+
+// Nothing has aired yet, and many licenses and flights are still to begin.
+pub fn random_young_world(edit rng: random.Rng) -> World {
+  today = rng.below(3)
+  World { ..random_world(edit rng), today, airings: [] }
 }
 
 pub const kinds_of_change = 10
