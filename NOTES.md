@@ -29,7 +29,7 @@ None.
 - Every saved campaign starts clocks, as if it aired from each flight's first day. So delete a
   campaign that's called off, and record the airings of one that ran before you delete it.
 - A plan whose day has passed still counts, even ahead of a later recorded airing, since nothing
-  says whether it ran.
+  says whether it ran. If it didn't, move or delete the flight, in the campaign that `clocks` names.
 - Today "would start a clock" if, with today as `on`, any entry of `clocks` would be by supposition.
   That includes bringing forward a planned one, and one whose license is for another market or whose
   only first-use term is an unbought renewal.

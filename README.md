@@ -91,6 +91,8 @@ markets, so ask about a market alone to find its own first day.
 - `usable` groups the territories and media that have the same `windows`, with what `runs_out` first
   there. A window whose `to` is null has no end. Markets with no window are left out.
 - `clocks` says when each first-use clock starts, and whether `by` an airing, a plan or supposition.
+  For a plan, `campaign_id` is the campaign whose flight started it, the lowest id in a tie.
+  Otherwise it's null.
 - `ingredients` lists every asset, including those in scenes, with the ids of its licenses.
 
 ### `GET /campaigns/:id/check`
@@ -117,7 +119,8 @@ database. They cover the calls that return, and not those that panic or hit a li
 - A term covers exactly the days that it should, whether it's fixed, perpetual, or so many days,
   weeks or months from first use.
 - A clock starts on the earliest of the first airing that was found, the first plan that was found
-  and the day that's asked about, and is put down to the right one of those.
+  and the day that's asked about, and is put down to the right one of those. It names a campaign
+  exactly when it's put down to the plan, and that's the plan's campaign.
 - A cut's windows are exactly the days on which every ingredient is licensed for that territory and
   medium. Where markets are grouped, a group's windows and what runs out hold for each market in it,
   and no market that was asked about and has a window is left out.
@@ -150,7 +153,7 @@ no link that's written makes a scene contain itself.
 **Only tested:**
 
 - All the SQL, which includes finding the ingredients of nested scenes, the earliest airings and
-  plans, and whether something has aired or has a flight that has begun.
+  plans, which campaign wins a tie, and whether something has aired or has a flight that has begun.
 - Passing each calculation the right market, day and flights, and writing its answer in the reply.
   Of a reply, only whether flights and campaigns are cleared, a period's dates, that a quote adds up
   with no line twice, and what's said above of `on` are proved.

@@ -166,11 +166,19 @@ fn compare_clocks(world: World, ids: Ids, flights: [Flight], shown: json.Node) {
   clocked = Set.of(flights.flat_map(flight => world.clocked(flight.cut)))
   expected = clocked.map(license => {
     start = world.clock(license, flights) else panic("one of these flights uses it")
-    (ids.licenses[license], date(start.day), copy start.by)
+    campaign_id = json.encode(start.campaign.map(at => ids.campaigns[at]))
+    (ids.licenses[license], date(start.day), copy start.by, campaign_id)
   })
 
-  clocks = shown.items()
-    .map(each => (each.at("license_id").int(), each.at("day").text(), each.at("by").text()))
+  clocks = shown.items().map(each => {
+    (
+      each.at("license_id").int(),
+      each.at("day").text(),
+      each.at("by").text(),
+      each.at("campaign_id").json(),
+    )
+  })
+
   expect clocks.sorted() == expected.sorted()
 }
 

@@ -5,7 +5,7 @@ import time { Date }
 import server/db { Tx }
 import ./access { Member }
 import ./rights/clearance { Cut, Ingredient }
-import ./rights/grants { License, LicenseId, Price, Renewal }
+import ./rights/grants { License, LicenseId, Plan, Price, Renewal }
 import ./rights/markets { Medium }
 import ./rights/terms { Term }
 
@@ -106,13 +106,16 @@ fn load_licenses(
   for row in first_uses(edit tx, member, with_clocks) {
     edit license = licenses.get(row.license_id) else panic("it was asked for")
     license.first_aired = row.aired?.day_number()
-    license.first_planned = row.planned?.day_number()
+    license.first_planned = row.planned.map(day => Plan {
+      day: day.day_number(),
+      campaign_id: row.campaign_id else panic("a flight is in a campaign"),
+    })
   }
 
   Map.of(licenses.into_list(), ((id, license)) => (id, Frozen.of(license)))
 }
 
-data FirstUse is Row { license_id: LicenseId, aired: Date?, planned: Date? }
+data FirstUse is Row { license_id: LicenseId, aired: Date?, planned: Date?, campaign_id: Int? }
 
 // This goes up from all of a license's assets, through any scenes, to every cut that contains one.
 // So it counts cuts and assets that the question isn't about.
@@ -125,11 +128,16 @@ fn first_uses(edit tx: Tx, member: Member, ids: [LicenseId]) -> List<FirstUse> {
       where covered.license_id = any({ids})
       union
       select used.license_id, link.timeline_id
-      from used join {access.timeline_scenes(member)} link on link.scene_id = used.timeline_id)
-    select license_id,
-      min((select min(day) from {access.airings(member)} where cut_id = used.timeline_id)) as aired,
-      min((select min(first_day) from {access.flights(member)} where cut_id = used.timeline_id))
-        as planned
-    from used group by license_id
+      from used join {access.timeline_scenes(member)} link on link.scene_id = used.timeline_id),
+    earliest as materialized (
+      select cut.id as timeline_id, plan.first_day as planned, plan.campaign_id,
+        (select min(day) from {access.airings(member)} where cut_id = cut.id) as aired
+      from {access.cuts(member)} left join lateral (
+        select first_day, campaign_id from {access.flights(member)} where cut_id = cut.id
+        order by first_day, campaign_id limit 1) plan on true
+      where cut.id in (select timeline_id from used))
+    select license_id, min(aired) as aired, min(planned) as planned,
+      (array_agg(campaign_id order by planned, campaign_id))[1] as campaign_id
+    from used join earliest using (timeline_id) group by license_id
     """)
 }

@@ -60,6 +60,34 @@ test "two campaigns can't each have the same first-use term" {
   })
 }
 
+test "a clock names the campaign whose plan started it, even ahead of a later airing" {
+  with_server(() => {
+    pat = add_member("pat", "producer")
+    song = studio.add_licensed(pat, "Song", months_from_first_use(6))
+    cut = add_cut(pat, add_ad(pat), [song])
+    other = add_cut(pat, add_ad(pat), [song])
+    slipped =
+      [each(cut, other), cut].map(id => add_campaign(pat, [flight(id, "2026-06-01", "2026-06-30")]))
+    _ = studio.add_airing(pat, cut, "2026-12-01")
+    current = add_campaign(pat, [flight(cut, "2026-12-01", "2027-03-31")])
+    path = "/campaigns/{current}/check"
+
+    for campaign in slipped {
+      report = pat.get(path)
+      expect report.text_at("runs_out.last_day") == "2026-11-30"
+      expect report.text_at("clocks.0.by") == "plan"
+      expect report.int_at("clocks.0.campaign_id") == campaign
+      expect pat.delete("/campaigns/{campaign}").status() == 204
+    }
+
+    put_right = pat.get(path)
+    expect put_right.json_at("is_cleared") == "true"
+    expect put_right.text_at("runs_out.last_day") == "2027-05-31"
+    expect put_right.text_at("clocks.0.by") == "airing"
+    expect put_right.json_at("clocks.0.campaign_id") == "null"
+  })
+}
+
 test "an alternate is offered for a flight that isn't cleared, and clears it" {
   with_server(() => {
     pat = add_member("pat", "producer")

@@ -84,13 +84,16 @@ fn World.is_under(self, cut: Int, license: Int) -> Bool {
   @licenses[license].assets.any(asset => @contains(@cuts[cut].timeline, asset))
 }
 
-pub data Start { day: Int, by: Text }
+pub data Start { day: Int, by: Text, campaign: Int? = none }
 
 // In a tie, the first that's listed here wins.
 pub fn World.clock(self, license: Int, supposed: [Flight]) -> Start? {
-  planned = @campaigns.flat_map(flights => copy flights)
+  planned = numbers(@campaigns.size).flat_map(campaign => {
+    @campaigns[campaign].map(each => (each.cut, Start { day: each.first, by: "plan", campaign }))
+  })
+
   uses = @airings.map(each => (each.cut, Start { day: each.day, by: "airing" }))
-    + planned.map(each => (each.cut, Start { day: each.first, by: "plan" }))
+    + planned
     + supposed.map(each => (each.cut, Start { day: each.first, by: "supposition" }))
   starts =
     uses.filter_map(((cut, start)) => if @is_under(cut, license) { copy start } else { none })

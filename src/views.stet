@@ -50,13 +50,21 @@ pub fn runs_out(found: Expiry, names: Names) -> RunsOut {
   RunsOut { last_day: Date.from_day_number(found.last_day), licenses }
 }
 
-pub data FirstUse is Json { license_id: Int, license: Text, day: Date, by: StartedBy }
+pub data FirstUse { license_id: Int, license: Text, day: Date, by: StartedBy, campaign_id: Int? }
+pub FirstUse is Json { writes_null = true }
 
 pub fn first_use(license: License, starts: Day) -> FirstUse {
+  claim (result.campaign_id is not none) == (result.by is :plan)
+  claim if result.campaign_id is some(campaign_id) {
+    license.first_planned == grants.Plan { day: result.day.day_number(), campaign_id }
+  }
+
+  by = license.started_by(starts)
   FirstUse {
     license_id: license.id,
     license: license.name,
     day: Date.from_day_number(license.first_use(starts)),
-    by: license.started_by(starts),
+    by,
+    campaign_id: if by is :plan { license.first_planned?.campaign_id } else { none },
   }
 }

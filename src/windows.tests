@@ -104,6 +104,7 @@ test "an unaired cut is supposed to start on its first possible day" {
     expect answer.json_at("usable.0.windows") == `[{"from":"2090-01-01","to":"2090-06-30"}]`
     expect answer.text_at("on") == "2090-01-01" and answer.text_at("clocks.0.day") == "2090-01-01"
     expect answer.text_at("clocks.0.by") == "supposition"
+    expect answer.json_at("clocks.0.campaign_id") == "null"
     expect pat.get("{path}?on=2080-01-01").json_at("usable") == "[]"
 
     no_clock = pat.get("/cuts/{add_cut(pat, add_ad(pat), [voice])}/windows")
@@ -150,6 +151,7 @@ test "another cut's plan can start the clock before the first possible day" {
     expect answer.json_at("usable.0.windows") == `[{"from":"2090-01-01","to":"2090-03-31"}]`
     expect answer.text_at("clocks.0.day") == "2089-10-01"
       and answer.text_at("clocks.0.by") == "plan"
+    expect answer.int_at("clocks.0.campaign_id") == campaign
 
     moved = studio.campaign_body([studio.flight(other, "2089-01-01", "2089-01-31")])
     expect pat.put("/campaigns/{campaign}", moved).status() == 204

@@ -13,6 +13,9 @@ pub type Price = Money where 0 <= it <= 1_000_000_000
 // A further period of a license. It allows nothing until it's bought.
 pub data Renewal { id: RenewalId, term: Term, price: Price, is_bought: Bool }
 
+// The first day of a flight, and the campaign that it's in.
+pub data Plan { day: Day, campaign_id: Int }
+
 pub data License {
   id: LicenseId,
   name: Text,
@@ -23,7 +26,7 @@ pub data License {
 
   // The earliest recorded airing, and the earliest planned flight, of any cut that uses it.
   first_aired: Day? = none,
-  first_planned: Day? = none,
+  first_planned: Plan? = none,
 }
 
 // What a question supposes: that a cut is shown in this market, starting on this day, and that some
@@ -48,10 +51,10 @@ pub fn Showing.holds(self, renewal: Renewal) -> Bool {
 pub fn License.first_use(self, starts: Day) -> Day {
   claim result <= starts
   claim if @first_aired is some(aired) { result <= aired }
-  claim if @first_planned is some(planned) { result <= planned }
-  claim result == starts or result == @first_aired or result == @first_planned
+  claim if @first_planned is some(planned) { result <= planned.day }
+  claim result == starts or result == @first_aired or result == @first_planned?.day
 
-  min(starts, min(@first_aired else starts, @first_planned else starts))
+  min(starts, min(@first_aired else starts, @first_planned?.day else starts))
 }
 
 pub type StartedBy = airing | plan | supposition
@@ -61,10 +64,16 @@ pub fn License.started_by(self, starts: Day) -> StartedBy {
   // In a tie, an airing comes before a plan, and either before a supposition.
   claim (result is :airing) == (@first_use(starts) == @first_aired)
   claim (result is :supposition)
-    == ((@first_aired else starts + 1) > starts and (@first_planned else starts + 1) > starts)
+    == ((@first_aired else starts + 1) > starts and (@first_planned?.day else starts + 1) > starts)
 
   day = @first_use(starts)
-  if day == @first_aired { :airing } else if day == @first_planned { :plan } else { :supposition }
+  if day == @first_aired {
+    :airing
+  } else if day == @first_planned?.day {
+    :plan
+  } else {
+    :supposition
+  }
 }
 
 pub fn License.has_clock(self) -> Bool {
