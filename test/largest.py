@@ -169,11 +169,27 @@ def check_long_replies():
     assert [len(each["runs_out"]["licenses"]) for each in usable] == [MOST_IDS] * len(territories)
 
 
+def check_later_start():
+    # Every ingredient but the voice has its own clock, and no market can start today.
+    assets = add_clips()
+    for asset in assets:
+        add_license([asset], months(6))
+    voice = add("/assets", name="Voice", kind="voice")
+    add_license([voice], {"type": "perpetual", "from": "9999-01-01"})
+    scene = add("/scenes", name="Clips", asset_ids=assets)
+    cut = add(f"/ads/{add('/ads', name='Later')}/cuts", name="Unaired", seconds=30, asset_ids=[voice], scene_ids=[scene])
+
+    answer = timed(f"/cuts/{cut}/windows")
+    assert [each["windows"] for each in answer["usable"]] == [[{"from": "9999-01-01", "to": "9999-06-30"}]]
+    assert answer == timed(f"/cuts/{cut}/windows?on=9999-01-01")
+
+
 server = subprocess.Popen([os.environ["PROGRAM"]], env={**os.environ, "ADMIN_TOKEN": TOKEN})
 try:
     wait_until_up(server)
     check_largest()
     check_long_replies()
+    check_later_start()
 finally:
     server.terminate()
     server.wait()
