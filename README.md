@@ -160,6 +160,7 @@ no link that's written makes a scene contain itself.
 - That the first possible day is supposed exactly when today would start a clock.
 - That a quote is the cheapest and has no line to spare, which licenses `clocks` and `starts_clocks`
   list, and that a market is in just one group.
+- That a change which is under way isn't saved once a new airing or flight has locked its cut.
 - Signing in, and who may call each route.
 
 One test enters a random studio through the routes, with every kind of term. It edits scenes, cuts,

@@ -27,10 +27,14 @@ data Question is http.Query {
 }
 
 fn Question.territories(self) -> List<Territory> {
+  claim every one: Territory { result.has(one) == (@territory is none or @territory == one) }
+
   if @territory is some(one) { [one] } else { markets.all_territories() }
 }
 
 fn Question.media(self) -> List<Medium> {
+  claim every one: Medium { result.has(one) == (@medium is none or @medium == one) }
+
   if @medium is some(one) { [one] } else { copy Medium.all }
 }
 
