@@ -1,4 +1,4 @@
-// A campaign is a plan, made of flights. It's saved whether or not it's cleared.
+// A campaign is a plan, made of flights. It's saved as a draft, whether or not it's cleared.
 import error
 import json { Json }
 import sql { Row }
@@ -36,17 +36,20 @@ Flight is Row {
 
 type Flights = List<Flight> where 1 <= it.size <= 1000
 
+pub type Status = draft | booked
+pub Status is Json
+pub Status is Row
+
 data NewCampaign is Json { name: Name, flights: Flights }
-data Heading is Json, Row { id: Int, name: Text }
-pub data Campaign is Json { id: Int, name: Text, flights: List<Flight> }
+data Heading is Json, Row { id: Int, name: Text, status: Status }
+pub data Campaign is Json { id: Int, name: Text, status: Status, flights: List<Flight> }
 data FlightRow is Row { campaign_id: Int, position: Int, flight: Flight }
 
 fn add_campaign(producer: Producer, edit tx: Tx, new: NewCampaign) -> Created<Added> {
-  added = row.required(
-    tx.execute_one<Added>(
-      "insert into {access.campaigns_to_edit(producer)} (name) values ({new.name}) returning id"
-    )
-  )
+  added = row.required(tx.execute_one<Added>("""
+    insert into {access.campaigns_to_edit(producer)} (name, status)
+    values ({new.name}, 'draft') returning id
+    """))
   set_flights(edit tx, producer, added.id, new.flights)
   Created(added)
 }
@@ -76,8 +79,12 @@ fn delete_campaign(producer: Producer, edit tx: Tx, id: Int) {
   tx.must_change("delete from {access.campaigns_to_edit(producer)} where id = {id}")
 }
 
-fn list_campaigns(member: Member, paging: Paging) -> Page<Heading> {
-  db.page<Heading>(access.campaigns(member), "id", paging.page())
+data Filter is http.Query { status: Status? = none }
+
+fn list_campaigns(member: Member, filter: Filter, paging: Paging) -> Page<Heading> {
+  var rows = access.campaigns(member)
+  if filter.status is some(status) { rows = rows.where("status = {status}") }
+  db.page<Heading>(rows, "id", paging.page())
 }
 
 pub fn show_campaign(member: Member, edit tx: Tx, id: Int) -> Campaign {
@@ -85,5 +92,5 @@ pub fn show_campaign(member: Member, edit tx: Tx, id: Int) -> Campaign {
   flights = tx.all<Flight>(
     "select * from {access.flights(member)} where campaign_id = {id} order by position"
   )
-  Campaign { id, name: heading.name, flights }
+  Campaign { id, name: heading.name, status: heading.status, flights }
 }

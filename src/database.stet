@@ -130,6 +130,15 @@ pub Migrations is db.Schema {
     db_rules.on_insert("new_link_is_not_circular", "timeline_scene", is_not_circular).ignorable(),
     db_rules.on_update("changed_link_is_not_circular", "timeline_scene", is_not_circular)
       .ignorable(),
+
+    // A campaign that an older build saved has started its clocks, so it's booked.
+    db.step(
+      "add_campaign_status",
+      """
+        alter table campaign
+          add column status text not null default 'booked' check (status in ('draft', 'booked'))
+        """,
+    ),
   ]
 }
 

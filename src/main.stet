@@ -12,6 +12,7 @@ import ./access { Role }
 import ./accounts
 import ./airings
 import ./assets
+import ./bookings
 import ./campaigns
 import ./checks
 import ./cuts
@@ -35,6 +36,7 @@ fn add_routes(edit router: http.Router<Text>) {
   renewals.add_routes(edit router)
   airings.add_routes(edit router)
   campaigns.add_routes(edit router)
+  bookings.add_routes(edit router)
   windows.add_routes(edit router)
   checks.add_routes(edit router)
   router.health("/healthz", () => true)

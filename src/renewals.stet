@@ -48,6 +48,14 @@ fn record_purchase(producer: Producer, edit tx: Tx, id: Int) {
   tx.must_change("update {access.renewals_to_edit(producer)} set is_bought = true where id = {id}")
 }
 
+pub fn record_purchases(edit tx: Tx, producer: Producer, ids: Set<Int>) {
+  known = tx.execute_all<Int>("""
+    update {access.renewals_to_edit(producer)} set is_bought = true
+    where id = any({ids}) returning id
+    """)
+  api.require_found("renewal_ids", ids, known)
+}
+
 fn delete_renewal(producer: Producer, edit tx: Tx, id: Int) {
   tx.must_change("delete from {access.renewals_to_edit(producer)} where id = {id}")
 }

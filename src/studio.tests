@@ -136,6 +136,18 @@ pub fn campaign_body(flights: [Text]) -> Text {
   json.object().put("name", "Launch").raw_list("flights", flights).finish()
 }
 
-pub fn add_campaign(client: TestClient, flights: [Text]) -> Int {
+pub fn add_draft(client: TestClient, flights: [Text]) -> Int {
   added(client.post("/campaigns", campaign_body(flights)))
+}
+
+pub fn book(client: TestClient, campaign_id: Int, renewal_ids: [Int] = []) -> Reply {
+  body = json.object().put("renewal_ids", renewal_ids).finish()
+  client.post("/campaigns/{campaign_id}/booking", body)
+}
+
+// Adds a draft, and books it.
+pub fn add_campaign(client: TestClient, flights: [Text]) -> Int {
+  id = add_draft(client, flights)
+  expect book(client, id).status() == 204
+  id
 }

@@ -1,0 +1,32 @@
+// A producer books a draft, and releases a booked campaign to make it a draft again.
+import json { Json }
+import server/db { Tx }
+import server/http
+import server/verbs { Verbs }
+import ./access { Producer }
+import ./campaigns { Status }
+import ./renewals
+
+pub fn add_routes(edit router: http.Router<Text>) {
+  router.with(http.Options { max_body: 1 << 20 }, group => {
+    group.change("POST /campaigns/:id/booking", book)
+  })
+
+  router.change("DELETE /campaigns/:id/booking", release)
+}
+
+// A quote may have more renewals than an `api.Ids` holds.
+data Booking is Json { renewal_ids: List<Int> = [] }
+
+fn book(producer: Producer, edit tx: Tx, id: Int, booking: Booking) {
+  set_status(edit tx, producer, id, :booked)
+  renewals.record_purchases(edit tx, producer, Set.of(booking.renewal_ids))
+}
+
+fn release(producer: Producer, edit tx: Tx, id: Int) { set_status(edit tx, producer, id, :draft) }
+
+fn set_status(edit tx: Tx, producer: Producer, id: Int, status: Status) {
+  tx.must_change(
+    "update {access.campaigns_to_edit(producer)} set status = {status} where id = {id}"
+  )
+}

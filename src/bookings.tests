@@ -1,0 +1,115 @@
+import json
+import keys
+import sql
+import server/db { Schema }
+import server/scenarios { TestClient }
+import server/test_db
+import ./database
+import ./main
+import ./studio {
+  add_ad, add_asset, add_campaign, add_cut, add_draft, add_member, flight, months_from_first_use,
+  with_server,
+}
+
+with scenarios
+with Keys, KeyChecks = studio.fake_keys()
+
+// It has six months from first use, and a renewal gives six more for 1200. Short has the song, and
+// Hero has it through a scene.
+data Song { license: Int, renewal: Int, short: Int, hero: Int }
+
+fn add_song(pat: TestClient) -> Song {
+  (asset, ad) = (add_asset(pat, "Song"), add_ad(pat))
+  license = studio.add_license(pat, [asset], months_from_first_use(6), ["worldwide"])
+  Song {
+    license,
+    renewal: studio.add_renewal(pat, license, months_from_first_use(6, after: 6), "1200"),
+    short: add_cut(pat, ad, [asset]),
+    hero: add_cut(pat, ad, [], [studio.add_scene(pat, [asset])]),
+  }
+}
+
+fn Song.autumn(self, to: Str = "2090-12-31") -> Text { flight(@hero, "2090-09-01", to) }
+fn Song.teaser(self, to: Str = "2090-05-14") -> Text { flight(@short, "2090-05-01", to) }
+
+fn is_renewed(pat: TestClient, song: Song) -> Bool {
+  pat.get("/licenses/{song.license}/renewals").json_at("items.0.is_bought") == "true"
+}
+
+fn listed(pat: TestClient, query: Str) -> List<(Int, Text)> {
+  page = json.parse(pat.get("/campaigns?{query}").body)
+  page.at("items").items().map(item => (item.at("id").int(), item.at("status").text()))
+}
+
+test "a campaign is a draft until a producer books it, and again once it's released" {
+  with_server(() => {
+    (pat, dee) = (add_member("pat", "producer"), add_member("dee", "designer"))
+    song = add_song(pat)
+    (autumn, teaser) = (add_draft(pat, [song.autumn()]), add_draft(pat, [song.teaser()]))
+    path = "/campaigns/{autumn}"
+    expect dee.post("{path}/booking", `{}`).status() == 403
+    expect dee.get(path).text_at("status") == "draft"
+
+    for _ in 0..2 { expect pat.post("{path}/booking", `{}`).status() == 204 }
+    expect dee.delete("{path}/booking").status() == 403
+    for id in [autumn, teaser] {
+      expect pat.put("/campaigns/{id}", studio.campaign_body([song.autumn()])).status() == 204
+    }
+
+    expect dee.get(path).text_at("status") == "booked"
+    expect listed(dee, "") == [(autumn, "booked"), (teaser, "draft")]
+    expect listed(dee, "status=booked") == [(autumn, "booked")]
+    expect listed(dee, "status=draft") == [(teaser, "draft")]
+    expect dee.get("/campaigns?status=aired").status() == 400
+
+    for _ in 0..2 { expect pat.delete("{path}/booking").status() == 204 }
+    expect dee.get(path).text_at("status") == "draft"
+    expect studio.book(pat, 99, [99]).status() == 404
+    expect pat.delete("/campaigns/99/booking").status() == 404
+  })
+}
+
+test "a booking buys all of its renewals or none, and they stay bought" {
+  with_server(() => {
+    pat = add_member("pat", "producer")
+    (song, other) = (add_song(pat), add_song(pat))
+    autumn = add_draft(pat, [song.autumn()])
+
+    refusal = studio.book(pat, autumn, [song.renewal, 99])
+    expect refusal.status() == 400 and refusal.text_at("code") == "unknown_id"
+    expect not is_renewed(pat, song) and listed(pat, "") == [(autumn, "draft")]
+
+    expect studio.book(pat, autumn, [song.renewal, song.renewal]).status() == 204
+    expect is_renewed(pat, song) and not is_renewed(pat, other)
+    expect studio.book(pat, autumn, [song.renewal, other.renewal]).status() == 204
+    expect pat.delete("/campaigns/{autumn}/booking").status() == 204
+    expect is_renewed(pat, song) and is_renewed(pat, other)
+  })
+}
+
+// Autumn is campaign 1, and Teaser has used up most of its song.
+const saved_before_drafts: Sql = """
+  insert into asset (name, kind) values ('Song', 'music');
+  insert into ad (name) values ('Spring');
+  with added as (insert into timeline (id) values (1)) insert into timeline_asset values (1, 1);
+  insert into cut values (1, 1, 'Short', 30);
+  insert into license values (1, 'Sync', array['worldwide'], array['tv'],
+    jsonb_build_object('type', 'first_use', 'length', 6, 'unit', 'months'));
+  insert into license_asset values (1, 1);
+  insert into campaign (name) values ('Autumn'), ('Teaser');
+  insert into flight values
+    (1, 0, 1, 'US', 'tv', '2090-09-01', '2090-12-31'),
+    (2, 0, 1, 'US', 'tv', '2090-05-01', '2090-05-14')
+  """
+
+test "campaigns that were saved before there were drafts are booked" {
+  old_steps = database.Migrations.steps[..13]
+  test_db.run(main.main, old_steps, inserts: [saved_before_drafts], () => {
+    pat = add_member("pat", "producer")
+    expect listed(pat, "") == [(1, "booked"), (2, "booked")]
+    expect pat.get("/campaigns/1/check").text_at("runs_out.last_day") == "2090-10-31"
+
+    renamed = studio.campaign_body([flight(1, "2090-05-01", "2090-05-14")])
+    expect pat.put("/campaigns/2", renamed).status() == 204
+  })
+}
