@@ -90,8 +90,12 @@ fn enter(pat: TestClient, world: World) -> Ids {
   })
 
   airings = world.airings.map(each => studio.add_airing(pat, cuts[each.cut], date(each.day)))
-  campaigns =
-    world.campaigns.map(each => studio.added(pat.post("/campaigns", campaign_json(cuts, each))))
+  campaigns = world.campaigns.map(campaign => {
+    id = studio.added(pat.post("/campaigns", campaign_json(cuts, campaign.flights)))
+    if campaign.is_booked { expect studio.book(pat, id).status() == 204 }
+    id
+  })
+
   Ids { assets, scenes, cuts, licenses, renewals, airings, campaigns }
 }
 
@@ -130,6 +134,8 @@ fn send(caller: TestClient, world: World, edit ids: Ids, change: Change) -> Repl
     :replace_campaign(at, flights) =>
       caller.put("/campaigns/{ids.campaigns[at]}", campaign_json(ids.cuts, flights))
     :delete_campaign(at) => caller.delete("/campaigns/{ids.campaigns.remove(at)}")
+    :book(at, renewals) => studio.book(caller, ids.campaigns[at], pick(ids.renewals, renewals))
+    :release(at) => caller.delete("/campaigns/{ids.campaigns[at]}/booking")
   }
 }
 
@@ -288,10 +294,11 @@ fn check_first_campaign(pat: TestClient, ids: Ids) -> json.Doc {
 }
 
 fn compare(pat: TestClient, world: World, ids: Ids, cut: Int) {
-  compare_campaign(world, ids, world.campaigns[0], check_first_campaign(pat, ids).root())
+  report = check_first_campaign(pat, ids)
+  compare_campaign(world.with_booked(0), ids, world.campaigns[0].flights, report.root())
 
   // This one hasn't been planned, so it may start a clock sooner.
-  compare_windows(pat, world, ids, Flight { ..world.campaigns[0][0], cut, first: 4 })
+  compare_windows(pat, world, ids, Flight { ..world.campaigns[0].flights[0], cut, first: 4 })
 }
 
 fn expect_quote_to_clear(pat: TestClient, ids: Ids) {
@@ -319,7 +326,7 @@ test "the server agrees with a model that goes one day at a time" (seed: u64) {
     // Every run has each kind of change, so that a quick one does too.
     var kinds = numbers(model.kinds_of_change)
     rng.shuffle(edit kinds)
-    for batch in kinds.chunks(5) {
+    for batch in kinds.chunks(6) {
       for kind in batch {
         change = world.random_change(edit rng, kind) else continue
         change_both(pat, edit world, edit ids, change)

@@ -6,6 +6,7 @@ import server/verbs { Verbs }
 import ./access { Producer }
 import ./campaigns { Status }
 import ./renewals
+import ./timelines
 
 pub fn add_routes(edit router: http.Router<Text>) {
   router.with(http.Options { max_body: 1 << 20 }, group => {
@@ -19,6 +20,8 @@ pub fn add_routes(edit router: http.Router<Text>) {
 data Booking is Json { renewal_ids: List<Int> = [] }
 
 fn book(producer: Producer, edit tx: Tx, id: Int, booking: Booking) {
+  campaign = campaigns.show_campaign(producer.caller, edit tx, id)
+  timelines.pin_contents(edit tx, producer.caller, campaigns.cuts_of(campaign.flights))
   set_status(edit tx, producer, id, :booked)
   renewals.record_purchases(edit tx, producer, Set.of(booking.renewal_ids))
 }

@@ -2,7 +2,7 @@ import json
 import keys
 import sql
 import server/db { Schema }
-import server/scenarios { TestClient }
+import server/scenarios { Reply, TestClient }
 import server/test_db
 import ./database
 import ./main
@@ -111,5 +111,33 @@ test "campaigns that were saved before there were drafts are booked" {
 
     renamed = studio.campaign_body([flight(1, "2090-05-01", "2090-05-14")])
     expect pat.put("/campaigns/2", renamed).status() == 204
+  })
+}
+
+fn check(pat: TestClient, id: Int) -> Reply { pat.get("/campaigns/{id}/check") }
+
+test "a draft starts a clock in its own check, and nowhere else" {
+  with_server(() => {
+    pat = add_member("pat", "producer")
+    song = add_song(pat)
+    (autumn, rival) = (add_campaign(pat, [song.autumn()]), add_draft(pat, [song.autumn()]))
+    paths = ["/campaigns/{autumn}/check", "/campaigns/{rival}/check", "/cuts/{song.short}/windows"]
+    before = paths.map(path => pat.get(path).body)
+
+    teaser = add_draft(pat, [song.teaser()])
+    expect paths.map(path => pat.get(path).body) == before
+    expect check(pat, autumn).json_at("is_cleared") == "true"
+    expect check(pat, autumn).text_at("runs_out.last_day") == "2091-02-28"
+    expect pat.delete("/cuts/{song.short}").status() == 409
+
+    own = check(pat, teaser)
+    expect own.json_at("is_cleared") == "true" and own.text_at("clocks.0.day") == "2090-05-01"
+    expect own.text_at("clocks.0.by") == "plan" and own.int_at("clocks.0.campaign_id") == teaser
+
+    long_ago = studio.campaign_body([flight(song.short, "2026-01-01", "2026-01-31")])
+    expect pat.put("/campaigns/{teaser}", long_ago).status() == 204
+    expect paths.map(path => pat.get(path).body) == before
+    expect pat.delete("/campaigns/{teaser}").status() == 204
+    expect paths.map(path => pat.get(path).body) == before
   })
 }

@@ -34,6 +34,8 @@ Flight is Row {
   to as "last_day"
 }
 
+pub fn cuts_of(flights: [Flight]) -> Set<Int> { Set.of(flights.map(flight => flight.cut_id)) }
+
 type Flights = List<Flight> where 1 <= it.size <= 1000
 
 pub type Status = draft | booked
@@ -62,7 +64,7 @@ fn replace_campaign(producer: Producer, edit tx: Tx, id: Int, new: NewCampaign) 
 }
 
 fn set_flights(edit tx: Tx, producer: Producer, id: Int, flights: [Flight]) {
-  cut_ids = Set.of(flights.map(flight => flight.cut_id))
+  cut_ids = cuts_of(flights)
   cuts.require_known(edit tx, producer.caller, cut_ids)
   timelines.pin_contents(edit tx, producer.caller, cut_ids)
   tx.execute("delete from {access.flights_to_edit(producer)} where campaign_id = {id}")
@@ -93,4 +95,12 @@ pub fn show_campaign(member: Member, edit tx: Tx, id: Int) -> Campaign {
     "select * from {access.flights(member)} where campaign_id = {id} order by position"
   )
   Campaign { id, name: heading.name, status: heading.status, flights }
+}
+
+// The flights that start clocks and lock contents, supposing that a draft is booked as well.
+pub fn booked_flights(member: Member, draft_id: Int? = none) -> sql.Rows<access.Flights> {
+  access.flights(member).where("""
+    exists (select 1 from {access.campaigns(member)} owner
+      where owner.id = flight.campaign_id and (owner.status = 'booked' or owner.id = {draft_id}))
+    """)
 }

@@ -4,6 +4,7 @@ import sql { Row }
 import time { Date }
 import server/db { Tx }
 import ./access { Member }
+import ./campaigns
 import ./rights/clearance { Cut, Ingredient }
 import ./rights/grants { License, LicenseId, Plan, Price, Renewal }
 import ./rights/markets { Medium }
@@ -11,8 +12,14 @@ import ./rights/terms { Term }
 
 data CutRow is Row { id: Int, ad_id: Int, name: Text, seconds: Int, asset_ids: List<Int> }
 
-// Returns the cuts that exist, by id. It follows scenes within scenes, to any depth.
-pub fn load_cuts(edit tx: Tx, member: Member, ids: [Int]) -> Map<Int, Frozen<Cut>> {
+// Returns the cuts that exist, by id. It follows scenes within scenes, to any depth. If it's
+// given a draft, their clocks are as they would be once that was booked.
+pub fn load_cuts(
+  edit tx: Tx,
+  member: Member,
+  ids: [Int],
+  draft_id: Int? = none,
+) -> Map<Int, Frozen<Cut>> {
   rows = tx.all<CutRow>("""
     with recursive part (cut_id, timeline_id) as (
       select id, id from {access.cuts(member)} where id = any({ids})
@@ -28,7 +35,8 @@ pub fn load_cuts(edit tx: Tx, member: Member, ids: [Int]) -> Map<Int, Frozen<Cut
     order by cut.id
     """)
 
-  by_id = load_ingredients(edit tx, member, Set.of(rows.flat_map(row => copy row.asset_ids)))
+  asset_ids = Set.of(rows.flat_map(row => copy row.asset_ids))
+  by_id = load_ingredients(edit tx, member, asset_ids, draft_id)
   Map.of(rows, row => {
     ingredients = row.asset_ids.map(id => by_id.get(id) else panic("a listed asset exists"))
     cut = Cut { id: row.id, ad_id: row.ad_id, name: row.name, seconds: row.seconds, ingredients }
@@ -37,17 +45,27 @@ pub fn load_cuts(edit tx: Tx, member: Member, ids: [Int]) -> Map<Int, Frozen<Cut
 }
 
 // Returns these cuts, and all the others of the same ads.
-pub fn load_with_alternates(edit tx: Tx, member: Member, ids: [Int]) -> Map<Int, Frozen<Cut>> {
+pub fn load_with_alternates(
+  edit tx: Tx,
+  member: Member,
+  ids: [Int],
+  draft_id: Int?,
+) -> Map<Int, Frozen<Cut>> {
   of_same_ads = tx.all<Int>("""
     select id from {access.cuts(member)}
     where ad_id in (select asked.ad_id from {access.cuts(member)} asked where asked.id = any({ids}))
     """)
-  load_cuts(edit tx, member, of_same_ads)
+  load_cuts(edit tx, member, of_same_ads, draft_id)
 }
 
 data AssetRow is Row { id: Int, name: Text, license_ids: List<LicenseId> }
 
-fn load_ingredients(edit tx: Tx, member: Member, ids: Set<Int>) -> Map<Int, Frozen<Ingredient>> {
+fn load_ingredients(
+  edit tx: Tx,
+  member: Member,
+  ids: Set<Int>,
+  draft_id: Int?,
+) -> Map<Int, Frozen<Ingredient>> {
   rows = tx.all<AssetRow>("""
     select id, name,
       array(select license_id from {access.license_assets(member)} link
@@ -55,7 +73,8 @@ fn load_ingredients(edit tx: Tx, member: Member, ids: Set<Int>) -> Map<Int, Froz
     from {access.assets(member)} where id = any({ids})
     """)
 
-  by_id = load_licenses(edit tx, member, Set.of(rows.flat_map(row => copy row.license_ids)))
+  license_ids = Set.of(rows.flat_map(row => copy row.license_ids))
+  by_id = load_licenses(edit tx, member, license_ids, draft_id)
   Map.of(rows, row => {
     licenses = row.license_ids.map(id => by_id.get(id) else panic("a listed license exists"))
     (row.id, Frozen.of(Ingredient { id: row.id, name: row.name, licenses }))
@@ -82,6 +101,7 @@ fn load_licenses(
   edit tx: Tx,
   member: Member,
   ids: Set<LicenseId>,
+  draft_id: Int?,
 ) -> Map<LicenseId, Frozen<License>> {
   rows = tx.all<LicenseRow>("select * from {access.licenses(member)} where id = any({ids})")
   var licenses = Map<LicenseId, License>()
@@ -103,7 +123,7 @@ fn load_licenses(
   }
 
   with_clocks = licenses.filter_map((id, license) => if license.has_clock() { id } else { none })
-  for row in first_uses(edit tx, member, with_clocks) {
+  for row in first_uses(edit tx, member, with_clocks, draft_id) {
     edit license = licenses.get(row.license_id) else panic("it was asked for")
     license.first_aired = row.aired?.day_number()
     license.first_planned = row.planned.map(day => Plan {
@@ -119,7 +139,7 @@ data FirstUse is Row { license_id: LicenseId, aired: Date?, planned: Date?, camp
 
 // This goes up from all of a license's assets, through any scenes, to every cut that contains one.
 // So it counts cuts and assets that the question isn't about.
-fn first_uses(edit tx: Tx, member: Member, ids: [LicenseId]) -> List<FirstUse> {
+fn first_uses(edit tx: Tx, member: Member, ids: [LicenseId], draft_id: Int?) -> List<FirstUse> {
   tx.all<FirstUse>("""
     with recursive used (license_id, timeline_id) as (
       select covered.license_id, link.timeline_id
@@ -133,8 +153,8 @@ fn first_uses(edit tx: Tx, member: Member, ids: [LicenseId]) -> List<FirstUse> {
       select cut.id as timeline_id, plan.first_day as planned, plan.campaign_id,
         (select min(day) from {access.airings(member)} where cut_id = cut.id) as aired
       from {access.cuts(member)} left join lateral (
-        select first_day, campaign_id from {access.flights(member)} where cut_id = cut.id
-        order by first_day, campaign_id limit 1) plan on true
+        select first_day, campaign_id from {campaigns.booked_flights(member, draft_id)}
+        where cut_id = cut.id order by first_day, campaign_id limit 1) plan on true
       where cut.id in (select timeline_id from used))
     select license_id, min(aired) as aired, min(planned) as planned,
       (array_agg(campaign_id order by planned, campaign_id))[1] as campaign_id

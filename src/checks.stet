@@ -1,4 +1,4 @@
-// Checks a campaign against the licenses as they are now.
+// Checks a campaign against the licenses as they are now. A draft is supposed to be booked.
 import json { Json }
 import time { Date }
 import server/db { Tx }
@@ -72,7 +72,7 @@ data Plan { flights: List<Flight>, cuts: List<Frozen<Cut>> }
 
 fn load_plan(edit tx: Tx, member: Member, id: Int) -> Plan {
   planned = campaigns.show_campaign(member, edit tx, id).flights
-  cuts = catalog.load_with_alternates(edit tx, member, planned.map(flight => flight.cut_id))
+  cuts = catalog.load_with_alternates(edit tx, member, planned.map(flight => flight.cut_id), id)
   loaded = planned.map(flight => Flight {
     cut: cuts.get(flight.cut_id) else panic("a planned cut exists"),
     market: Market { territory: flight.territory, medium: flight.medium },

@@ -10,6 +10,7 @@ pub data License { assets: List<Int>, territories: List<Text>, media: List<Text>
 pub data Renewal { license: Int, term: Term, price: Int, is_bought: Bool }
 pub data Airing { cut: Int, day: Int }
 pub data Flight { cut: Int, territory: Text, medium: Text, first: Int, last: Int }
+pub data Campaign { flights: List<Flight>, is_booked: Bool }
 
 // Everything is known by its position in a list, and days count from 0.
 pub data World {
@@ -19,7 +20,7 @@ pub data World {
   licenses: List<License> = [],
   renewals: List<Renewal> = [],
   airings: List<Airing> = [],
-  campaigns: List<List<Flight>> = [],
+  campaigns: List<Campaign> = [],
 }
 
 pub const asset_count = 4
@@ -84,12 +85,21 @@ fn World.is_under(self, cut: Int, license: Int) -> Bool {
   @licenses[license].assets.any(asset => @contains(@cuts[cut].timeline, asset))
 }
 
+fn Campaign.booked_flights(self) -> List<Flight> { @flights.filter(_ => @is_booked) }
+
+pub fn World.with_booked(self, campaign: Int) -> World {
+  var world = self
+  world.campaigns[campaign].is_booked = true
+  world
+}
+
 pub data Start { day: Int, by: Text, campaign: Int? = none }
 
 // In a tie, the first that's listed here wins.
 pub fn World.clock(self, license: Int, supposed: [Flight]) -> Start? {
   planned = numbers(@campaigns.size).flat_map(campaign => {
-    @campaigns[campaign].map(each => (each.cut, Start { day: each.first, by: "plan", campaign }))
+    @campaigns[campaign].booked_flights()
+      .map(each => (each.cut, Start { day: each.first, by: "plan", campaign }))
   })
 
   uses = @airings.map(each => (each.cut, Start { day: each.day, by: "airing" }))
@@ -228,6 +238,8 @@ pub type Change =
   | delete_airing(Int)
   | replace_campaign(Int, List<Flight>)
   | delete_campaign(Int)
+  | book(campaign: Int, renewals: List<Int>)
+  | release(Int)
 
 fn World.reuses(self, timeline: Timeline, scene: Int) -> Bool {
   timeline.scenes.any(inner => inner == scene or @reuses(@scenes[inner], scene))
@@ -239,9 +251,13 @@ fn Edit.would_rewrite(self, aired: Timeline) -> Bool {
       or Set.of(@timeline.scenes) != Set.of(aired.scenes))
 }
 
-// Returns the cuts that have an airing, or a flight that has begun.
+fn World.begun(self, campaign: Campaign) -> List<Flight> {
+  campaign.booked_flights().filter(flight => flight.first <= @today)
+}
+
+// Returns the cuts that have an airing, or a booked flight that has begun.
 fn World.locked_cuts(self) -> List<Int> {
-  begun = @campaigns.flat_map(flights => flights.filter(flight => flight.first <= @today))
+  begun = @campaigns.flat_map(campaign => @begun(campaign))
   @airings.map(airing => airing.cut) + begun.map(flight => flight.cut)
 }
 
@@ -277,8 +293,13 @@ pub fn World.apply(edit self, change: Change) {
     :delete_renewal(at) => @renewals.remove(at)
     :add_airing(airing) => @airings.push(airing)
     :delete_airing(at) => @airings.remove(at)
-    :replace_campaign(at, flights) => @campaigns[at] = flights
+    :replace_campaign(at, flights) => @campaigns[at].flights = flights
     :delete_campaign(at) => @campaigns.remove(at)
+    :book(at, renewals) => {
+      @campaigns[at].is_booked = true
+      for renewal in renewals { @renewals[renewal].is_bought = true }
+    }
+    :release(at) => @campaigns[at].is_booked = false
   }
 }
 
@@ -365,8 +386,9 @@ pub fn random_world(edit rng: random.Rng) -> World {
   }
 
   for _ in 0..rng.below(3) { world.airings.push(world.random_airing(edit rng)) }
-  for count in [4, 1] {
-    world.campaigns.push(List.filled_by(count, _ => random_flight(edit rng)))
+  for count in [4, 1, 1] {
+    flights = List.filled_by(count, _ => random_flight(edit rng))
+    world.campaigns.push(Campaign { flights, is_booked: rng.below(3) != 0 })
   }
 
   world
@@ -378,7 +400,7 @@ pub fn random_young_world(edit rng: random.Rng) -> World {
   World { ..random_world(edit rng), today, airings: [] }
 }
 
-pub const kinds_of_change = 10
+pub const kinds_of_change = 12
 
 // It's none if there's nothing to make that kind of change to.
 pub fn World.random_change(self, edit rng: random.Rng, kind: Int) -> Change? {
@@ -399,6 +421,11 @@ pub fn World.random_change(self, edit rng: random.Rng, kind: Int) -> Change? {
       flights = List.filled_by(1 + rng.below(4), _ => random_flight(edit rng))
       :replace_campaign(try rng.choice(numbers(@campaigns.size)), flights)
     }
+    9 => {
+      renewals = numbers(@renewals.size).filter(_ => rng.below(4) == 0)
+      :book(try rng.choice(numbers(@campaigns.size)), renewals)
+    }
+    10 => :release(try rng.choice(numbers(@campaigns.size)))
     else => :delete_campaign(try rng.choice(numbers(@campaigns.size)))
   }
 }

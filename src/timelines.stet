@@ -9,6 +9,7 @@ import ./access { Member }
 import ./airings
 import ./api { Ids }
 import ./assets
+import ./campaigns
 
 data AssetLink is Row { timeline_id: Int, asset_id: Int }
 data SceneLink is Row { timeline_id: Int, scene_id: Int }
@@ -47,21 +48,21 @@ pub fn replace(edit tx: Tx, member: Member, id: Int, why: Reason, asset_ids: Ids
   set_contents(edit tx, member, id, asset_ids, scene_ids)
 }
 
-// A flight that has begun counts too, since its airings may not have been entered yet.
+// A booked flight that has begun counts too, since its airings may not have been entered yet.
 fn has_aired(edit tx: Tx, member: Member, id: Int) -> Bool {
   around = enclosing(edit tx, member, id)
   shown = tx.one<Int>("""
     select cut_id from {access.airings(member)} where cut_id = any({around})
     union all
-    select cut_id from {access.flights(member)}
+    select cut_id from {campaigns.booked_flights(member)}
     where cut_id = any({around}) and first_day <= {airings.latest_day()}
     limit 1
     """)
   shown is not none
 }
 
-// Call this when saving an airing or a flight of these cuts. Reading what they contain conflicts
-// with any change to it that's under way, which could otherwise be saved after they were locked.
+// Call this when saving anything that may lock these cuts. Reading what they contain conflicts with
+// any change to it that's under way, which could otherwise be saved after they were locked.
 pub fn pin_contents(edit tx: Tx, member: Member, cut_ids: Set<Int>) {
   _ = tx.one<Int>("""
     with recursive part (timeline_id) as (

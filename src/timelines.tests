@@ -88,15 +88,20 @@ test "a change that's under way isn't saved after a flight or an airing has lock
       ("/scenes/{scene}", studio.contents([jingle]).finish()),
       ("/cuts/{cut}", cut_body([jingle])),
     )
-    (path, body) = each(
-      ("/campaigns", campaign_body([flight(cut, "2027-03-01", "2027-03-31")])),
-      ("/airings", studio.airing_body(cut, "2027-03-01")),
-    )
+    begun = [flight(cut, "2027-03-01", "2027-03-31")]
+    draft = studio.add_draft(pat, begun)
+    booked = add_campaign(pat, [flight(cut, "2027-04-01", "2027-04-30")])
+    locked_by = each("booking", "moving", "airing")
 
     replies = simulate(only: [], () => {
       tasks.map_index(2, at => {
         if at == 0 { return dee.put(edited, contents) }
-        expect pat.post(path, body).status() == 201
+        match locked_by {
+          "booking" => expect studio.book(pat, draft).status() == 204
+          "moving" => expect pat.put("/campaigns/{booked}", campaign_body(begun)).status() == 204
+          else => _ = studio.add_airing(pat, cut, "2027-03-01")
+        }
+
         pat.get(edited)
       })
     })
