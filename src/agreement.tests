@@ -131,11 +131,18 @@ fn send(caller: TestClient, world: World, edit ids: Ids, change: Change) -> Repl
       reply
     }
     :delete_airing(at) => caller.delete("/airings/{ids.airings.remove(at)}")
-    :replace_campaign(at, flights) =>
-      caller.put("/campaigns/{ids.campaigns[at]}", campaign_json(ids.cuts, flights))
-    :delete_campaign(at) => caller.delete("/campaigns/{ids.campaigns.remove(at)}")
+    :replace_campaign(at, flights, is_correction) => {
+      body = campaign_json(ids.cuts, flights)
+      caller.put("/campaigns/{ids.campaigns[at]}?is_correction={is_correction}", body)
+    }
+    :delete_campaign(at, is_correction) => {
+      reply = caller.delete("/campaigns/{ids.campaigns[at]}?is_correction={is_correction}")
+      if world.refusal(change) is none { ids.campaigns.remove(at) }
+      reply
+    }
     :book(at, renewals) => studio.book(caller, ids.campaigns[at], pick(ids.renewals, renewals))
-    :release(at) => caller.delete("/campaigns/{ids.campaigns[at]}/booking")
+    :release(at, is_correction) =>
+      caller.delete("/campaigns/{ids.campaigns[at]}/booking?is_correction={is_correction}")
   }
 }
 

@@ -6,7 +6,7 @@ import server/verbs { Verbs }
 import ./access { Producer }
 import ./campaigns { Status }
 import ./renewals
-import ./timelines
+import ./timelines { Reason }
 
 pub fn add_routes(edit router: http.Router<Text>) {
   router.with(http.Options { max_body: 1 << 20 }, group => {
@@ -26,7 +26,10 @@ fn book(producer: Producer, edit tx: Tx, id: Int, booking: Booking) {
   renewals.record_purchases(edit tx, producer, Set.of(booking.renewal_ids))
 }
 
-fn release(producer: Producer, edit tx: Tx, id: Int) { set_status(edit tx, producer, id, :draft) }
+fn release(producer: Producer, edit tx: Tx, id: Int, why: Reason) {
+  campaigns.show_campaign(producer.caller, edit tx, id).require_begun_kept([], why)
+  set_status(edit tx, producer, id, :draft)
+}
 
 fn set_status(edit tx: Tx, producer: Producer, id: Int, status: Status) {
   tx.must_change(

@@ -141,3 +141,39 @@ test "a draft starts a clock in its own check, and nowhere else" {
     expect paths.map(path => pat.get(path).body) == before
   })
 }
+
+fn is_refused(reply: Reply, code: Str) -> Bool {
+  reply.status() == 409 and reply.text_at("code") == code
+}
+
+test "a booked flight that has begun stays, and locks its cut, until it's corrected" {
+  with_server(() => {
+    (pat, dee) = (add_member("pat", "producer"), add_member("dee", "designer"))
+    song = add_song(pat)
+    id = add_draft(pat, [flight(song.short, "2026-01-01", "2026-03-31")])
+    (path, cut) = ("/campaigns/{id}", "/cuts/{song.short}")
+    expect dee.put(cut, studio.cut_body([add_asset(dee, "Jingle")])).status() == 204
+
+    expect studio.book(pat, id).status() == 204
+    recut = studio.cut_body([add_asset(dee, "Anthem")])
+    expect is_refused(dee.put(cut, recut), "has_aired")
+    expect is_refused(pat.delete(path), "has_aired")
+    expect is_refused(pat.delete("{path}/booking"), "has_aired")
+    for changed in [
+      flight(song.short, "2026-01-02", "2026-03-31"),
+      flight(song.short, "2025-12-31", "2026-03-31"),
+      flight(song.hero, "2026-01-01", "2026-03-31"),
+      flight(song.short, "2026-01-01", "2026-03-31", territory: "CA"),
+      flight(song.short, "2026-01-01", "2026-03-31", medium: "radio"),
+    ] {
+      expect is_refused(pat.put(path, studio.campaign_body([changed])), "has_aired")
+    }
+
+    shortened = [song.autumn(), flight(song.short, "2026-01-01", "2026-02-28")]
+    expect pat.put(path, studio.campaign_body(shortened)).status() == 204
+    expect dee.delete("{path}/booking?is_correction=true").status() == 403
+    expect pat.delete("{path}/booking?is_correction=true").status() == 204
+    expect dee.put(cut, recut).status() == 204
+    expect pat.delete("{path}/booking").status() == 204
+  })
+}

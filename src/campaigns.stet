@@ -8,10 +8,11 @@ import server/http { Created }
 import server/row
 import server/verbs { Verbs }
 import ./access { Member, Producer }
+import ./airings
 import ./api { Added, Name, Paging }
 import ./cuts
 import ./rights/markets { Medium, Territory }
-import ./timelines
+import ./timelines { Reason }
 
 pub fn add_routes(edit router: http.Router<Text>) {
   router.read("GET /campaigns", list_campaigns)
@@ -56,11 +57,13 @@ fn add_campaign(producer: Producer, edit tx: Tx, new: NewCampaign) -> Created<Ad
   Created(added)
 }
 
-fn replace_campaign(producer: Producer, edit tx: Tx, id: Int, new: NewCampaign) {
+fn replace_campaign(producer: Producer, edit tx: Tx, id: Int, why: Reason, new: NewCampaign) {
+  current = show_campaign(producer.caller, edit tx, id)
   tx.must_change(
     "update {access.campaigns_to_edit(producer)} set name = {new.name} where id = {id}"
   )
   set_flights(edit tx, producer, id, new.flights)
+  current.require_begun_kept(new.flights, why)
 }
 
 fn set_flights(edit tx: Tx, producer: Producer, id: Int, flights: [Flight]) {
@@ -77,9 +80,37 @@ fn set_flights(edit tx: Tx, producer: Producer, id: Int, flights: [Flight]) {
   _ = tx.insert_all(access.flights_to_edit(producer), rows)
 }
 
-fn delete_campaign(producer: Producer, edit tx: Tx, id: Int) {
+fn delete_campaign(producer: Producer, edit tx: Tx, id: Int, why: Reason) {
+  show_campaign(producer.caller, edit tx, id).require_begun_kept([], why)
   tx.must_change("delete from {access.campaigns_to_edit(producer)} where id = {id}")
 }
+
+// `kept` has the flights that will be booked after a change. Dropping one that ran would reset the
+// clocks that it started.
+pub fn Campaign.require_begun_kept(self, kept: [Flight], why: Reason) {
+  if not why.is_correction and not @keeps_begun(kept, airings.latest_day()) {
+    fail error.conflict(
+      "a flight has begun, so keep it, or pass is_correction if it didn't run that way",
+      code: "has_aired",
+    )
+  }
+}
+
+fn Campaign.keeps_begun(self, kept: [Flight], today: Date) -> Bool {
+  claim result == every flight in @flights {
+    if @status is :booked and flight.from <= today {
+      any other in kept {
+        Flight { ..other, to: other.from } == Flight { ..flight, to: flight.from }
+      }
+    }
+  }
+
+  if @status is :draft { return true }
+  starts = Set.of(kept.map(flight => flight.start()))
+  @flights.all(flight => flight.from > today or starts.has(flight.start()))
+}
+
+fn Flight.start(self) -> (Int, Territory, Medium, Date) { (@cut_id, @territory, @medium, @from) }
 
 data Filter is http.Query { status: Status? = none }
 

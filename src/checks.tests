@@ -77,7 +77,7 @@ test "a clock names the campaign whose plan started it, even ahead of a later ai
       expect report.text_at("runs_out.last_day") == "2026-11-30"
       expect report.text_at("clocks.0.by") == "plan"
       expect report.int_at("clocks.0.campaign_id") == campaign
-      expect pat.delete("/campaigns/{campaign}").status() == 204
+      expect pat.delete("/campaigns/{campaign}?is_correction=true").status() == 204
     }
 
     put_right = pat.get(path)

@@ -236,10 +236,10 @@ pub type Change =
   | delete_renewal(Int)
   | add_airing(Airing)
   | delete_airing(Int)
-  | replace_campaign(Int, List<Flight>)
-  | delete_campaign(Int)
-  | book(campaign: Int, renewals: List<Int>)
-  | release(Int)
+  | replace_campaign(at: Int, flights: List<Flight>, is_correction: Bool)
+  | delete_campaign(at: Int, is_correction: Bool)
+  | book(at: Int, renewals: List<Int>)
+  | release(at: Int, is_correction: Bool)
 
 fn World.reuses(self, timeline: Timeline, scene: Int) -> Bool {
   timeline.scenes.any(inner => inner == scene or @reuses(@scenes[inner], scene))
@@ -261,6 +261,10 @@ fn World.locked_cuts(self) -> List<Int> {
   @airings.map(airing => airing.cut) + begun.map(flight => flight.cut)
 }
 
+fn World.drops_begun(self, campaign: Int, kept: [Flight]) -> Bool {
+  @begun(@campaigns[campaign]).any(ran => kept.all(new => Flight { ..new, last: ran.last } != ran))
+}
+
 // Returns the code with which a change is refused, if it is, though the caller's role allows it.
 pub fn World.refusal(self, change: Change) -> Text? {
   match change {
@@ -273,6 +277,8 @@ pub fn World.refusal(self, change: Change) -> Text? {
       is_locked = @locked_cuts().has(new.at)
       if is_locked and new.would_rewrite(@cuts[new.at].timeline) { "has_aired" } else { none }
     }
+    :replace_campaign(at, flights, false) if @drops_begun(at, flights) => "has_aired"
+    :delete_campaign(at, false) | :release(at, false) if @drops_begun(at, []) => "has_aired"
     else => none
   }
 }
@@ -293,13 +299,13 @@ pub fn World.apply(edit self, change: Change) {
     :delete_renewal(at) => @renewals.remove(at)
     :add_airing(airing) => @airings.push(airing)
     :delete_airing(at) => @airings.remove(at)
-    :replace_campaign(at, flights) => @campaigns[at].flights = flights
-    :delete_campaign(at) => @campaigns.remove(at)
+    :replace_campaign(at, flights, _) => @campaigns[at].flights = flights
+    :delete_campaign(at, _) => @campaigns.remove(at)
     :book(at, renewals) => {
       @campaigns[at].is_booked = true
       for renewal in renewals { @renewals[renewal].is_bought = true }
     }
-    :release(at) => @campaigns[at].is_booked = false
+    :release(at, _) => @campaigns[at].is_booked = false
   }
 }
 
@@ -419,13 +425,13 @@ pub fn World.random_change(self, edit rng: random.Rng, kind: Int) -> Change? {
     7 => :delete_airing(try rng.choice(numbers(@airings.size)))
     8 => {
       flights = List.filled_by(1 + rng.below(4), _ => random_flight(edit rng))
-      :replace_campaign(try rng.choice(numbers(@campaigns.size)), flights)
+      :replace_campaign(try rng.choice(numbers(@campaigns.size)), flights, rng.below(2) == 0)
     }
     9 => {
       renewals = numbers(@renewals.size).filter(_ => rng.below(4) == 0)
       :book(try rng.choice(numbers(@campaigns.size)), renewals)
     }
-    10 => :release(try rng.choice(numbers(@campaigns.size)))
-    else => :delete_campaign(try rng.choice(numbers(@campaigns.size)))
+    10 => :release(try rng.choice(numbers(@campaigns.size)), rng.below(2) == 0)
+    else => :delete_campaign(try rng.choice(numbers(@campaigns.size)), rng.below(2) == 0)
   }
 }

@@ -50,10 +50,11 @@ test "a flight that starts today locks its cut, until it's moved or deleted" {
     changed = cut_body([add_asset(dee, "Jingle")])
     expect dee.put("/cuts/{cut}", changed).status() == 409
 
+    correction = "/campaigns/{campaign}?is_correction=true"
     lifted = if each(true, false) {
-      pat.put("/campaigns/{campaign}", campaign_body([flight(cut, "2027-03-04", "2027-03-31")]))
+      pat.put(correction, campaign_body([flight(cut, "2027-03-04", "2027-03-31")]))
     } else {
-      pat.delete("/campaigns/{campaign}")
+      pat.delete(correction)
     }
 
     expect lifted.status() == 204
