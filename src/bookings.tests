@@ -177,3 +177,37 @@ test "a booked flight that has begun stays, and locks its cut, until it's correc
     expect pat.delete("{path}/booking").status() == 204
   })
 }
+
+fn break_json(campaign_id: Int, position: Int, from: Str, to: Str, is_renewable: Bool) -> Text {
+  json.object()
+    .put("campaign_id", campaign_id)
+    .put("flight", position)
+    .object("days", json.object().put("from", from).put("to", to))
+    .put("is_renewable", is_renewable)
+    .finish()
+}
+
+test "a draft's breaks are in order of campaign, flight and day" {
+  with_server(() => {
+    pat = add_member("pat", "producer")
+    song = add_song(pat)
+    first = add_campaign(pat, [
+      flight(song.hero, "2090-10-01", "2090-10-31"),
+      song.autumn(),
+      flight(song.short, "2090-11-01", "2090-11-01", "CA"),
+    ])
+    second = add_draft(pat, [flight(song.short, "2090-10-01", "2090-11-02")])
+    fortnight = studio.add_renewal(pat, song.license, studio.fixed("2090-11-17", "2090-11-30"), "5")
+    expect studio.book(pat, second, [fortnight]).status() == 204
+    _ = add_draft(pat, [song.autumn()])
+
+    expected = [
+      break_json(first, 1, "2090-11-01", "2090-11-16", true),
+      break_json(first, 1, "2090-12-01", "2090-12-31", true),
+      break_json(first, 2, "2090-11-01", "2090-11-01", true),
+      break_json(second, 0, "2090-11-01", "2090-11-02", true),
+    ]
+    expect check(pat, add_draft(pat, [song.teaser()])).json_at("breaks") == "[{expected.join(",")}]"
+    expect check(pat, first).json_at("breaks") == "[]"
+  })
+}

@@ -11,7 +11,8 @@ import ./access { Member, Producer }
 import ./airings
 import ./api { Added, Name, Paging }
 import ./cuts
-import ./rights/markets { Medium, Territory }
+import ./rights/days { Span }
+import ./rights/markets { Market, Medium, Territory }
 import ./timelines { Reason }
 
 pub fn add_routes(edit router: http.Router<Text>) {
@@ -35,6 +36,9 @@ Flight is Row {
   to as "last_day"
 }
 
+pub fn Flight.market(self) -> Market { Market { territory: @territory, medium: @medium } }
+pub fn Flight.span(self) -> Span { Span { first: @from.day_number(), last: @to.day_number() } }
+
 pub fn cuts_of(flights: [Flight]) -> Set<Int> { Set.of(flights.map(flight => flight.cut_id)) }
 
 type Flights = List<Flight> where 1 <= it.size <= 1000
@@ -46,7 +50,7 @@ pub Status is Row
 data NewCampaign is Json { name: Name, flights: Flights }
 data Heading is Json, Row { id: Int, name: Text, status: Status }
 pub data Campaign is Json { id: Int, name: Text, status: Status, flights: List<Flight> }
-data FlightRow is Row { campaign_id: Int, position: Int, flight: Flight }
+pub data FlightRow is Row { campaign_id: Int, position: Int, flight: Flight }
 
 fn add_campaign(producer: Producer, edit tx: Tx, new: NewCampaign) -> Created<Added> {
   added = row.required(tx.execute_one<Added>("""

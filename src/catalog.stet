@@ -20,6 +20,8 @@ pub fn load_cuts(
   ids: [Int],
   draft_id: Int? = none,
 ) -> Map<Int, Frozen<Cut>> {
+  if ids.is_empty() { return Map() }
+
   rows = tx.all<CutRow>("""
     with recursive part (cut_id, timeline_id) as (
       select id, id from {access.cuts(member)} where id = any({ids})

@@ -8,6 +8,7 @@ import ./access { Member }
 import ./api
 import ./campaigns
 import ./catalog
+import ./rights/breaks { Stake }
 import ./rights/clearance { Cut }
 import ./rights/days { Span }
 import ./rights/expiry { Expiry }
@@ -15,6 +16,7 @@ import ./rights/flights { Flight }
 import ./rights/grants { Money }
 import ./rights/markets { Market, Medium }
 import ./rights/quotes
+import ./stakes
 import ./views { FirstUse, Period, RunsOut }
 
 pub fn add_routes(edit router: http.Router<Text>) {
@@ -46,12 +48,14 @@ FlightReport is Json { writes_null = true }
 
 data Renewal is Json { renewal_id: Int, license_id: Int, license: Text, days: Period, price: Money }
 data Quote is Json { total: Money, is_cheapest: Bool, renewals: List<Renewal> }
+data Break is Json { campaign_id: Int, flight: Int, days: Period, is_renewable: Bool }
 data Named is Json { id: Int, name: Text }
 
 data Report {
   is_cleared: Bool,
   is_cleared_by_quote: Bool,
   quote: Quote,
+  breaks: List<Break>,
   runs_out: RunsOut?,
   clocks: List<FirstUse>,
   flights: List<FlightReport>,
@@ -67,19 +71,27 @@ fn check_campaign(member: Member, request: http.Request, id: Int) -> http.Respon
   api.compute_reply(request, () => report(plan))
 }
 
-// The cuts are all those of the ads that the flights show.
-data Plan { flights: List<Flight>, cuts: List<Frozen<Cut>> }
+// The cuts are all those of the ads that the flights show. Only a draft puts anything at stake.
+data Plan { flights: List<Flight>, cuts: List<Frozen<Cut>>, at_stake: List<Stake> }
 
 fn load_plan(edit tx: Tx, member: Member, id: Int) -> Plan {
-  planned = campaigns.show_campaign(member, edit tx, id).flights
-  cuts = catalog.load_with_alternates(edit tx, member, planned.map(flight => flight.cut_id), id)
-  loaded = planned.map(flight => Flight {
+  campaign = campaigns.show_campaign(member, edit tx, id)
+  cut_ids = campaigns.cuts_of(campaign.flights)
+  cuts = catalog.load_with_alternates(edit tx, member, cut_ids.keys(), id)
+  loaded = campaign.flights.map(flight => Flight {
     cut: cuts.get(flight.cut_id) else panic("a planned cut exists"),
-    market: Market { territory: flight.territory, medium: flight.medium },
-    span: Span { first: flight.from.day_number(), last: flight.to.day_number() },
+    market: flight.market(),
+    span: flight.span(),
   })
 
-  Plan { flights: loaded, cuts: cuts.values() }
+  var at_stake = List<Stake>()
+  if campaign.status is :draft {
+    own = cuts.values().filter(cut => cut_ids.has(cut.id))
+    neighbors = stakes.find_neighbors(edit tx, member, id, own)
+    neighbors.each_stake(edit tx, member, stake => at_stake.push(stake))
+  }
+
+  Plan { flights: loaded, cuts: cuts.values(), at_stake }
 }
 
 fn report(plan: Plan) -> Report {
@@ -99,6 +111,7 @@ fn report(plan: Plan) -> Report {
     is_cleared: reports.all(each => each.is_cleared),
     is_cleared_by_quote: reports.all(each => each.is_cleared_by_quote),
     quote: quote(plan.flights),
+    breaks: breaks_in(plan.at_stake),
     runs_out: flights.first_of(expiries).map(found => views.runs_out(found, names)),
     clocks: clocks(plan.flights),
     flights: reports,
@@ -121,6 +134,18 @@ fn quote(planned: [Flight]) -> Quote {
   })
 
   Quote { total: found.total, is_cheapest: found.is_cheapest, renewals }
+}
+
+fn breaks_in(at_stake: [Stake]) -> List<Break> {
+  at_stake
+    .flat_map(stake => stake.breaks())
+    .sorted_by(found => (found.flight.campaign_id, found.flight.position, found.span.first))
+    .map(found => Break {
+      campaign_id: found.flight.campaign_id,
+      flight: found.flight.position,
+      days: views.period(found.span),
+      is_renewable: found.is_renewable,
+    })
 }
 
 fn flight_report(flight: Flight, first_expiry: Expiry?, cuts: [Frozen<Cut>]) -> FlightReport {

@@ -1,0 +1,56 @@
+// Reads what other campaigns have at stake when one is booked or changed.
+import server/db { Tx }
+import ./access { Member }
+import ./campaigns { FlightRow }
+import ./catalog
+import ./rights/breaks { Booked, Stake }
+import ./rights/clearance { Cut }
+import ./rights/markets { Market }
+
+// The cuts that other campaigns have booked and that share a clock with this one's, as they were
+// before it changed.
+pub type Neighbors { campaign_id: Int, cuts: Map<Int, Frozen<Cut>> }
+
+// `own` has the cuts that the campaign flies, both before and after the change.
+pub fn find_neighbors(
+  edit tx: Tx,
+  member: Member,
+  campaign_id: Int,
+  own: [Frozen<Cut>],
+) -> Neighbors {
+  clocks = Set.of(own.flat_map(cut => cut.licenses_with_clocks().map(license => license.id)))
+  ids = tx.all<Int>("""
+    with recursive used (timeline_id) as (
+      select link.timeline_id
+      from {access.license_assets(member)} covered
+        join {access.timeline_assets(member)} link using (asset_id)
+      where covered.license_id = any({clocks})
+      union
+      select link.timeline_id
+      from used join {access.timeline_scenes(member)} link on link.scene_id = used.timeline_id)
+    select timeline_id from used where exists (
+      select 1 from {campaigns.booked_flights(member)}
+      where flight.cut_id = used.timeline_id and flight.campaign_id <> {campaign_id})
+    """)
+  Neighbors { campaign_id, cuts: catalog.load_cuts(edit tx, member, ids) }
+}
+
+// Compares the cuts with how they are now, supposing that the campaign is booked. It reads one
+// cut's flights at a time, so that a transaction isn't idle for long while `visit` works.
+pub fn Neighbors.each_stake(self, edit tx: Tx, member: Member, visit: fn(Stake)) {
+  for id, after in catalog.load_cuts(edit tx, member, @cuts.keys(), @campaign_id) {
+    before = @cuts.get(id) else panic("it was asked for")
+    if before == after { continue }
+
+    var by_market = Map<Market, List<Booked>>()
+    for FlightRow { campaign_id, position, flight } in tx.all<FlightRow>("""
+      select * from {campaigns.booked_flights(member)}
+      where cut_id = {id} and campaign_id <> {@campaign_id}
+      """) {
+      booked = Booked { campaign_id, position, span: flight.span() }
+      by_market.get_or_insert(flight.market(), []).push(booked)
+    }
+
+    for market, flights in by_market { visit(Stake { before, after, market, flights }) }
+  }
+}
