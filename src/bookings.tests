@@ -211,3 +211,29 @@ test "a draft's breaks are in order of campaign, flight and day" {
     expect check(pat, first).json_at("breaks") == "[]"
   })
 }
+
+fn quoted(report: Reply) -> (List<Int>, Text) {
+  lines = json.parse(report.json_at("quote.renewals"))
+  (lines.root().items().map(line => line.at("renewal_id").int()), report.json_at("quote.total"))
+}
+
+test "a draft is quoted for what it would break, and a renewal that it needs too is counted once" {
+  with_server(() => {
+    pat = add_member("pat", "producer")
+    song = add_song(pat)
+    (autumn, teaser) = (add_campaign(pat, [song.autumn()]), add_draft(pat, [song.teaser()]))
+    brief = check(pat, teaser)
+    expect brief.json_at("is_cleared") == "true" and quoted(brief) == ([song.renewal], "1200.00")
+    expect brief.json_at("breaks") == "[{break_json(autumn, 0, "2090-11-01", "2090-12-31", true)}]"
+
+    longer = studio.campaign_body([song.teaser("2090-11-30")])
+    expect pat.put("/campaigns/{teaser}", longer).status() == 204
+    extended = check(pat, teaser)
+    expect extended.json_at("is_cleared") == "false" and quoted(extended) == quoted(brief)
+
+    expect pat.delete("/renewals/{song.renewal}").status() == 204
+    stuck = check(pat, teaser)
+    expect stuck.json_at("breaks") == "[{break_json(autumn, 0, "2090-11-01", "2090-12-31", false)}]"
+    expect quoted(stuck) == ([], "0.00")
+  })
+}

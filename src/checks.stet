@@ -110,7 +110,7 @@ fn report(plan: Plan) -> Report {
   Report {
     is_cleared: reports.all(each => each.is_cleared),
     is_cleared_by_quote: reports.all(each => each.is_cleared_by_quote),
-    quote: quote(plan.flights),
+    quote: quote(plan.flights + plan.at_stake.flat_map(stake => stake.to_save())),
     breaks: breaks_in(plan.at_stake),
     runs_out: flights.first_of(expiries).map(found => views.runs_out(found, names)),
     clocks: clocks(plan.flights),

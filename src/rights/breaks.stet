@@ -1,6 +1,7 @@
 // Finds the days that booked flights lose when another campaign moves their clocks.
 import ./clearance { Cut }
 import ./days { Span }
+import ./flights { Flight }
 import ./grants { Buying, Showing }
 import ./markets { Market }
 
@@ -33,4 +34,11 @@ pub fn Stake.breaks(self) -> List<Break> {
       Break { flight, span, is_renewable: span.without(renewed).is_empty() }
     })
   })
+}
+
+// Returns the renewable breaks as flights for a quote to clear. Those that overlap are joined,
+// since thousands of flights may lose the same days.
+pub fn Stake.to_save(self) -> List<Flight> {
+  runs = @breaks().filter(found => found.is_renewable).map(found => found.span)
+  days.joined(runs).map(span => Flight { cut: @after, market: @market, span })
 }

@@ -39,3 +39,11 @@ test "a clock that starts later takes days from a term that begins late" {
   expect runs(stake_of(license(1, days_from_first_use(20, after: 10)), 0, 3, [span(10, 20)]))
     == [(0, span(10, 12), false)]
 }
+
+test "a run that can be saved is, even if it overlaps one that can't" {
+  held = license(1, days_from_first_use(10), [
+    Renewal { id: 1, term: fixed(0, 18), price: 5, is_bought: false },
+  ])
+  stake = stake_of(held, 10, 0, [span(17, 17), span(10, 19), span(12, 14), span(11, 12)])
+  expect stake.to_save().map(flight => flight.span) == [span(11, 14), span(17, 17)]
+}

@@ -55,3 +55,11 @@ pub fn Span.without(self, others: [Span]) -> List<Span> {
   if next <= @last { left.push(Span { first: next, last: @last }) }
   left
 }
+
+// Returns the same days, in as few spans as possible.
+pub fn joined(spans: [Span]) -> List<Span> {
+  claim every day: Int { covers(result, day) == covers(spans, day) }
+  claim are_separate(result)
+
+  all_time.without(all_time.without(spans))
+}
