@@ -73,6 +73,13 @@ fn enter(pat: TestClient, world: World) -> Ids {
     )
   })
 
+  // Until there are licenses, no booking can cost another a day.
+  campaigns = world.campaigns.map(campaign => {
+    id = studio.added(pat.post("/campaigns", campaign_json(cuts, campaign.flights)))
+    if campaign.is_booked { expect studio.book(pat, id).status() == 204 }
+    id
+  })
+
   licenses =
     world.licenses.map(each => studio.added(pat.post("/licenses", license_json(assets, each))))
   renewals = world.renewals.map(renewal => {
@@ -90,12 +97,6 @@ fn enter(pat: TestClient, world: World) -> Ids {
   })
 
   airings = world.airings.map(each => studio.add_airing(pat, cuts[each.cut], date(each.day)))
-  campaigns = world.campaigns.map(campaign => {
-    id = studio.added(pat.post("/campaigns", campaign_json(cuts, campaign.flights)))
-    if campaign.is_booked { expect studio.book(pat, id).status() == 204 }
-    id
-  })
-
   Ids { assets, scenes, cuts, licenses, renewals, airings, campaigns }
 }
 

@@ -26,6 +26,10 @@ pub fn require_found(field: Str, wanted: Set<Int>, found: [Int]) {
 // counts each stretch on the core. With `slow`, a computation that ends near it still gets a 500.
 pub const long_read = http.Options { time_limit: 30s }
 
+// For the routes that clear other campaigns' flights. That has to be done in their transaction,
+// where `compute_reply` can't be used, and the database ends one that's idle for 3 s anyway.
+pub const long_change = http.Options { max_body: 1 << 20, time_limit: 30s, cpu: 3s }
+
 // Works out a reply and encodes it while other requests run. Either part may be the longer.
 pub fn compute_reply<T: Json>(request: http.Request, work: pure fn() -> T) -> http.Response {
   request.compute(() => http.json(200, json.encode(work())))

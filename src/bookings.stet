@@ -4,14 +4,14 @@ import server/db { Tx }
 import server/http
 import server/verbs { Verbs }
 import ./access { Producer }
+import ./api
 import ./campaigns { Status }
 import ./renewals
+import ./stakes
 import ./timelines { Reason }
 
 pub fn add_routes(edit router: http.Router<Text>) {
-  router.with(http.Options { max_body: 1 << 20 }, group => {
-    group.change("POST /campaigns/:id/booking", book)
-  })
+  router.with(api.long_change, group => { group.change("POST /campaigns/:id/booking", book) })
 
   router.change("DELETE /campaigns/:id/booking", release)
 }
@@ -21,9 +21,19 @@ data Booking is Json { renewal_ids: List<Int> = [] }
 
 fn book(producer: Producer, edit tx: Tx, id: Int, booking: Booking) {
   campaign = campaigns.show_campaign(producer.caller, edit tx, id)
-  timelines.pin_contents(edit tx, producer.caller, campaigns.cuts_of(campaign.flights))
+  renewal_ids = Set.of(booking.renewal_ids)
+  if campaign.status is :booked {
+    return renewals.record_purchases(edit tx, producer, renewal_ids)
+  }
+
+  cut_ids = campaigns.cuts_of(campaign.flights)
+  timelines.pin_contents(edit tx, producer.caller, cut_ids)
+
+  // This comes before the purchase, since nobody can lose a day that only the purchase would give.
+  neighbors = stakes.find_neighbors(edit tx, producer.caller, id, cut_ids)
+  renewals.record_purchases(edit tx, producer, renewal_ids)
   set_status(edit tx, producer, id, :booked)
-  renewals.record_purchases(edit tx, producer, Set.of(booking.renewal_ids))
+  neighbors.require_unharmed(edit tx, producer.caller)
 }
 
 fn release(producer: Producer, edit tx: Tx, id: Int, why: Reason) {

@@ -1,6 +1,7 @@
 import json
 import keys
 import sql
+import tasks
 import server/db { Schema }
 import server/scenarios { Reply, TestClient }
 import server/test_db
@@ -235,5 +236,155 @@ test "a draft is quoted for what it would break, and a renewal that it needs too
     stuck = check(pat, teaser)
     expect stuck.json_at("breaks") == "[{break_json(autumn, 0, "2090-11-01", "2090-12-31", false)}]"
     expect quoted(stuck) == ([], "0.00")
+  })
+}
+
+test "a booking that would break another is refused, unless it buys the renewal" {
+  with_server(() => {
+    (pat, dee) = (add_member("pat", "producer"), add_member("dee", "designer"))
+    (song, other) = (add_song(pat), add_song(pat))
+    (autumn, teaser) = (add_campaign(pat, [song.autumn()]), add_draft(pat, [song.teaser()]))
+    expect studio.book(dee, teaser).status() == 403
+    expect is_refused(pat.post("/campaigns/{teaser}/booking", `{}`), "breaks_booking")
+    expect is_refused(studio.book(pat, teaser, [other.renewal]), "breaks_booking")
+    expect studio.book(pat, teaser, [99]).text_at("code") == "unknown_id"
+    expect not is_renewed(pat, other) and listed(pat, "status=draft") == [(teaser, "draft")]
+
+    expect studio.book(pat, teaser, [song.renewal]).status() == 204
+    for report in [check(pat, autumn), check(pat, teaser)] {
+      expect report.json_at("is_cleared") == "true" and report.json_at("breaks") == "[]"
+      expect report.text_at("runs_out.last_day") == "2091-04-30"
+    }
+
+    expect pat.delete("/campaigns/{teaser}/booking").status() == 204
+    expect is_renewed(pat, song) and check(pat, autumn).text_at("runs_out.last_day") == "2091-08-31"
+  })
+}
+
+test "a refusal names the lowest campaign that would lose a day" {
+  with_server(() => {
+    pat = add_member("pat", "producer")
+    song = add_song(pat)
+    _ = add_campaign(pat, [song.autumn(to: "2090-10-31")])
+    lowest = add_campaign(pat, [song.autumn()])
+    _ = add_campaign(pat, [flight(song.short, "2090-11-01", "2090-11-01"), song.autumn()])
+    expect studio.book(pat, add_draft(pat, [song.teaser()])).text_at("error")
+      == "campaign {lowest} would lose a cleared day"
+  })
+}
+
+test "a campaign that isn't cleared only holds the days that it has" {
+  with_server(() => {
+    pat = add_member("pat", "producer")
+    song = add_song(pat)
+    autumn = add_campaign(pat, [song.autumn(to: "2091-06-30")])
+    teaser = add_draft(pat, [song.teaser()])
+    expect check(pat, teaser).json_at("breaks")
+      == "[{break_json(autumn, 0, "2090-11-01", "2091-02-28", true)}]"
+
+    expect studio.book(pat, teaser, [song.renewal]).status() == 204
+    expect check(pat, autumn).json_at("flights.0.cleared")
+      == `[{"from":"2090-09-01","to":"2091-04-30"}]`
+  })
+}
+
+test "a booked campaign can't be moved so that it breaks another, though an airing can break one" {
+  with_server(() => {
+    pat = add_member("pat", "producer")
+    song = add_song(pat)
+    autumn = add_campaign(pat, [song.autumn()])
+    path = "/campaigns/{add_campaign(pat, [flight(song.short, "2090-10-01", "2090-10-31")])}"
+    july = flight(song.short, "2090-07-01", "2090-10-31")
+    expect pat.put(path, studio.campaign_body([july])).status() == 204
+
+    june = studio.campaign_body([flight(song.short, "2090-06-30", "2090-10-31")])
+    expect is_refused(pat.put(path, june), "breaks_booking")
+    expect is_refused(pat.put("{path}?is_correction=true", june), "breaks_booking")
+    expect pat.get(path).json_at("flights") == "[{july}]"
+
+    _ = studio.add_airing(pat, song.short, "2026-01-01")
+    expect check(pat, autumn).json_at("is_cleared") == "false"
+  })
+}
+
+test "a booked campaign may take days from its own flights" {
+  with_server(() => {
+    pat = add_member("pat", "producer")
+    song = add_song(pat)
+    autumn = add_campaign(pat, [song.autumn()])
+    both = studio.campaign_body([song.autumn(), song.teaser()])
+    expect pat.put("/campaigns/{autumn}", both).status() == 204
+  })
+}
+
+test "dropping the flight that started a clock can break another, but releasing isn't refused" {
+  with_server(() => {
+    pat = add_member("pat", "producer")
+    (song, other) = (add_song(pat), add_song(pat))
+    second_half = studio.license_body([1], months_from_first_use(6, after: 6))
+    expect pat.put("/licenses/{song.license}", second_half).status() == 204
+    path = "/campaigns/{add_campaign(pat, [flight(song.short, "2027-01-01", "2027-01-31")])}"
+    summer = add_campaign(pat, [flight(song.hero, "2027-07-01", "2027-07-31")])
+
+    swapped = studio.campaign_body([other.teaser()])
+    expect is_refused(pat.put(path, swapped), "has_aired")
+    expect is_refused(pat.put("{path}?is_correction=true", swapped), "breaks_booking")
+    expect pat.delete("{path}{each("", "/booking")}?is_correction=true").status() == 204
+    expect check(pat, summer).json_at("flights.0.cleared") == "[]"
+  })
+}
+
+// Two of these with their songs swapped are each cleared alone, and each would break the other.
+fn january_and_december(first: Song, last: Song) -> List<Text> {
+  [flight(first.short, "2090-01-01", "2090-01-31"), flight(last.short, "2090-12-01", "2090-12-31")]
+}
+
+test "of two producers who would break each other's campaigns at once, one is refused" {
+  set_time_limit(5m)
+  with_server(() => {
+    producers = [add_member("pat", "producer"), add_member("quinn", "producer")]
+    pat = producers[0]
+    (song, other, spare) = (add_song(pat), add_song(pat), add_song(pat))
+    plans = [january_and_december(song, other), january_and_december(other, song)]
+
+    // Each either books a draft, or puts its flights in a campaign that's booked.
+    is_draft = each([true, true], [true, false], [false, false])
+    ids = List.filled_by(2, at => {
+      if is_draft[at] { add_draft(pat, plans[at]) } else { add_campaign(pat, [spare.teaser()]) }
+    })
+
+    for report in ids.map(id => check(pat, id)) {
+      expect report.json_at("is_cleared") == "true" and report.json_at("breaks") == "[]"
+    }
+
+    replies = simulate(only: [], () => {
+      tasks.map_index(2, at => {
+        if is_draft[at] { return studio.book(producers[at], ids[at]) }
+        producers[at].put("/campaigns/{ids[at]}", studio.campaign_body(plans[at]))
+      })
+    })
+
+    expect replies.count(reply => reply.status() == 204) == 1
+    expect replies.count(reply => is_refused(reply, "breaks_booking")) == 1
+    expect listed(pat, "status=booked")
+      .all(((id, _)) => check(pat, id).json_at("is_cleared") == "true")
+  })
+}
+
+test "a draft that's changed while it's being booked breaks nothing" {
+  set_time_limit(5m)
+  with_server(() => {
+    (pat, quinn) = (add_member("pat", "producer"), add_member("quinn", "producer"))
+    song = add_song(pat)
+    (autumn, draft) = (add_campaign(pat, [song.autumn()]), add_draft(pat, [song.autumn()]))
+    replies = simulate(only: [], () => {
+      tasks.map_index(2, at => {
+        if at == 0 { return studio.book(pat, draft) }
+        quinn.put("/campaigns/{draft}", studio.campaign_body([song.teaser()]))
+      })
+    })
+
+    expect replies.map(reply => reply.status()).sorted() == [204, 409]
+    expect check(pat, autumn).json_at("is_cleared") == "true"
   })
 }

@@ -13,6 +13,7 @@ import ./api { Added, Name, Paging }
 import ./cuts
 import ./rights/days { Span }
 import ./rights/markets { Market, Medium, Territory }
+import ./stakes
 import ./timelines { Reason }
 
 pub fn add_routes(edit router: http.Router<Text>) {
@@ -21,8 +22,9 @@ pub fn add_routes(edit router: http.Router<Text>) {
   router.change("DELETE /campaigns/:id", delete_campaign)
   router.with(http.Options { max_body: 1 << 20 }, group => {
     group.change("POST /campaigns", add_campaign)
-    group.change("PUT /campaigns/:id", replace_campaign)
   })
+
+  router.with(api.long_change, group => group.change("PUT /campaigns/:id", replace_campaign))
 }
 
 // One cut, in one territory and medium, on every day of a period.
@@ -66,8 +68,14 @@ fn replace_campaign(producer: Producer, edit tx: Tx, id: Int, why: Reason, new: 
   tx.must_change(
     "update {access.campaigns_to_edit(producer)} set name = {new.name} where id = {id}"
   )
+  if new.flights == current.flights { return }
+  if current.status is :draft { return set_flights(edit tx, producer, id, new.flights) }
+
+  cut_ids = cuts_of(current.flights).union(cuts_of(new.flights))
+  neighbors = stakes.find_neighbors(edit tx, producer.caller, id, cut_ids)
   set_flights(edit tx, producer, id, new.flights)
   current.require_begun_kept(new.flights, why)
+  neighbors.require_unharmed(edit tx, producer.caller)
 }
 
 fn set_flights(edit tx: Tx, producer: Producer, id: Int, flights: [Flight]) {

@@ -45,12 +45,13 @@ test "two campaigns can't each have the same first-use term" {
     song = add_asset(pat, "Song")
     _ = add_license(pat, [song], months_from_first_use(6))
     winter =
-      add_campaign(pat, [flight(add_cut(pat, add_ad(pat), [song]), "2027-12-01", "2027-12-31")])
+      studio.add_draft(pat, [flight(add_cut(pat, add_ad(pat), [song]), "2027-12-01", "2027-12-31")])
     path = "/campaigns/{winter}/check"
     expect pat.get(path).json_at("is_cleared") == "true"
 
     spring =
       add_campaign(pat, [flight(add_cut(pat, add_ad(pat), [song]), "2027-04-01", "2027-04-30")])
+    expect studio.book(pat, winter).status() == 204
     expect pat.get(path).json_at("is_cleared") == "false"
     expect pat.get(path).text_at("clocks.0.day") == "2027-04-01"
     expect pat.get(path).text_at("runs_out.last_day") == "2027-09-30"

@@ -1,4 +1,5 @@
 // Reads what other campaigns have at stake when one is booked or changed.
+import error
 import server/db { Tx }
 import ./access { Member }
 import ./campaigns { FlightRow }
@@ -11,13 +12,14 @@ import ./rights/markets { Market }
 // before it changed.
 pub type Neighbors { campaign_id: Int, cuts: Map<Int, Frozen<Cut>> }
 
-// `own` has the cuts that the campaign flies, both before and after the change.
+// `cut_ids` has the cuts that the campaign flies, both before and after the change.
 pub fn find_neighbors(
   edit tx: Tx,
   member: Member,
   campaign_id: Int,
-  own: [Frozen<Cut>],
+  cut_ids: Set<Int>,
 ) -> Neighbors {
+  own = catalog.load_cuts(edit tx, member, cut_ids.keys()).values()
   clocks = Set.of(own.flat_map(cut => cut.licenses_with_clocks().map(license => license.id)))
   ids = tx.all<Int>("""
     with recursive used (timeline_id) as (
@@ -53,4 +55,12 @@ pub fn Neighbors.each_stake(self, edit tx: Tx, member: Member, visit: fn(Stake))
 
     for market, flights in by_market { visit(Stake { before, after, market, flights }) }
   }
+}
+
+// Call this after the change, which is rolled back if it has cost another campaign a day.
+pub fn Neighbors.require_unharmed(self, edit tx: Tx, member: Member) {
+  var harmed = List<Int>()
+  @each_stake(edit tx, member, stake => if stake.first_harmed() is some(id) { harmed.push(id) })
+  lowest = harmed.min() else return
+  fail error.conflict("campaign {lowest} would lose a cleared day", code: "breaks_booking")
 }

@@ -42,3 +42,10 @@ pub fn Stake.to_save(self) -> List<Flight> {
   runs = @breaks().filter(found => found.is_renewable).map(found => found.span)
   days.joined(runs).map(span => Flight { cut: @after, market: @market, span })
 }
+
+// Returns the lowest id of a campaign that loses a day.
+pub fn Stake.first_harmed(self) -> Int? {
+  unharmed = @unharmed()
+  harmed = @flights.filter(flight => not flight.span.without(unharmed).is_empty())
+  harmed.map(flight => flight.campaign_id).min()
+}
