@@ -4,7 +4,7 @@ import json
 import keys
 import random
 import server/scenarios { Reply, TestClient }
-import ./model { Change, Expiry, Flight, License, Term, World, date, numbers }
+import ./model { Break, Change, Expiry, Flight, License, Term, World, date, numbers }
 import ./studio
 
 with scenarios
@@ -236,8 +236,17 @@ fn compare_flight(world: World, ids: Ids, flight: Flight, report: json.Node) {
   }
 }
 
+fn compare_breaks(world: World, ids: Ids, breaks: [Break], shown: json.Node) {
+  expected = breaks.map(run => {
+    (id, is_renewable) = (ids.campaigns[run.campaign], world.saves(run, bought: -1))
+    studio.break_json(id, run.flight, date(run.first), date(run.last), is_renewable)
+  })
+
+  expect shown.items().map(each => each.json()) == expected
+}
+
 // Several sets of renewals may tie for the cheapest, so this checks the one that was quoted.
-fn compare_quote(world: World, ids: Ids, flights: [Flight], quote: json.Node) {
+fn compare_quote(world: World, ids: Ids, flights: [Flight], breaks: [Break], quote: json.Node) {
   var bought = 0, total = 0
   for line in quote.at("renewals").items() {
     at = ids.renewals.find(line.at("renewal_id").int()) else panic("that renewal isn't listed")
@@ -250,11 +259,14 @@ fn compare_quote(world: World, ids: Ids, flights: [Flight], quote: json.Node) {
   }
 
   expect flights.all(each => world.is_cleared(each, bought) == world.is_cleared(each, bought: -1))
+  expect breaks.all(run => world.saves(run, bought) == world.saves(run, bought: -1))
   expect quote.at("total").float() == F64(total)
-  expect total == world.least_cost(flights) and quote.at("is_cheapest").bool()
+  expect total == world.least_cost(flights, breaks) and quote.at("is_cheapest").bool()
 }
 
-fn compare_campaign(world: World, ids: Ids, flights: [Flight], report: json.Node) {
+fn compare_campaign(before: World, ids: Ids, campaign: Int, report: json.Node) {
+  world = before.with_booked(campaign)
+  (flights, breaks) = (world.campaigns[campaign].flights, before.breaks(campaign, world))
   for at, flight in flights {
     compare_flight(world, ids, flight, report.at("flights").item(at))
   }
@@ -262,7 +274,8 @@ fn compare_campaign(world: World, ids: Ids, flights: [Flight], report: json.Node
   expect report.at("is_cleared").bool() == flights.all(each => world.is_cleared(each))
   expect report.at("is_cleared_by_quote").bool()
     == flights.all(each => world.is_cleared(each, bought: -1))
-  compare_quote(world, ids, flights, report.at("quote"))
+  compare_breaks(world, ids, breaks, report.at("breaks"))
+  compare_quote(world, ids, flights, breaks, report.at("quote"))
   compare_expiry(ids, world.campaign_runs_out(flights), report.at("runs_out"))
   compare_clocks(world, ids, flights, report.at("clocks"))
 }
@@ -302,21 +315,29 @@ fn check_first_campaign(pat: TestClient, ids: Ids) -> json.Doc {
 }
 
 fn compare(pat: TestClient, world: World, ids: Ids, cut: Int) {
-  report = check_first_campaign(pat, ids)
-  compare_campaign(world.with_booked(0), ids, world.campaigns[0].flights, report.root())
+  compare_campaign(world, ids, 0, check_first_campaign(pat, ids).root())
 
   // This one hasn't been planned, so it may start a clock sooner.
   compare_windows(pat, world, ids, Flight { ..world.campaigns[0].flights[0], cut, first: 4 })
 }
 
+fn quoted_ids(report: json.Doc) -> List<Int> {
+  report.at("quote").at("renewals").items().map(line => line.at("renewal_id").int())
+}
+
 fn expect_quote_to_clear(pat: TestClient, ids: Ids) {
   before = check_first_campaign(pat, ids)
-  for line in before.at("quote").at("renewals").items() {
-    expect pat.post("/renewals/{line.at("renewal_id").int()}/purchase", "").status() == 204
+  for id in quoted_ids(before) {
+    expect pat.post("/renewals/{id}/purchase", "").status() == 204
   }
 
-  after = check_first_campaign(pat, ids)
-  expect after.at("quote").at("renewals").json() == "[]"
+  expect_promises_kept(before, check_first_campaign(pat, ids))
+}
+
+fn expect_promises_kept(before: json.Doc, after: json.Doc) {
+  // Buying without booking may give other campaigns more days, which a draft then has to save.
+  expect quoted_ids(after).is_empty()
+    == after.at("breaks").items().all(run => not run.at("is_renewable").bool())
   expect after.at("flights").items().map(each => each.at("is_cleared").bool())
     == before.at("flights").items().map(each => each.at("is_cleared_by_quote").bool())
 }
@@ -344,6 +365,31 @@ test "the server agrees with a model that goes one day at a time" (seed: u64) {
     }
 
     expect_quote_to_clear(pat, ids)
+  })
+}
+
+test "drafts are priced, and bookings refused, as the model says" (seed: u64) {
+  set_time_limit(5m)
+  var rng = random.new(seed)
+  var world = model.random_crowded_world(edit rng)
+  studio.with_server(() => {
+    go_to_day(world.today)
+    pat = studio.add_member("pat", "producer")
+    var ids = enter(pat, world)
+    report = check_first_campaign(pat, ids)
+    compare_campaign(world, ids, 0, report.root())
+
+    quoted = numbers(ids.renewals.size).filter(at => quoted_ids(report).has(ids.renewals[at]))
+    change_both(pat, edit world, edit ids, :book(0, quoted.filter(_ => rng.below(2) == 0)))
+    change_both(pat, edit world, edit ids, :book(0, quoted))
+    is_booked = world.campaigns[0].is_booked
+    expect is_booked == report.at("breaks").items().all(run => run.at("is_renewable").bool())
+    if is_booked { expect_promises_kept(report, check_first_campaign(pat, ids)) }
+
+    for _ in 0..4 {
+      change = world.random_replan(edit rng) else panic("there are campaigns")
+      change_both(pat, edit world, edit ids, change)
+    }
   })
 }
 

@@ -8,8 +8,8 @@ import server/test_db
 import ./database
 import ./main
 import ./studio {
-  add_ad, add_asset, add_campaign, add_cut, add_draft, add_member, flight, months_from_first_use,
-  with_server,
+  add_ad, add_asset, add_campaign, add_cut, add_draft, add_member, break_json, flight,
+  months_from_first_use, with_server,
 }
 
 with scenarios
@@ -177,15 +177,6 @@ test "a booked flight that has begun stays, and locks its cut, until it's correc
     expect dee.put(cut, recut).status() == 204
     expect pat.delete("{path}/booking").status() == 204
   })
-}
-
-fn break_json(campaign_id: Int, position: Int, from: Str, to: Str, is_renewable: Bool) -> Text {
-  json.object()
-    .put("campaign_id", campaign_id)
-    .put("flight", position)
-    .object("days", json.object().put("from", from).put("to", to))
-    .put("is_renewable", is_renewable)
-    .finish()
 }
 
 test "a draft's breaks are in order of campaign, flight and day" {

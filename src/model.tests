@@ -209,17 +209,46 @@ pub fn World.campaign_runs_out(self, flights: [Flight]) -> Expiry? {
   earliest(harmful) else earliest(harmless)
 }
 
+// The position of a booked flight, and a run of days that it loses.
+pub data Break { campaign: Int, flight: Int, first: Int, last: Int }
+
+// Returns what the other campaigns lose when a change to this one leads to `after`.
+pub fn World.breaks(self, changed: Int, after: World) -> List<Break> {
+  var runs = List<Break>()
+  for campaign, other in @campaigns {
+    if campaign == changed { continue }
+    for at, flight in other.booked_flights() {
+      lost = flight.days().filter(day => @can_show(flight, day) and not after.can_show(flight, day))
+      for first in lost.filter(day => not lost.has(day - 1)) {
+        var last = first
+        while lost.has(last + 1) { last += 1 }
+        runs.push(Break { campaign, flight: at, first, last })
+      }
+    }
+  }
+
+  runs
+}
+
+pub fn World.saves(self, run: Break, bought: Int) -> Bool {
+  flight = @campaigns[run.campaign].flights[run.flight]
+  flight.days().all(day => day < run.first or day > run.last or @can_show(flight, day, bought))
+}
+
 fn World.cost(self, bought: Int) -> Int {
   numbers(@renewals.size).sum(at => ((bought >> at) & 1) * @renewals[at].price)
 }
 
 // Tries every set of renewals.
-pub fn World.least_cost(self, flights: [Flight]) -> Int {
+pub fn World.least_cost(self, flights: [Flight], breaks: [Break]) -> Int {
   subsets = 1 << @renewals.size
   renewable = flights.filter(flight => @is_cleared(flight, subsets - 1))
   cheapest_first = numbers(subsets).sorted_by(bought => @cost(bought))
-  enough =
-    cheapest_first.first_where(bought => renewable.all(flight => @is_cleared(flight, bought)))
+  to_save = breaks.filter(run => @saves(run, subsets - 1))
+  enough = cheapest_first.first_where(bought => {
+    renewable.all(flight => @is_cleared(flight, bought)) and to_save.all(run => @saves(run, bought))
+  })
+
   @cost(enough else panic("buying everything is enough"))
 }
 
@@ -279,6 +308,11 @@ pub fn World.refusal(self, change: Change) -> Text? {
     }
     :replace_campaign(at, flights, false) if @drops_begun(at, flights) => "has_aired"
     :delete_campaign(at, false) | :release(at, false) if @drops_begun(at, []) => "has_aired"
+    :replace_campaign(at, _, _) | :book(at, _) => {
+      var after = copy self
+      after.apply(change)
+      if @breaks(at, after).is_empty() { none } else { "breaks_booking" }
+    }
     else => none
   }
 }
@@ -406,6 +440,43 @@ pub fn random_young_world(edit rng: random.Rng) -> World {
   World { ..random_world(edit rng), today, airings: [] }
 }
 
+// Every asset has a short clock and nothing has aired, so an earlier flight often costs others
+// days. The first campaign is a draft, and the rest are booked.
+pub fn random_crowded_world(edit rng: random.Rng) -> World {
+  var world = World { ..random_young_world(edit rng), licenses: [], renewals: [], campaigns: [] }
+  for asset in 0..asset_count {
+    term: Term =
+      :first_use(Countdown { unit: :days, after: rng.below(2), length: 8 + rng.below(8) })
+    world.licenses.push(License {
+      assets: [asset],
+      territories: ["worldwide"],
+      media: ["tv"],
+      term,
+    })
+  }
+
+  for at in 0..6 {
+    (term, price) = (random_term(edit rng, is_renewal: true), rng.below(9))
+    world.renewals.push(Renewal { license: at % asset_count, term, price, is_bought: false })
+  }
+
+  for at in 0..4 {
+    flights = List.filled_by(2, _ => {
+      (flight, delay) = (random_flight(edit rng), if at == 0 { 0 } else { 8 })
+      Flight { ..flight, first: flight.first + delay, last: flight.last + delay }
+    })
+
+    world.campaigns.push(Campaign { flights, is_booked: at != 0 })
+  }
+
+  world
+}
+
+pub fn World.random_replan(self, edit rng: random.Rng) -> Change? {
+  flights = List.filled_by(1 + rng.below(4), _ => random_flight(edit rng))
+  :replace_campaign(try rng.choice(numbers(@campaigns.size)), flights, rng.below(2) == 0)
+}
+
 pub const kinds_of_change = 12
 
 // It's none if there's nothing to make that kind of change to.
@@ -423,10 +494,7 @@ pub fn World.random_change(self, edit rng: random.Rng, kind: Int) -> Change? {
     5 => :delete_renewal(try rng.choice(numbers(@renewals.size)))
     6 => :add_airing(@random_airing(edit rng))
     7 => :delete_airing(try rng.choice(numbers(@airings.size)))
-    8 => {
-      flights = List.filled_by(1 + rng.below(4), _ => random_flight(edit rng))
-      :replace_campaign(try rng.choice(numbers(@campaigns.size)), flights, rng.below(2) == 0)
-    }
+    8 => @random_replan(edit rng)
     9 => {
       renewals = numbers(@renewals.size).filter(_ => rng.below(4) == 0)
       :book(try rng.choice(numbers(@campaigns.size)), renewals)

@@ -151,3 +151,12 @@ pub fn add_campaign(client: TestClient, flights: [Text]) -> Int {
   expect book(client, id).status() == 204
   id
 }
+
+pub fn break_json(campaign_id: Int, position: Int, from: Str, to: Str, is_renewable: Bool) -> Text {
+  json.object()
+    .put("campaign_id", campaign_id)
+    .put("flight", position)
+    .object("days", json.object().put("from", from).put("to", to))
+    .put("is_renewable", is_renewable)
+    .finish()
+}
