@@ -142,8 +142,10 @@ pub fn show_campaign(member: Member, edit tx: Tx, id: Int) -> Campaign {
 
 // The flights that start clocks and lock contents, supposing that a draft is booked as well.
 pub fn booked_flights(member: Member, draft_id: Int? = none) -> sql.Rows<access.Flights> {
+  // Postgres reads a `not in` just once. With a join, and no statistics yet, it would read a cut's
+  // flights again for every campaign.
   access.flights(member).where("""
-    exists (select 1 from {access.campaigns(member)} owner
-      where owner.id = flight.campaign_id and (owner.status = 'booked' or owner.id = {draft_id}))
+    campaign_id not in (select campaign.id from {access.campaigns(member)}
+      where campaign.status = 'draft' and campaign.id is distinct from {draft_id})
     """)
 }
