@@ -2,6 +2,7 @@
 """Runs the built server on the largest lists that it accepts, and prints how long each answer took."""
 import datetime
 import http.client
+import itertools
 import json
 import os
 import subprocess
@@ -41,11 +42,17 @@ def add(path, **body):
     return call("POST", path, body, 201)["id"]
 
 
-def timed(path):
+def timed(path, method="GET", body=None, status=200):
     began = time.monotonic()
-    answer = call("GET", path)
-    print(f"{path}: {time.monotonic() - began:.2f} s")
+    answer = call(method, path, body, status)
+    print(f"{method} {path}: {time.monotonic() - began:.2f} s")
     return answer
+
+
+def add_booked(flights):
+    campaign = add("/campaigns", name="Booked", flights=flights)
+    call("POST", f"/campaigns/{campaign}/booking", {}, 204)
+    return campaign
 
 
 def asked_at_once(path):
@@ -121,7 +128,7 @@ def check_largest():
 
     flights = flights_of(cut, "2030-06-30")
     call("POST", "/campaigns", {"name": "Too many", "flights": flights + flights[:1]}, 400)
-    campaign = add("/campaigns", name="Launch", flights=flights)
+    campaign = add_booked(flights)
     assert timed(f"/campaigns/{campaign}/check")["is_cleared"]
 
     [usable] = timed(f"/cuts/{cut}/windows?on=2030-03-01")["usable"]
@@ -184,9 +191,65 @@ def check_later_start():
     assert answer == timed(f"/cuts/{cut}/windows?on=9999-01-01")
 
 
+def one_flight(cut_id, first, last, territory="US", medium="tv"):
+    return {"cut_id": cut_id, "territory": territory, "medium": medium, "from": first, "to": last}
+
+
+def all_territories(cut_id):
+    return call("GET", f"/cuts/{cut_id}/windows?medium=tv")["usable"][0]["territories"]
+
+
+def book_with_quote(draft, breaks, total):
+    report = timed(f"/campaigns/{draft}/check")
+    assert len(report["breaks"]) == breaks and report["quote"]["total"] == total
+    path = f"/campaigns/{draft}/booking"
+    quoted = [each["renewal_id"] for each in report["quote"]["renewals"]]
+    assert timed(path, "POST", {"renewal_ids": quoted[1:]}, 409)["code"] == "breaks_booking"
+    timed(path, "POST", {"renewal_ids": quoted}, 204)
+
+
+def add_song(price):
+    song = add("/assets", name="Song", kind="music")
+    add(f"/licenses/{add_license([song], months(6))}/renewals", term=months(6, 6), price=price)
+    return song
+
+
+def add_cut(**contents):
+    return add(f"/ads/{add('/ads', name='Ad')}/cuts", name="Cut", seconds=30, **contents)
+
+
+def check_many_bookings():
+    song = add_song(1200)
+    short = add_cut(asset_ids=[song])
+    hero = add_cut(scene_ids=[add("/scenes", name="Song", asset_ids=[song])])
+    autumn = [one_flight(hero, "2090-09-01", "2090-12-31", each) for each in all_territories(hero)[:50]]
+    with ThreadPoolExecutor(CALLERS) as callers:
+        list(callers.map(add_booked, [autumn] * 200))
+
+    teaser = add("/campaigns", name="Teaser", flights=[one_flight(short, "2090-05-01", "2090-05-14")])
+    book_with_quote(teaser, breaks=10_000, total=1200)
+
+
+def check_largest_booking():
+    # It takes more renewals than a cut can list assets, to save flights in every market.
+    songs = [add_song(1) for _ in range(MOST_IDS + 1)]
+    cut = add_cut(asset_ids=songs[:1], scene_ids=[add("/scenes", name="Medley", asset_ids=songs[1:])])
+    markets = itertools.cycle(itertools.product(all_territories(cut), MEDIA))
+    for at in range(10):
+        add_booked([one_flight(cut, day(150), day(200 + at), *next(markets)) for _ in range(MOST_FLIGHTS)])
+
+    flights = flights_of(cut, "2030-06-30")
+    draft = add("/campaigns", name="Sooner", flights=flights)
+    book_with_quote(draft, breaks=10 * MOST_FLIGHTS, total=len(songs))
+    flights[0]["from"] = day(-1)
+    timed(f"/campaigns/{draft}", "PUT", {"name": "Sooner still", "flights": flights}, 204)
+
+
 server = subprocess.Popen([os.environ["PROGRAM"]], env={**os.environ, "ADMIN_TOKEN": TOKEN})
 try:
     wait_until_up(server)
+    check_many_bookings()
+    check_largest_booking()
     check_largest()
     check_long_replies()
     check_later_start()
