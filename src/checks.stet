@@ -106,11 +106,12 @@ fn report(plan: Plan) -> Report {
   }
 
   names = views.names_in(plan.cuts)
+  cost = breaks.whole_cost(plan.flights, plan.at_stake)
   Report {
     is_cleared: reports.all(each => each.is_cleared),
     is_cleared_by_quote: reports.all(each => each.is_cleared_by_quote),
-    quote: quote(plan.flights + plan.at_stake.flat_map(stake => stake.to_save())),
-    breaks: breaks_in(plan.at_stake),
+    quote: quote(cost.quote),
+    breaks: in_order(cost.breaks),
     runs_out: flights.first_of(expiries).map(found => views.runs_out(found, names)),
     clocks: clocks(plan.flights),
     flights: reports,
@@ -119,11 +120,10 @@ fn report(plan: Plan) -> Report {
   }
 }
 
-fn quote(planned: [Flight]) -> Quote {
+fn quote(found: quotes.Quote) -> Quote {
   claim result.total == result.renewals.sum(line => line.price)
   claim result.renewals.all_distinct(line => line.renewal_id)
 
-  found = quotes.quote(planned)
   renewals = found.renewals.map(offer => Renewal {
     renewal_id: offer.renewal_id,
     license_id: offer.license_id,
@@ -135,9 +135,8 @@ fn quote(planned: [Flight]) -> Quote {
   Quote { total: found.total, is_cheapest: found.is_cheapest, renewals }
 }
 
-fn breaks_in(at_stake: [Stake]) -> List<Break> {
-  at_stake
-    .flat_map(stake => stake.breaks())
+fn in_order(runs: [breaks.Break]) -> List<Break> {
+  runs
     .sorted_by(found => (found.flight.campaign_id, found.flight.position, found.span.first))
     .map(found => Break {
       campaign_id: found.flight.campaign_id,

@@ -45,5 +45,5 @@ test "a run that can be saved is, even if it overlaps one that can't" {
     Renewal { id: 1, term: fixed(0, 18), price: 5, is_bought: false },
   ])
   stake = stake_of(held, 10, 0, [span(17, 17), span(10, 19), span(12, 14), span(11, 12)])
-  expect stake.to_save().map(flight => flight.span) == [span(11, 14), span(17, 17)]
+  expect stake.to_save(stake.breaks()).map(flight => flight.span) == [span(11, 14), span(17, 17)]
 }

@@ -100,6 +100,20 @@ pub fn Cut.would_start_clock(self, starts: Day) -> Bool {
   })
 }
 
+pub proof fn later_start_changes_nothing(cut: Cut, showing: Showing, later: Day) {
+  require not cut.would_start_clock(showing.starts), later >= showing.starts
+
+  claim every day: Int {
+    cut.is_cleared_on(Showing { ..showing, starts: later }, day) == cut.is_cleared_on(showing, day)
+  }
+}
+
+pub proof fn buying_takes_nothing(cut: Cut, showing: Showing, day: Int) {
+  require cut.is_cleared_on(Showing { ..showing, buying: :nothing }, day)
+
+  claim cut.is_cleared_on(showing, day)
+}
+
 // Each is listed once, even if it covers several ingredients.
 pub fn Cut.licenses_with_clocks(self) -> List<Frozen<License>> {
   var by_id = Map<Int, Frozen<License>>()
