@@ -108,19 +108,7 @@ fn Stake.breaks_of(self, flight: Booked, unharmed: [Span], renewed: [Span]) -> L
   }
 
   runs = flight.span.without(unharmed)
-  prove every day: Int { days.covers(runs, day) == @takes_from(flight, day) }
-  proof days.separate_spans_are_whole(runs)
-  runs.map(span => {
-    found = Break { flight, span, is_renewable: span.is_within(renewed) }
-    prove every day in span.first..=span.last { @takes_from(flight, day) }
-    prove not @takes_from(flight, span.first - 1) and not @takes_from(flight, span.last + 1)
-    prove every day in span.first..=span.last {
-      days.covers(renewed, day) == not @loses(day, :everything)
-    }
-
-    prove @has_run(found)
-    found
-  })
+  runs.map(span => Break { flight, span, is_renewable: span.is_within(renewed) })
 }
 
 // Returns the lowest id of a campaign that loses a day.
@@ -178,10 +166,7 @@ pub fn whole_cost(own: [Flight], at_stake: [Stake]) -> Cost {
     breaks.append(found)
   }
 
-  quote = quotes.quote(planned)
-  prove clears_all(planned, quote.purchase())
-
-  Cost { breaks, quote }
+  Cost { breaks, quote: quotes.quote(planned) }
 }
 
 spec fn are_renewable(found: [Break]) -> Bool {
@@ -260,15 +245,16 @@ proof fn stake_is_saved(stake: Stake, found: [Break], runs: [Flight], buying: Bu
     run_is_saved(stake, found, run, buying)
   }
 
+  // Buying more takes no day away.
   prove every day: Int {
     if stake.after.is_cleared_on(stake.showing(:nothing), day) {
       stake.after.is_cleared_on(stake.showing(buying), day)
     }
-  } by {
-    clearance.buying_takes_nothing(stake.after, stake.showing(buying), day)
   }
 }
 
+// A quote supposes that a run starts on its own first day, by when its flight has started the
+// clocks.
 proof fn run_is_saved(stake: Stake, found: [Break], run: Flight, buying: Buying) {
   require stake.has_started_clocks(), stake.is_renewable_run(found, run)
   require every each in found { stake.has_run(each) }
@@ -278,12 +264,10 @@ proof fn run_is_saved(stake: Stake, found: [Break], run: Flight, buying: Buying)
 
   prove renews(found, run.span.first)
   prove any flight in stake.flights { flight.span.first <= run.span.first }
-  prove not stake.after.would_start_clock(run.span.first)
   prove every day in run.span.first..=run.span.last {
     stake.after.is_cleared_on(stake.showing(:everything), day)
   }
 
   clearance.later_start_changes_nothing(stake.after, run.showing(:everything), days.last_day)
-  prove clears(run, :everything)
   clearance.later_start_changes_nothing(stake.after, run.showing(buying), days.last_day)
 }

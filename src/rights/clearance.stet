@@ -108,12 +108,6 @@ pub proof fn later_start_changes_nothing(cut: Cut, showing: Showing, later: Day)
   }
 }
 
-pub proof fn buying_takes_nothing(cut: Cut, showing: Showing, day: Int) {
-  require cut.is_cleared_on(Showing { ..showing, buying: :nothing }, day)
-
-  claim cut.is_cleared_on(showing, day)
-}
-
 // Each is listed once, even if it covers several ingredients.
 pub fn Cut.licenses_with_clocks(self) -> List<Frozen<License>> {
   var by_id = Map<Int, Frozen<License>>()

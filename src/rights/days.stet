@@ -25,14 +25,6 @@ pub spec fn are_separate(spans: [Span]) -> Bool {
   }
 }
 
-pub proof fn separate_spans_are_whole(spans: [Span]) {
-  require are_separate(spans)
-
-  claim every span in spans {
-    not covers(spans, span.first - 1) and not covers(spans, span.last + 1)
-  }
-}
-
 // Returns the days that are in none of `others`, which may overlap and be in any order.
 pub fn Span.without(self, others: [Span]) -> List<Span> {
   claim every day: Int {
