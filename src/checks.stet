@@ -86,7 +86,8 @@ fn load_plan(edit tx: Tx, member: Member, id: Int) -> Plan {
 
   var at_stake = List<Stake>()
   if campaign.status is :draft {
-    neighbors = stakes.find_neighbors(edit tx, member, id, cut_ids)
+    own = cuts.values().filter(cut => cut_ids.has(cut.id))
+    neighbors = stakes.neighbors_of(edit tx, member, id, own)
     neighbors.each_stake(edit tx, member, stake => at_stake.push(stake))
   }
 

@@ -20,6 +20,16 @@ pub fn find_neighbors(
   cut_ids: Set<Int>,
 ) -> Neighbors {
   own = catalog.load_cuts(edit tx, member, cut_ids.keys()).values()
+  neighbors_of(edit tx, member, campaign_id, own)
+}
+
+// The same, for a caller who has already read those cuts.
+pub fn neighbors_of(
+  edit tx: Tx,
+  member: Member,
+  campaign_id: Int,
+  own: [Frozen<Cut>],
+) -> Neighbors {
   clocks = Set.of(own.flat_map(cut => cut.licenses_with_clocks().map(license => license.id)))
   ids = tx.all<Int>("""
     with recursive used (timeline_id) as (
