@@ -99,6 +99,7 @@ fn set_up_team(name: Str) -> Customer {
   _ = studio.add_renewal(pat, license, term, "5")
   _ = studio.add_airing(pat, aired, "2027-02-01")
   _ = studio.add_campaign(pat, [studio.flight(aired, "2027-05-01", "2027-05-31")])
+  _ = studio.add_draft(pat, [studio.flight(aired, "2027-06-01", "2027-06-30")])
 
   Customer {
     people: [pat, dee],
