@@ -19,7 +19,8 @@ sh kit/bin/with-database tmp/main &
 On a small database, Postgres's JIT can add 0.15 s to each check. `alter role NAME set jit = off`,
 with the service's role, avoids that.
 
-On an empty database, this enters a song with six months from first use, and plans nine:
+On an empty database, this enters a song with six months from first use, drafts a campaign of nine,
+and books it with the renewal that it needs:
 
 ```sh
 api() { to=$1; shift; curl -s "127.0.0.1:8080$to" -H "Authorization: Bearer $ADMIN_TOKEN" "$@"; echo; }
@@ -37,7 +38,13 @@ api /campaigns --json '{"name": "North America", "flights": [
 
 api '/cuts/2/windows?on=2030-04-01'  # Usable from 2030-04-01 to 2030-09-30.
 api /campaigns/1/check               # Not cleared from 2030-10-01, and 1200.00 to renew.
+
+api /campaigns/1/booking --json '{"renewal_ids": [1]}'
+api /campaigns/1/check               # Cleared, and the song runs out on 2031-03-31.
 ```
+
+**A new campaign holds nothing until it's booked.** A draft starts no clock and locks no cut, and
+another campaign's booking can take the days that its check showed as cleared.
 
 ## Routes
 Every route but `GET /healthz` takes a bearer token. Anyone signed in may read everything. A
@@ -56,14 +63,16 @@ producer may also do what a designer may, and an admin what either may.
 | Producer | `POST /renewals/:id/purchase` | None. It records that the renewal was bought |
 | Producer | `POST /airings`, `DELETE /airings/:id` | `cut_id`, `territory`, `medium`, `day` |
 | Producer | `POST /campaigns`, `PUT` or `DELETE /campaigns/:id` | `name`, and `flights` of `cut_id`, `territory`, `medium`, `from`, `to` |
+| Producer | `POST /campaigns/:id/booking` | An object, with any `renewal_ids` to record as bought |
+| Producer | `DELETE /campaigns/:id/booking` | None. It makes the campaign a draft again |
 
 Account 1 is the first admin. Its only token is `ADMIN_TOKEN`, so asking for another gets 409. To
 replace it, change that setting and restart.
 
 A `POST` that adds something returns its `id`, and is safe to retry under an `Idempotency-Key`.
 `GET` lists `/assets`, `/scenes`, `/ads`, `/cuts?ad_id=`, `/licenses?asset_id=`,
-`/licenses/:id/renewals`, `/airings?cut_id=` and `/campaigns`, a page at a time: pass a page's `next`
-as `after`. It also shows one scene, cut, license or campaign by its id.
+`/licenses/:id/renewals`, `/airings?cut_id=` and `/campaigns?status=`, a page at a time: pass a page's
+`next` as `after`. It also shows one scene, cut, license or campaign by its id.
 
 A **territory** is an ISO 3166-1 code such as GB, and a license may list `worldwide`. A **medium** is
 tv, streaming, online, social, cinema, outdoor or radio. A **term** includes both of its ends:
@@ -78,6 +87,23 @@ The unit is days, weeks or months. With `"after": 13`, the last of those is the 
 from the asset's earliest airing, in any market and however long ago, so it may be over as soon as
 it's entered.
 
+### Drafts and bookings
+A campaign's `status` is `draft` or `booked`. `POST` makes a draft, and `PUT` keeps the status. Only
+airings and booked flights start clocks or lock contents.
+
+A campaign may be booked though it isn't cleared. But if another campaign's booked flight would lose
+a day that's now cleared, even with the `renewal_ids` bought, the reply is 409 `breaks_booking`, and
+nothing is booked or bought. Its message has the lowest such campaign's id. A `PUT` of a booked
+campaign is refused in the same way. Nothing else is, so an airing, a release or a change to a license
+can still cost a booked campaign days.
+
+Pass a quote's renewals with the booking. If you buy them first, they may give another campaign more
+days, which the booking then can't take.
+
+Once a booked flight has begun, deleting or releasing its campaign gets 409 `has_aired`. So does a
+`PUT` that keeps no flight with the same cut, territory, medium and first day. Pass
+`?is_correction=true` to say that it didn't run that way. A release leaves renewals bought.
+
 ### `GET /cuts/:id/windows`
 `territory` and `medium` narrow the answer. It supposes that the cut airs on the day `on`, and so
 starts any clock that hasn't started by then.
@@ -91,17 +117,25 @@ markets, so ask about a market alone to find its own first day.
 - `usable` groups the territories and media that have the same `windows`, with what `runs_out` first
   there. A window whose `to` is null has no end. Markets with no window are left out.
 - `clocks` says when each first-use clock starts, and whether `by` an airing, a plan or supposition.
-  For a plan, `campaign_id` is the campaign whose flight started it, the lowest id in a tie.
-  Otherwise it's null.
+  A plan is a booked flight, and `campaign_id` is its campaign, the lowest id in a tie. Otherwise
+  it's null.
 - `ingredients` lists every asset, including those in scenes, with the ids of its licenses.
 
 ### `GET /campaigns/:id/check`
+A draft's check supposes that it alone is added to what's booked.
+
 - `is_cleared` says whether every day of every flight is licensed, and `runs_out` names the license
   that runs out first.
-- `quote` has the cheapest `renewals` that clear every flight that renewals can clear, and their
-  `total`. `is_cleared_by_quote` says whether that's all of them.
-- Each of the `flights` has those two answers too, its `cleared` days, each ingredient's `gaps`, and
-  what `runs_out` first. If it isn't cleared, `alternates` has the ad's other cuts that are.
+- `breaks` has each unbroken run of `days` that a booked flight would lose if this draft were booked
+  with nothing bought, in order of `campaign_id`, `flight` (its position, from 0) and day.
+  `is_renewable` says whether buying every renewal would save the whole run. For a booked campaign
+  it's empty.
+- `quote` has the cheapest `renewals` that clear every flight that renewals can clear and save every
+  renewable break, and their `total`. `is_cleared_by_quote` says whether that clears all of the
+  campaign's own flights.
+- Each of the `flights` has its own `is_cleared` and `is_cleared_by_quote`, its `cleared` days, each
+  ingredient's `gaps`, and what `runs_out` first. If it isn't cleared, `alternates` has the ad's
+  other cuts that are.
 - `clocks` is as above, and `assets` and `licenses` give the names for the flights' ids.
 
 A check has two limits:
@@ -138,14 +172,22 @@ database. They cover the calls that return, and not those that panic or hit a li
   earliest of all, and it names every license in a tie.
 - The renewals that a license offers cover every day that buying them all would gain.
 - Each line of a quote is a listed, unbought renewal at its listed price, of a license for a flight
-  that renewals can clear. No renewal is in a quote twice, and its total is the sum of its lines.
+  or a break that renewals can clear. No renewal is in a quote twice, and its total is the sum of its
+  lines.
+- Among the booked flights that were found for a cut and a market, each break is a whole run of days
+  that its flight loses, and no lost day is left out. A break is renewable exactly when buying every
+  renewal would save it. A campaign is blamed exactly when one of them loses a day, and it's the lowest.
+- A change counts as dropping a flight that has begun exactly when the campaign is booked, and no
+  flight is kept with that one's cut, territory, medium and first day.
 - An alternate is another cut of the same ad that's cleared for the whole flight, and no such cut
   among those that were found is left out.
 - What a scene or a cut contains is only replaced if the search for its airings and begun flights
   found none, or by a producer's correction. The compiler checks that only src/timelines.stet writes
   contents, which otherwise only go when their cut is deleted.
 
-**Checked on every call:** buying a quote's renewals clears every flight that renewals can clear.
+**Checked on every call:** buying a quote's renewals clears every flight that renewals can clear, and
+every renewable break. From that it's proved that if every break is renewable, none of the booked
+flights that were found loses a day once the quote is bought.
 
 **Checked by the database at every commit,** whichever program writes: no scene or cut is empty, and
 no link that's written makes a scene contain itself.
@@ -154,6 +196,10 @@ no link that's written makes a scene contain itself.
 
 - All the SQL, which includes finding the ingredients of nested scenes, the earliest airings and
   plans, which campaign wins a tie, and whether something has aired or has a flight that has begun.
+- That drafts are left out of clocks and locks and booked flights are counted, finding the booked
+  flights that a change may harm, and putting together the answers for each cut and market.
+- That a route refuses a change which takes a day or drops a begun flight, and then saves nothing,
+  and that two producers at once can't break each other's campaigns.
 - Passing each calculation the right market, day and flights, and writing its answer in the reply.
   Of a reply, only whether flights and campaigns are cleared, a period's dates, that a quote adds up
   with no line twice, and what's said above of `on` are proved.
@@ -164,7 +210,9 @@ no link that's written makes a scene contain itself.
 - Signing in, and who may call each route.
 
 One test enters a random studio through the routes, with every kind of term. It edits scenes, cuts,
-licenses and campaigns, buys renewals, adds airings and deletes things, and compares the windows and
-checks with a model that goes one day at a time. Last, it buys what it's quoted.
+licenses and campaigns, books and releases, buys renewals, adds airings and deletes things, and
+compares the windows, checks and refusals with a model that goes one day at a time. Last, it buys what
+it's quoted. Another books a draft with its quote, in a studio where that often breaks something.
 test/largest.py checks 1,000 flights of a cut with 500 ingredients, which takes a few seconds, and
-has several callers ask at once for replies of about 100 MB.
+has several callers ask at once for replies of about 100 MB. It also checks and books a draft that
+would break 10,000 flights.
