@@ -25,6 +25,8 @@ None.
 12. Saving, changing or deleting a draft changes no cut's windows and no other campaign's check.
 13. If every entry of `breaks` is renewable and nothing has changed since the check, booking with the
     quote's renewals succeeds, and the flights that the quote promised to clear are cleared.
+14. Without a producer's correction, no renewal becomes bought after its last day.
+15. A bought renewal clears the same days whatever its `buy_by` is.
 
 ## Other rules
 - It serves one studio, with one currency. Everyone who's signed in may read everything, including
@@ -40,12 +42,19 @@ None.
   pass `?is_correction=true` to say that it didn't run that way.
 - A booked flight can lose a day that has passed, and can lose one to a clock that starts later.
   Only booking and a booked campaign's `PUT` get `breaks_booking`, and a correction doesn't lift it.
-- Of a campaign's refusals, `unknown_id` comes first, then `has_aired`, then `breaks_booking`.
+- Of a campaign's refusals, `unknown_id` comes first, then `has_aired` or `offer_ended`, then
+  `breaks_booking`.
 - Today "would start a clock" if, with today as `on`, any entry of `clocks` would be by supposition.
   That includes bringing forward a planned one, and one whose license is for another market or whose
-  only first-use term is an unbought renewal.
+  only first-use term is an unbought renewal, even if its offer has ended.
 - A renewal is a further period of the same license, at a listed price, for the same assets,
   territories and media. Each can be bought without the others.
+- A renewal's offer ends when its `buy_by` day does, in UTC, and never if it has none. Buying it then
+  gets 409 `offer_ended`, unless it's already bought. That goes for booking a booked campaign again
+  too. Only a lone purchase takes `?is_correction=true`.
+- A check doesn't count on an unbought renewal whose offer has ended, or rules 5 and 13 would break.
+  It isn't quoted, and does nothing for `is_renewable` or `is_cleared_by_quote`. That goes by the day
+  of the check, so for those rules, an offer that has ended since then is a change.
 - An alternate is another cut of the same ad, of any length.
 - An asset with no license is never cleared. Give the studio's own work a perpetual, worldwide one.
 - Changing a scene changes every cut that uses it. Once a cut has a recorded airing or a booked
@@ -66,7 +75,7 @@ None.
 - A campaign's `runs_out` is the earliest that cuts a flight short. If none does, it's the earliest
   of all. A flight with an ingredient that was never licensed has a gap, but no license to blame.
 - Nothing is quoted for a flight, or a run in `breaks`, that would still have a gap with every
-  renewal bought.
+  renewal bought that's still on offer.
 - If very many renewals overlap, the search for the cheapest may give up. The quote still clears its
   flights, with no line that could be left out, and has `is_cheapest: false`.
 - Each alternate is judged alone. Its `starts_clocks` lists the licenses whose clocks it would start
