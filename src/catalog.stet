@@ -96,6 +96,7 @@ data RenewalRow is Row {
   license_id: LicenseId,
   term: json.AsText<Term>,
   price: Price,
+  buy_by: Date?,
   is_bought: Bool,
 }
 
@@ -120,6 +121,7 @@ fn load_licenses(
       id: row.id,
       term: row.term.value,
       price: row.price,
+      buy_by: row.buy_by,
       is_bought: row.is_bought,
     })
   }

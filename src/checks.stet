@@ -46,7 +46,17 @@ data FlightReport {
 
 FlightReport is Json { writes_null = true }
 
-data Renewal is Json { renewal_id: Int, license_id: Int, license: Text, days: Period, price: Money }
+data Renewal {
+  renewal_id: Int,
+  license_id: Int,
+  license: Text,
+  days: Period,
+  price: Money,
+  buy_by: Date?,
+}
+
+Renewal is Json { writes_null = true }
+
 data Quote is Json { total: Money, is_cheapest: Bool, renewals: List<Renewal> }
 data Break is Json { campaign_id: Int, flight: Int, days: Period, is_renewable: Bool }
 data Named is Json { id: Int, name: Text }
@@ -131,6 +141,7 @@ fn quote(found: quotes.Quote) -> Quote {
     license: offer.license,
     days: views.period(offer.span),
     price: offer.price,
+    buy_by: offer.buy_by,
   })
 
   Quote { total: found.total, is_cheapest: found.is_cheapest, renewals }

@@ -139,6 +139,7 @@ pub Migrations is db.Schema {
           add column status text not null default 'booked' check (status in ('draft', 'booked'))
         """,
     ),
+    db.step("add_renewal_buy_by", "alter table renewal add column buy_by date"),
   ]
 }
 

@@ -2,6 +2,7 @@
 import error
 import json { Json }
 import sql { Row }
+import time { Date }
 import server/db { Page, Tx }
 import server/http { Created }
 import server/row
@@ -18,8 +19,19 @@ pub fn add_routes(edit router: http.Router<Text>) {
   router.change("DELETE /renewals/:id", delete_renewal)
 }
 
-data NewRenewal is Json { term: Term, price: Price }
-data Renewal is Json, Row { id: Int, term: json.AsText<Term>, price: Price, is_bought: Bool }
+type LastDay = Date where it.year >= 1, "must be in the years 1 to 9999"
+
+data NewRenewal is Json { term: Term, price: Price, buy_by: LastDay? = none }
+
+data Renewal is Row {
+  id: Int,
+  term: json.AsText<Term>,
+  price: Price,
+  buy_by: Date?,
+  is_bought: Bool,
+}
+
+Renewal is Json { writes_null = true }
 
 fn require_license(edit tx: Tx, member: Member, id: Int) {
   _ = error.found(tx.one<Int>("select id from {access.licenses(member)} where id = {id}"))
@@ -33,8 +45,8 @@ fn add_renewal(
 ) -> Created<Added> {
   require_license(edit tx, producer.caller, license_id)
   Created(row.required(tx.execute_one<Added>("""
-    insert into {access.renewals_to_edit(producer)} (license_id, term, price)
-    values ({license_id}, {json.AsText(new.term)}, {new.price}) returning id
+    insert into {access.renewals_to_edit(producer)} (license_id, term, price, buy_by)
+    values ({license_id}, {json.AsText(new.term)}, {new.price}, {new.buy_by}) returning id
     """)))
 }
 

@@ -1,5 +1,9 @@
 import keys
-import server/scenarios
+import server/db { Schema }
+import server/scenarios { Reply, TestClient }
+import server/test_db
+import ./database
+import ./main
 import ./studio { add_asset, add_member, months_from_first_use, renewal_body, with_server }
 
 with scenarios
@@ -34,5 +38,105 @@ test "a renewal needs a license, and a price in whole cents" {
     for price in ["-1", "0.001", "1000000000.01"] {
       expect pat.post("/licenses/{license}/renewals", renewal_body(term, price)).status() == 400
     }
+  })
+}
+
+// A draft that flies Hero for nine months, though its song has six from first use.
+data Launch { pat: TestClient, license: Int, hero: Int, id: Int }
+
+fn add_launch() -> Launch {
+  pat = add_member("pat", "producer")
+  song = add_asset(pat, "Song")
+  license = studio.add_license(pat, [song], months_from_first_use(6), ["worldwide"])
+  hero = studio.add_cut(pat, studio.add_ad(pat), [song])
+  id = studio.add_draft(pat, [studio.flight(hero, "2090-04-01", "2090-12-31")])
+  Launch { pat, license, hero, id }
+}
+
+// Lists a renewal for the song's second six months.
+fn Launch.offer(self, buy_by: Str?, price: Str = "1200") -> Int {
+  studio.add_renewal(@pat, @license, months_from_first_use(6, after: 6), price, buy_by)
+}
+
+// The same, with any JSON as its `buy_by`.
+fn Launch.offer_raw(self, buy_by: Str) -> Reply {
+  body = json.object().raw("term", months_from_first_use(6, after: 6)).put("price", 1200)
+  @pat.post("/licenses/{@license}/renewals", body.raw("buy_by", buy_by).finish())
+}
+
+fn Launch.renewals(self) -> Reply { @pat.get("/licenses/{@license}/renewals") }
+fn Launch.report(self) -> Reply { @pat.get("/campaigns/{@id}/check") }
+fn Launch.buy(self, id: Int) -> Reply { @pat.post("/renewals/{id}/purchase", "") }
+fn Launch.book(self, ids: [Int]) -> Reply { studio.book(@pat, @id, ids) }
+
+test "a renewal's last day is listed and quoted" {
+  with_server(() => {
+    launch = add_launch()
+    buy_by = each("2090-08-31", "9999-12-31")
+    id = launch.offer(buy_by)
+    expect launch.renewals().text_at("items.0.buy_by") == buy_by
+    expect launch.report().text_at("quote.renewals.0.buy_by") == buy_by
+    expect launch.report().json_at("quote.total") == "1200.00"
+
+    expect launch.book([id]).status() == 204
+    expect launch.report().json_at("is_cleared") == "true"
+    expect launch.report().text_at("runs_out.last_day") == "2091-03-31"
+  })
+}
+
+fn expect_no_last_day(launch: Launch, id: Int) {
+  expect launch.renewals().json_at("items.0.buy_by") == "null"
+  expect launch.report().json_at("quote.renewals.0.buy_by") == "null"
+  expect launch.buy(id).status() == 204
+}
+
+test "a renewal needn't have a last day" {
+  with_server(() => {
+    launch = add_launch()
+    id = if each(true, false) { launch.offer(none) } else { studio.added(launch.offer_raw("null")) }
+    expect_no_last_day(launch, id)
+  })
+}
+
+const launch_before_last_days: Sql = """
+  insert into asset (name, kind) values ('Song', 'music');
+  insert into ad (name) values ('Spring');
+  with added as (insert into timeline (id) values (1)) insert into timeline_asset values (1, 1);
+  insert into cut values (1, 1, 'Hero', 30);
+  insert into license values (1, 'Sync', array['worldwide'], array['tv'],
+    jsonb_build_object('type', 'first_use', 'length', 6, 'unit', 'months'));
+  insert into license_asset values (1, 1);
+  insert into renewal (license_id, term, price) values
+    (1, jsonb_build_object('type', 'first_use', 'after', 6, 'length', 6, 'unit', 'months'), 1200);
+  insert into campaign (name, status) values ('Launch', 'draft');
+  insert into flight values (1, 0, 1, 'US', 'tv', '2090-04-01', '2090-12-31')
+  """
+
+test "a renewal that was saved before there were last days has none" {
+  old_steps = database.Migrations.steps[..14]
+  test_db.run(main.main, old_steps, inserts: [launch_before_last_days], () => {
+    expect_no_last_day(Launch { pat: add_member("pat", "producer"), license: 1, hero: 1, id: 1 }, 1)
+  })
+}
+
+test "a last day is a date in the years 1 to 9999" {
+  with_server(() => {
+    launch = add_launch()
+    for buy_by in [
+      `"2090-02-30"`,
+      `"0000-01-01"`,
+      "5",
+      `"10000-01-01"`,
+      `"2090-08-31T00:00:00Z"`,
+      `""`,
+      "false",
+      "[]",
+    ] {
+      refusal = launch.offer_raw(buy_by)
+      expect refusal.status() == 400 and refusal.text_at("field") == "buy_by"
+    }
+
+    _ = launch.offer("0001-01-01")
+    expect launch.renewals().text_at("items.0.buy_by") == "0001-01-01"
   })
 }

@@ -101,12 +101,19 @@ pub fn add_licensed(client: TestClient, name: Str, term: Str) -> Int {
   asset_id
 }
 
-pub fn renewal_body(term: Str, price: Str) -> Text {
-  json.object().raw("term", term).raw("price", price).finish()
+pub fn renewal_body(term: Str, price: Str, buy_by: Str? = none) -> Text {
+  body = json.object().raw("term", term).raw("price", price)
+  if buy_by is some(day) { body.put("buy_by", day).finish() } else { body.finish() }
 }
 
-pub fn add_renewal(client: TestClient, license_id: Int, term: Str, price: Str) -> Int {
-  added(client.post("/licenses/{license_id}/renewals", renewal_body(term, price)))
+pub fn add_renewal(
+  client: TestClient,
+  license_id: Int,
+  term: Str,
+  price: Str,
+  buy_by: Str? = none,
+) -> Int {
+  added(client.post("/licenses/{license_id}/renewals", renewal_body(term, price, buy_by)))
 }
 
 pub fn airing_body(cut_id: Int, day: Str, territory: Str = "US") -> Text {

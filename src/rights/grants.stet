@@ -1,5 +1,6 @@
 // What one license allows.
 import json { Json }
+import time { Date }
 import ./days { Day, Span }
 import ./markets { Market, Medium }
 import ./terms { Term }
@@ -11,7 +12,7 @@ pub type Money = Decimal(2)
 pub type Price = Money where 0 <= it <= 1_000_000_000
 
 // A further period of a license. It allows nothing until it's bought.
-pub data Renewal { id: RenewalId, term: Term, price: Price, is_bought: Bool }
+pub data Renewal { id: RenewalId, term: Term, price: Price, is_bought: Bool, buy_by: Date? = none }
 
 // The first day of a flight, and the campaign that it's in.
 pub data Plan { day: Day, campaign_id: Int }
@@ -151,10 +152,11 @@ pub data Offer {
   license_id: LicenseId,
   license: Text,
   price: Price,
+  buy_by: Date?,
   span: Span,
 }
 
-// The offer is one of this license's renewals that hasn't been bought, with its price and its days.
+// The offer is one of this license's renewals that hasn't been bought, with its price and dates.
 pub spec fn License.lists(self, offer: Offer, starts: Day) -> Bool {
   opaque
 
@@ -162,6 +164,7 @@ pub spec fn License.lists(self, offer: Offer, starts: Day) -> Bool {
     renewal.id == offer.renewal_id
       and not renewal.is_bought
       and renewal.price == offer.price
+      and renewal.buy_by == offer.buy_by
       and renewal.term.span(@first_use(starts)) == offer.span
   }
 }
@@ -180,6 +183,13 @@ pub fn License.offers(self, showing: Showing) -> List<Offer> {
   @renewals.filter_map(renewal => {
     if showing.holds(renewal) { return none }
     span = try renewal.term.span(@first_use(showing.starts))
-    Offer { renewal_id: renewal.id, license_id: @id, license: @name, price: renewal.price, span }
+    Offer {
+      renewal_id: renewal.id,
+      license_id: @id,
+      license: @name,
+      price: renewal.price,
+      buy_by: renewal.buy_by,
+      span,
+    }
   })
 }
