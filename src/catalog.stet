@@ -98,6 +98,23 @@ data RenewalRow is Row {
   price: Price,
   buy_by: Date?,
   is_bought: Bool,
+  read_at: Moment,
+}
+
+// `now()` is the same throughout a transaction, so no offer ends partway through a check.
+fn renewal_rows(member: Member) -> sql.Rows<RenewalRow> {
+  "select *, now() as read_at from {access.renewals(member)}"
+}
+
+fn RenewalRow.renewal(self) -> Renewal {
+  Renewal {
+    id: @id,
+    term: @term.value,
+    price: @price,
+    is_bought: @is_bought,
+    buy_by: @buy_by,
+    has_offer_ended: grants.has_offer_ended(@buy_by, @read_at),
+  }
 }
 
 fn load_licenses(
@@ -114,16 +131,10 @@ fn load_licenses(
   }
 
   for row in tx.all<RenewalRow>(
-    "select * from {access.renewals(member)} where license_id = any({ids}) order by id"
+    "select * from {renewal_rows(member)} where license_id = any({ids}) order by id"
   ) {
     edit license = licenses.get(row.license_id) else panic("it was asked for")
-    license.renewals.push(Renewal {
-      id: row.id,
-      term: row.term.value,
-      price: row.price,
-      buy_by: row.buy_by,
-      is_bought: row.is_bought,
-    })
+    license.renewals.push(row.renewal())
   }
 
   with_clocks = licenses.filter_map((id, license) => if license.has_clock() { id } else { none })

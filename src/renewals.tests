@@ -140,3 +140,56 @@ test "a last day is a date in the years 1 to 9999" {
     expect launch.renewals().text_at("items.0.buy_by") == "0001-01-01"
   })
 }
+
+const today: Str = "2027-03-01"
+const yesterday: Str = "2027-02-28"
+
+test "a check doesn't count on a renewal whose offer has ended" {
+  with_server(() => {
+    launch = add_launch()
+    _ = launch.offer(yesterday)
+    stuck = launch.report()
+    expect stuck.json_at("quote.renewals") == "[]" and stuck.json_at("quote.total") == "0.00"
+    for field in [
+      "is_cleared_by_quote", "flights.0.is_cleared_by_quote", "flights.0.gaps.0.is_renewable",
+    ] {
+      expect stuck.json_at(field) == "false"
+    }
+
+    dearer = launch.offer(today, price: "1500")
+    report = launch.report()
+    expect report.int_at("quote.renewals.0.renewal_id") == dearer
+    expect report.json_at("quote.total") == "1500.00"
+    expect report.json_at("is_cleared_by_quote") == "true"
+    expect launch.book([dearer]).status() == 204
+  })
+}
+
+test "a break stops being renewable when the offer that would save it ends" {
+  with_server(() => {
+    launch = add_launch()
+    _ = launch.offer(today)
+    autumn =
+      studio.add_campaign(launch.pat, [studio.flight(launch.hero, "2090-09-01", "2090-12-31")])
+    for is_renewable in [true, false] {
+      expect launch.report().json_at("breaks")
+        == "[{studio.break_json(autumn, 0, "2090-10-01", "2090-12-31", is_renewable)}]"
+      scenarios.move_clock(24h)
+    }
+  })
+}
+
+test "the end of an offer changes no cut's windows or clocks" {
+  with_server(() => {
+    launch = add_launch()
+    spring = studio.license_body([1], studio.fixed("2090-04-01", "2090-06-30"))
+    expect launch.pat.put("/licenses/{launch.license}", spring).status() == 204
+    _ = launch.offer(today)
+    path = "/cuts/{launch.hero}/windows"
+    before = launch.pat.get(path)
+    expect before.int_at("clocks.size") == 1
+
+    scenarios.move_clock(24h)
+    expect launch.pat.get(path).body == before.body
+  })
+}

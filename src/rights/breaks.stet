@@ -13,8 +13,8 @@ pub data Booked { campaign_id: Int, position: Int, span: Span }
 // the same clocks, so their windows are only worked out once.
 pub data Stake { before: Frozen<Cut>, after: Frozen<Cut>, market: Market, flights: List<Booked> }
 
-// An unbroken run of days that a flight loses. It's renewable if the listed renewals could save all
-// of it.
+// An unbroken run of days that a flight loses. It's renewable if the renewals on offer could save
+// all of it.
 pub data Break { flight: Booked, span: Span, is_renewable: Bool }
 
 // Booked flights have already started their clocks, so this supposes no other start.

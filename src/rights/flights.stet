@@ -43,7 +43,7 @@ pub fn Flight.alternates(self, cuts: [Frozen<Cut>]) -> List<Frozen<Cut>> {
   )
 }
 
-// Days of a flight on which one ingredient isn't licensed. It's renewable if the listed renewals
+// Days of a flight on which one ingredient isn't licensed. It's renewable if the renewals on offer
 // could fill all of it.
 pub data Gap { asset_id: Int, span: Span, is_renewable: Bool }
 

@@ -12,7 +12,20 @@ pub type Money = Decimal(2)
 pub type Price = Money where 0 <= it <= 1_000_000_000
 
 // A further period of a license. It allows nothing until it's bought.
-pub data Renewal { id: RenewalId, term: Term, price: Price, is_bought: Bool, buy_by: Date? = none }
+pub data Renewal {
+  id: RenewalId,
+  term: Term,
+  price: Price,
+  is_bought: Bool,
+
+  // The last day to buy it, and whether that was over when this was read.
+  buy_by: Date? = none,
+  has_offer_ended: Bool = false,
+}
+
+pub fn has_offer_ended(buy_by: Date?, now: Moment) -> Bool {
+  buy_by is some(last_day) and time.date(now) > last_day
+}
 
 // The first day of a flight, and the campaign that it's in.
 pub data Plan { day: Day, campaign_id: Int }
@@ -34,18 +47,22 @@ pub data License {
 // more renewals are bought.
 pub data Showing { market: Market, starts: Day, buying: Buying = :nothing }
 
+// Even `everything` leaves out a renewal whose offer has ended, since buying it would be refused.
 pub type Buying = nothing | everything | only(Frozen<Set<RenewalId>>)
 
 pub fn Showing.holds(self, renewal: Renewal) -> Bool {
   claim if @buying is :nothing { result == renewal.is_bought }
-  claim if @buying is :everything { result }
-  claim if @buying is :only(ids) { result == (renewal.is_bought or ids.has(renewal.id)) }
-
-  renewal.is_bought or match @buying {
-    :nothing => false
-    :everything => true
-    :only(ids) => ids.has(renewal.id)
+  claim if @buying is :everything { result == (renewal.is_bought or not renewal.has_offer_ended) }
+  claim if @buying is :only(ids) {
+    result == (renewal.is_bought or ids.has(renewal.id) and not renewal.has_offer_ended)
   }
+
+  renewal.is_bought
+    or not renewal.has_offer_ended and match @buying {
+      :nothing => false
+      :everything => true
+      :only(ids) => ids.has(renewal.id)
+    }
 }
 
 // Returns the day on which the license's clock starts, if a cut that uses it also airs on `starts`.
@@ -156,13 +173,14 @@ pub data Offer {
   span: Span,
 }
 
-// The offer is one of this license's renewals that hasn't been bought, with its price and dates.
+// The offer is one of this license's renewals that can still be bought, with its price and dates.
 pub spec fn License.lists(self, offer: Offer, starts: Day) -> Bool {
   opaque
 
   offer.license_id == @id and offer.license == @name and any renewal in @renewals {
     renewal.id == offer.renewal_id
       and not renewal.is_bought
+      and not renewal.has_offer_ended
       and renewal.price == offer.price
       and renewal.buy_by == offer.buy_by
       and renewal.term.span(@first_use(starts)) == offer.span
@@ -181,7 +199,7 @@ pub fn License.offers(self, showing: Showing) -> List<Offer> {
 
   if not @reaches(showing.market) { return [] }
   @renewals.filter_map(renewal => {
-    if showing.holds(renewal) { return none }
+    if showing.holds(renewal) or renewal.has_offer_ended { return none }
     span = try renewal.term.span(@first_use(showing.starts))
     Offer {
       renewal_id: renewal.id,
