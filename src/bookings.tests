@@ -8,7 +8,7 @@ import server/test_db
 import ./database
 import ./main
 import ./studio {
-  add_ad, add_asset, add_campaign, add_cut, add_draft, add_member, break_json, flight,
+  add_ad, add_asset, add_campaign, add_cut, add_draft, add_member, break_json, flight, is_refused,
   months_from_first_use, with_server,
 }
 
@@ -141,10 +141,6 @@ test "a draft starts a clock in its own check, and nowhere else" {
     expect pat.delete("/campaigns/{teaser}").status() == 204
     expect paths.map(path => pat.get(path).body) == before
   })
-}
-
-fn is_refused(reply: Reply, code: Str) -> Bool {
-  reply.status() == 409 and reply.text_at("code") == code
 }
 
 test "a booked flight that has begun stays, and locks its cut, until it's corrected" {

@@ -117,6 +117,12 @@ fn RenewalRow.renewal(self) -> Renewal {
   }
 }
 
+// Returns the renewals that exist, in no order.
+pub fn load_renewals(edit tx: Tx, member: Member, ids: Set<Int>) -> List<Renewal> {
+  rows = tx.all<RenewalRow>("select * from {renewal_rows(member)} where id = any({ids})")
+  rows.map(row => row.renewal())
+}
+
 fn load_licenses(
   edit tx: Tx,
   member: Member,

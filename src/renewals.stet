@@ -9,8 +9,10 @@ import server/row
 import server/verbs { Verbs }
 import ./access { Member, Producer }
 import ./api { Added, Paging }
+import ./catalog
 import ./rights/grants { Price }
 import ./rights/terms { Term }
+import ./timelines { Reason }
 
 pub fn add_routes(edit router: http.Router<Text>) {
   router.change("POST /licenses/:license_id/renewals", add_renewal)
@@ -55,17 +57,32 @@ fn list_renewals(member: Member, edit tx: Tx, license_id: Int, paging: Paging) -
   tx.page<Renewal>(access.renewals(member).where("license_id = {license_id}"), "id", paging.page())
 }
 
-// No money moves here, so recording a purchase twice is harmless.
-fn record_purchase(producer: Producer, edit tx: Tx, id: Int) {
+// A correction says that the renewal was bought in time, and is only being entered late.
+fn record_purchase(producer: Producer, edit tx: Tx, id: Int, why: Reason) {
+  if not why.is_correction {
+    require_in_time(catalog.load_renewals(edit tx, producer.caller, Set.of([id])))
+  }
+
   tx.must_change("update {access.renewals_to_edit(producer)} set is_bought = true where id = {id}")
 }
 
 pub fn record_purchases(edit tx: Tx, producer: Producer, ids: Set<Int>) {
-  known = tx.execute_all<Int>("""
-    update {access.renewals_to_edit(producer)} set is_bought = true
-    where id = any({ids}) returning id
-    """)
-  api.require_found("renewal_ids", ids, known)
+  known = catalog.load_renewals(edit tx, producer.caller, ids)
+  api.require_found("renewal_ids", ids, known.map(renewal => renewal.id))
+  require_in_time(known)
+  tx.execute(
+    "update {access.renewals_to_edit(producer)} set is_bought = true where id = any({ids})"
+  )
+}
+
+// No money moves here, so recording a purchase twice is harmless, however late.
+fn require_in_time(wanted: [grants.Renewal]) {
+  missed = grants.first_missed(wanted) else return
+  last_day = missed.buy_by else panic("only an offer with a last day ends")
+
+  // An error's own words can't include a date, though its digits are safe in a log or a reply.
+  message = error.any_text("renewal {missed.id} had to be bought by {last_day}")
+  fail error.conflict(message, code: "offer_ended")
 }
 
 fn delete_renewal(producer: Producer, edit tx: Tx, id: Int) {

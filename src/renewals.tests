@@ -1,10 +1,13 @@
 import keys
+import tasks
 import server/db { Schema }
 import server/scenarios { Reply, TestClient }
 import server/test_db
 import ./database
 import ./main
-import ./studio { add_asset, add_member, months_from_first_use, renewal_body, with_server }
+import ./studio {
+  add_asset, add_member, is_refused, months_from_first_use, renewal_body, with_server,
+}
 
 with scenarios
 with Keys, KeyChecks = studio.fake_keys()
@@ -191,5 +194,109 @@ test "the end of an offer changes no cut's windows or clocks" {
 
     scenarios.move_clock(24h)
     expect launch.pat.get(path).body == before.body
+  })
+}
+
+fn bought(pat: TestClient, license: Int) -> List<Bool> {
+  page = json.parse(pat.get("/licenses/{license}/renewals").body)
+  page.at("items").items().map(item => item.at("is_bought").bool())
+}
+
+test "a renewal can be bought on its last day, and not after" {
+  with_server(() => {
+    launch = add_launch()
+    (open, ended) = (launch.offer(today), launch.offer(yesterday))
+    expect launch.buy(open).status() == 204
+    refusal = launch.buy(ended)
+    expect is_refused(refusal, "offer_ended")
+    expect refusal.text_at("error") == "renewal {ended} had to be bought by {yesterday}"
+    expect bought(launch.pat, launch.license) == [true, false]
+    expect launch.buy(99).status() == 404
+  })
+}
+
+test "an offer lasts until midnight in UTC, and a purchase outlasts it" {
+  with_server(() => {
+    launch = add_launch()
+    ids = List.filled_by(3, _ => launch.offer(today))
+    scenarios.move_clock(Clock.now().round_up(24h) - Clock.now() - 5s)
+    expect launch.buy(ids[0]).status() == 204 and launch.book([ids[1]]).status() == 204
+    before = launch.report().body
+
+    scenarios.wait(5s)
+    expect is_refused(launch.buy(ids[2]), "offer_ended")
+    expect is_refused(launch.book(ids), "offer_ended")
+    expect launch.buy(ids[1]).status() == 204 and launch.book(ids[..2]).status() == 204
+    expect launch.report().body == before
+  })
+}
+
+test "a producer's correction records a purchase late" {
+  with_server(() => {
+    launch = add_launch()
+    (pat, id) = (launch.pat, launch.offer("2026-01-31"))
+    path = "/renewals/{id}/purchase"
+    expect add_member("dee", "designer").post("{path}?is_correction=true", "").status() == 403
+    expect is_refused(pat.post("{path}?is_correction=false", ""), "offer_ended")
+    expect pat.post("{path}?is_correction=true", "").status() == 204
+    expect pat.get("/cuts/{launch.hero}/windows?on=2090-04-01").json_at("usable.0.windows")
+      == `[{"from":"2090-04-01","to":"2091-03-31"}]`
+
+    expect launch.buy(id).status() == 204 and launch.book([id]).status() == 204
+    expect pat.post("/renewals/99/purchase?is_correction=true", "").status() == 404
+  })
+}
+
+test "a booking with an offer that has ended buys and books nothing, even as a correction" {
+  with_server(() => {
+    launch = add_launch()
+    (pat, open, term) = (launch.pat, launch.offer(none), months_from_first_use(6))
+    unused = studio.add_license(pat, [add_asset(pat, "Jingle")], term)
+    ended = List.filled_by(2, _ => studio.add_renewal(pat, unused, term, "5", "2026-01-31"))
+    ids: List<Int> = [ended[1], open, ended[0]]
+
+    body = json.object().put("renewal_ids", ids).finish()
+    for query in ["", "?is_correction=true"] {
+      refusal = pat.post("/campaigns/{launch.id}/booking{query}", body)
+      expect is_refused(refusal, "offer_ended")
+      expect refusal.text_at("error") == "renewal {ended[0]} had to be bought by 2026-01-31"
+    }
+
+    unknown = launch.book(ids + [99])
+    expect unknown.status() == 400 and unknown.text_at("code") == "unknown_id"
+    expect pat.get("/campaigns/{launch.id}").text_at("status") == "draft"
+    expect bought(pat, launch.license) == [false] and bought(pat, unused) == [false, false]
+  })
+}
+
+test "an offer that has ended is refused before a break is" {
+  with_server(() => {
+    launch = add_launch()
+    _ = studio.add_campaign(launch.pat, [studio.flight(launch.hero, "2091-09-01", "2091-12-31")])
+    expect is_refused(launch.book([launch.offer(today)]), "breaks_booking")
+    expect is_refused(launch.book([launch.offer(yesterday)]), "offer_ended")
+  })
+}
+
+test "a booking that races a correction is either booked in full or refused" {
+  set_time_limit(5m)
+  with_server(() => {
+    (launch, quinn) = (add_launch(), add_member("quinn", "producer"))
+    (ended, open) = (launch.offer(yesterday), launch.offer(none))
+    replies = simulate(only: [], () => {
+      tasks.map_index(2, at => {
+        if at == 0 { return launch.book([ended, open]) }
+        quinn.post("/renewals/{ended}/purchase?is_correction=true", "")
+      })
+    })
+
+    is_booked = quinn.get("/campaigns/{launch.id}").text_at("status") == "booked"
+    expect if is_booked {
+      replies[0].status() == 204
+    } else {
+      is_refused(replies[0], "offer_ended")
+    }
+
+    expect replies[1].status() == 204 and bought(quinn, launch.license) == [true, is_booked]
   })
 }

@@ -33,6 +33,10 @@ pub fn added(reply: Reply) -> Int {
   reply.int_at("id")
 }
 
+pub fn is_refused(reply: Reply, code: Str) -> Bool {
+  reply.status() == 409 and reply.text_at("code") == code
+}
+
 pub fn add_asset(client: TestClient, name: Str, kind: Str = "music") -> Int {
   added(client.post("/assets", json.object().put("name", name).put("kind", kind).finish()))
 }

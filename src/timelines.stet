@@ -22,7 +22,7 @@ pub fn add(edit tx: Tx, member: Member, asset_ids: Ids, scene_ids: Ids) -> Int {
   id
 }
 
-// A correction says that the old list was wrong, and that the new one is what aired.
+// A correction says that what's on record is wrong, and that this change is what really happened.
 pub data Reason is http.Query { is_correction: Bool = false }
 
 // Clocks are worked out from what the aired cuts contain, so changing that would reset or start

@@ -27,6 +27,12 @@ pub fn has_offer_ended(buy_by: Date?, now: Moment) -> Bool {
   buy_by is some(last_day) and time.date(now) > last_day
 }
 
+// Returns the renewal with the lowest id among those that it's too late to buy.
+pub fn first_missed(renewals: [Renewal]) -> Renewal? {
+  missed = renewals.filter(renewal => renewal.has_offer_ended and not renewal.is_bought)
+  missed.min_by(renewal => renewal.id)
+}
+
 // The first day of a flight, and the campaign that it's in.
 pub data Plan { day: Day, campaign_id: Int }
 
