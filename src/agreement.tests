@@ -4,6 +4,7 @@ import json
 import keys
 import random
 import server/scenarios { Reply, TestClient }
+import server/test_db
 import ./model { Break, Change, Expiry, Flight, License, Term, World, date, numbers }
 import ./studio
 
@@ -88,9 +89,10 @@ fn enter(pat: TestClient, world: World) -> Ids {
       licenses[renewal.license],
       term_json(renewal.term),
       "{renewal.price}",
+      renewal.buy_by.map(date),
     )
     if renewal.is_bought {
-      expect pat.post("/renewals/{id}/purchase", "").status() == 204
+      expect pat.post("/renewals/{id}/purchase?is_correction=true", "").status() == 204
     }
 
     id
@@ -124,7 +126,8 @@ fn send(caller: TestClient, world: World, edit ids: Ids, change: Change) -> Repl
       ids.renewals = pick(ids.renewals, kept)
       caller.delete("/licenses/{ids.licenses.remove(at)}")
     }
-    :buy_renewal(at) => caller.post("/renewals/{ids.renewals[at]}/purchase", "")
+    :buy_renewal(at, is_correction) =>
+      caller.post("/renewals/{ids.renewals[at]}/purchase?is_correction={is_correction}", "")
     :delete_renewal(at) => caller.delete("/renewals/{ids.renewals.remove(at)}")
     :add_airing(airing) => {
       reply = caller.post("/airings", studio.airing_body(ids.cuts[airing.cut], date(airing.day)))
@@ -254,6 +257,8 @@ fn compare_quote(world: World, ids: Ids, flights: [Flight], breaks: [Break], quo
     expect not renewal.is_bought and (bought >> at) & 1 == 0
     expect line.at("license_id").int() == ids.licenses[renewal.license]
     expect line.at("price").float() == F64(renewal.price)
+    expect line.at("buy_by").json() == json.encode(renewal.buy_by.map(date))
+    expect not world.is_too_late(at)
     bought += 1 << at
     total += renewal.price
   }
@@ -390,6 +395,26 @@ test "drafts are priced, and bookings refused, as the model says" (seed: u64) {
       change = world.random_replan(edit rng) else panic("there are campaigns")
       change_both(pat, edit world, edit ids, change)
     }
+  })
+}
+
+test "exactly the purchases that the model says are late are refused" (seed: u64) {
+  set_time_limit(5m)
+  var rng = random.new(seed)
+  var world = model.random_world(edit rng)
+  studio.with_server(() => {
+    go_to_day(world.today)
+    pat = studio.add_member("pat", "producer")
+    var ids = enter(pat, world)
+    for pair in numbers(world.renewals.size).chunks(2) {
+      change_both(pat, edit world, edit ids, :buy_renewal(pair[0], rng.below(2) == 0))
+      change_both(pat, edit world, edit ids, :book(0, pair))
+      scenarios.move_clock(24h)
+      world.today += 1
+    }
+
+    saved = test_db.rows("select is_bought::text from renewal order by id")
+    expect saved.map(row => row[0] == "true") == world.renewals.map(renewal => renewal.is_bought)
   })
 }
 

@@ -7,7 +7,7 @@ pub type Unit = days | weeks | months
 pub data Countdown { unit: Unit, after: Int, length: Int }
 pub type Term = fixed(Int, Int) | perpetual(Int) | first_use(Countdown)
 pub data License { assets: List<Int>, territories: List<Text>, media: List<Text>, term: Term }
-pub data Renewal { license: Int, term: Term, price: Int, is_bought: Bool }
+pub data Renewal { license: Int, term: Term, price: Int, is_bought: Bool, buy_by: Int? }
 pub data Airing { cut: Int, day: Int }
 pub data Flight { cut: Int, territory: Text, medium: Text, first: Int, last: Int }
 pub data Campaign { flights: List<Flight>, is_booked: Bool }
@@ -123,7 +123,11 @@ pub fn World.clocks_moved_by(self, flight: Flight) -> List<Int> {
   @clocked(flight.cut).filter(at => @clock(at, [flight])?.day != @clock(at, [])?.day)
 }
 
-// `bought` has a bit for each renewal that's supposed to be bought as well.
+pub fn World.is_too_late(self, renewal: Int) -> Bool {
+  not @renewals[renewal].is_bought and @renewals[renewal].buy_by is some(last) and last < @today
+}
+
+// `bought` has a bit for each renewal that's supposed to be bought as well, if it still can be.
 pub fn World.allows(self, license: Int, flight: Flight, day: Int, bought: Int = 0) -> Bool {
   held = @licenses[license]
   is_in_territory = held.territories.has(flight.territory) or held.territories.has("worldwide")
@@ -132,7 +136,8 @@ pub fn World.allows(self, license: Int, flight: Flight, day: Int, bought: Int = 
   clock = @clock(license, [flight]) else return false
   var terms: List<Term> = [held.term]
   for at, renewal in @renewals {
-    if renewal.license == license and (renewal.is_bought or (bought >> at) & 1 == 1) {
+    if renewal.license != license { continue }
+    if renewal.is_bought or (bought >> at) & 1 == 1 and not @is_too_late(at) {
       terms.push(renewal.term)
     }
   }
@@ -261,7 +266,7 @@ pub type Change =
   | edit_cut(Edit)
   | correct_license(Int, License)
   | delete_license(Int)
-  | buy_renewal(Int)
+  | buy_renewal(at: Int, is_correction: Bool)
   | delete_renewal(Int)
   | add_airing(Airing)
   | delete_airing(Int)
@@ -308,6 +313,8 @@ pub fn World.refusal(self, change: Change) -> Text? {
     }
     :replace_campaign(at, flights, false) if @drops_begun(at, flights) => "has_aired"
     :delete_campaign(at, false) | :release(at, false) if @drops_begun(at, []) => "has_aired"
+    :buy_renewal(at, false) if @is_too_late(at) => "offer_ended"
+    :book(_, renewals) if renewals.any(at => @is_too_late(at)) => "offer_ended"
     :replace_campaign(at, _, _) | :book(at, _) => {
       var after = copy self
       after.apply(change)
@@ -329,7 +336,7 @@ pub fn World.apply(edit self, change: Change) {
         if renewal.license > at { renewal.license -= 1 }
       }
     }
-    :buy_renewal(at) => @renewals[at].is_bought = true
+    :buy_renewal(at, _) => @renewals[at].is_bought = true
     :delete_renewal(at) => @renewals.remove(at)
     :add_airing(airing) => @airings.push(airing)
     :delete_airing(at) => @airings.remove(at)
@@ -402,6 +409,10 @@ fn World.random_airing(self, edit rng: random.Rng) -> Airing {
   Airing { cut: rng.below(5), day: rng.below(@today + 1) }
 }
 
+fn World.random_buy_by(self, edit rng: random.Rng) -> Int? {
+  if rng.below(2) == 0 { none } else { @today - 1 + rng.below(3) }
+}
+
 fn random_edit(edit rng: random.Rng, at: Int, scene_count: Size) -> Edit {
   Edit { at, timeline: random_timeline(edit rng, scene_count), is_correction: rng.below(2) == 0 }
 }
@@ -422,6 +433,7 @@ pub fn random_world(edit rng: random.Rng) -> World {
       term: random_term(edit rng, is_renewal: true),
       price,
       is_bought,
+      buy_by: world.random_buy_by(edit rng),
     })
   }
 
@@ -457,7 +469,13 @@ pub fn random_crowded_world(edit rng: random.Rng) -> World {
 
   for at in 0..6 {
     (term, price) = (random_term(edit rng, is_renewal: true), rng.below(9))
-    world.renewals.push(Renewal { license: at % asset_count, term, price, is_bought: false })
+    world.renewals.push(Renewal {
+      license: at % asset_count,
+      term,
+      price,
+      is_bought: false,
+      buy_by: world.random_buy_by(edit rng),
+    })
   }
 
   for at in 0..4 {
@@ -490,7 +508,7 @@ pub fn World.random_change(self, edit rng: random.Rng, kind: Int) -> Change? {
     1 => :edit_cut(random_edit(edit rng, rng.below(5), 3))
     2 => :correct_license(try rng.choice(numbers(@licenses.size)), random_license(edit rng))
     3 => :delete_license(try rng.choice(numbers(@licenses.size)))
-    4 => :buy_renewal(try rng.choice(numbers(@renewals.size)))
+    4 => :buy_renewal(try rng.choice(numbers(@renewals.size)), rng.below(2) == 0)
     5 => :delete_renewal(try rng.choice(numbers(@renewals.size)))
     6 => :add_airing(@random_airing(edit rng))
     7 => :delete_airing(try rng.choice(numbers(@airings.size)))
