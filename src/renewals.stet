@@ -59,6 +59,8 @@ fn list_renewals(member: Member, edit tx: Tx, license_id: Int, paging: Paging) -
 
 // A correction says that the renewal was bought in time, and is only being entered late.
 fn record_purchase(producer: Producer, edit tx: Tx, id: Int, why: Reason) {
+  claim if succeeds and not why.is_correction { require_in_time returned _ }
+
   if not why.is_correction {
     require_in_time(catalog.load_renewals(edit tx, producer.caller, Set.of([id])))
   }
@@ -67,6 +69,8 @@ fn record_purchase(producer: Producer, edit tx: Tx, id: Int, why: Reason) {
 }
 
 pub fn record_purchases(edit tx: Tx, producer: Producer, ids: Set<Int>) {
+  claim if succeeds { require_in_time returned _ }
+
   known = catalog.load_renewals(edit tx, producer.caller, ids)
   api.require_found("renewal_ids", ids, known.map(renewal => renewal.id))
   require_in_time(known)
@@ -77,6 +81,8 @@ pub fn record_purchases(edit tx: Tx, producer: Producer, ids: Set<Int>) {
 
 // No money moves here, so recording a purchase twice is harmless, however late.
 fn require_in_time(wanted: [grants.Renewal]) {
+  claim succeeds == every renewal in wanted { renewal.is_bought or not renewal.has_offer_ended }
+
   missed = grants.first_missed(wanted) else return
   last_day = missed.buy_by else panic("only an offer with a last day ends")
 

@@ -24,11 +24,23 @@ pub data Renewal {
 }
 
 pub fn has_offer_ended(buy_by: Date?, now: Moment) -> Bool {
-  buy_by is some(last_day) and time.date(now) > last_day
+  claim result == (buy_by is some(day) and now.seconds().floor_div(86_400) > day.day_number())
+
+  buy_by is some(last_day) and now >= last_day.start_of_day() + 24h
 }
 
 // Returns the renewal with the lowest id among those that it's too late to buy.
 pub fn first_missed(renewals: [Renewal]) -> Renewal? {
+  claim if result is some(first) {
+    renewals.has(first) and first.has_offer_ended and not first.is_bought
+  }
+
+  claim every renewal in renewals {
+    if renewal.has_offer_ended and not renewal.is_bought {
+      result is some(first) and first.id <= renewal.id
+    }
+  }
+
   missed = renewals.filter(renewal => renewal.has_offer_ended and not renewal.is_bought)
   missed.min_by(renewal => renewal.id)
 }
@@ -128,6 +140,22 @@ pub proof fn only_a_clock_needs_airings(license: License, showing: Showing, day:
 
   claim license.permits(showing, day)
     == License { ..license, first_aired: none, first_planned: none }.permits(showing, day)
+}
+
+// Nobody loses a day that they've paid for, or gains one, because of a last day to buy.
+pub proof fn buy_by_changes_no_cleared_day(
+  license: License,
+  redated: List<Renewal>,
+  showing: Showing,
+  day: Int,
+) {
+  require showing.buying is :nothing, redated.size == license.renewals.size
+  require every at, renewal in license.renewals {
+    redated[at].term == renewal.term and redated[at].is_bought == renewal.is_bought
+  }
+
+  claim license.permits(showing, day)
+    == License { ..license, renewals: redated }.permits(showing, day)
 }
 
 fn License.reaches(self, market: Market) -> Bool {
