@@ -210,7 +210,11 @@ def book_with_quote(draft, breaks, total):
 
 def add_song(price):
     song = add("/assets", name="Song", kind="music")
-    add(f"/licenses/{add_license([song], months(6))}/renewals", term=months(6, 6), price=price)
+    renewals = f"/licenses/{add_license([song], months(6))}/renewals"
+    add(renewals, term=months(6, 6), price=price, buy_by="9999-12-31")
+
+    # It's too late for this one, so it mustn't be quoted.
+    add(renewals, term=months(6, 6), price=0, buy_by="0001-01-01")
     return song
 
 
