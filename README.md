@@ -59,7 +59,7 @@ producer may also do what a designer may, and an admin what either may.
 | Designer | `POST /ads` | `name` |
 | Designer | `POST /ads/:id/cuts`, `PUT` or `DELETE /cuts/:id` | `name`, `seconds`, `asset_ids`, `scene_ids` |
 | Producer | `POST /licenses`, `PUT` or `DELETE /licenses/:id` | `name`, `asset_ids`, `territories`, `media`, `term` |
-| Producer | `POST /licenses/:id/renewals`, `DELETE /renewals/:id` | `term`, `price` |
+| Producer | `POST /licenses/:id/renewals`, `DELETE /renewals/:id` | `term`, `price`, and optionally `buy_by` |
 | Producer | `POST /renewals/:id/purchase` | None. It records that the renewal was bought |
 | Producer | `POST /airings`, `DELETE /airings/:id` | `cut_id`, `territory`, `medium`, `day` |
 | Producer | `POST /campaigns`, `PUT` or `DELETE /campaigns/:id` | `name`, and `flights` of `cut_id`, `territory`, `medium`, `from`, `to` |
@@ -86,6 +86,22 @@ The unit is days, weeks or months. With `"after": 13`, the last of those is the 
 **A fresh deal for an asset that has already aired needs a fixed term.** A first-use term counts
 from the asset's earliest airing, in any market and however long ago, so it may be over as soon as
 it's entered.
+
+### A renewal's last day
+`buy_by` is the last day to buy a renewal: a date in the years 1 to 9999, or null. It may have passed,
+and needn't come before the term. It's shown in a license's list of renewals and on each line of a
+quote. If there's none, it's null, and the renewal can be bought at any time.
+
+A renewal can be bought through the whole of that day, in UTC. After that, buying it gets 409
+`offer_ended`, whether alone or in a booking's `renewal_ids`, and nothing is bought or booked. The
+message has the lowest such renewal's id, and its date. That comes after `unknown_id` and before
+`breaks_booking`. Once a renewal is bought its date doesn't matter, and buying it again is harmless.
+
+If you bought in time and are entering it late, a producer passes `?is_correction=true` to
+`POST /renewals/:id/purchase`, which records it whatever the date. A booking has no such correction.
+
+**A check only counts on renewals that can still be bought today.** One whose offer has ended stays
+listed, but until it's recorded as bought it isn't quoted, and makes no gap or break renewable.
 
 ### Drafts and bookings
 A campaign's `status` is `draft` or `booked`. `POST` makes a draft, and `PUT` keeps the status. Only
@@ -128,8 +144,8 @@ A draft's check supposes that it alone is added to what's booked.
   that runs out first.
 - `breaks` has each unbroken run of `days` that a booked flight would lose if this draft were booked
   with nothing bought, in order of `campaign_id`, `flight` (its position, from 0) and day.
-  `is_renewable` says whether buying every renewal would save the whole run. For a booked campaign
-  it's empty.
+  `is_renewable` says whether buying every renewal on offer would save the whole run. For a booked
+  campaign it's empty.
 - `quote` has the cheapest `renewals` that clear every flight that renewals can clear and save every
   renewable break, and their `total`. `is_cleared_by_quote` says whether that clears all of the
   campaign's own flights.
@@ -161,9 +177,12 @@ database. They cover the calls that return, and not those that panic or hit a li
 - The first possible day that's found is the earliest on which the cut could start, and one is found
   whenever there is one. If a cut could start today or later in a market that's asked about without
   `on`, `usable` isn't empty. Passing the day that a reply names gives the same reply.
+- An offer has ended exactly when its `buy_by` day is over in UTC. Of the renewals that were found for
+  a purchase, the test for lateness fails exactly when one is unbought and its offer has ended, and
+  the lowest of those is picked. No day that a license allows with what's bought depends on a `buy_by`.
 - A flight is cleared exactly when all of its days are such days, and a campaign when all of its
   flights are. A flight's gaps are exactly each ingredient's unlicensed days, and a gap is renewable
-  exactly when buying every renewal would fill it.
+  exactly when buying every renewal on offer would fill it.
 - A cut that can start stays cleared through the day that's given as its last, and isn't cleared on
   the next. Whether or not it can start, that day is never before its first window, and no
   ingredient runs out between that window's start and that day. The licenses that are named are
@@ -171,12 +190,13 @@ database. They cover the calls that return, and not those that panic or hit a li
 - Of its flights' expiries, a campaign's is the earliest that cuts a flight short, or else the
   earliest of all, and it names every license in a tie.
 - The renewals that a license offers cover every day that buying them all would gain.
-- Each line of a quote is a listed, unbought renewal at its listed price, of a license for a flight
-  or a break that renewals can clear. No renewal is in a quote twice, and its total is the sum of its
-  lines.
+- Each line of a quote is a listed, unbought renewal whose offer hasn't ended, with its listed price
+  and `buy_by`, of a license for a flight or a break that renewals can clear. No renewal is in a quote
+  twice, and its total is the sum of its lines.
 - Among the booked flights that were found for a cut and a market, each break is a whole run of days
   that its flight loses, and no lost day is left out. A break is renewable exactly when buying every
-  renewal would save it. A campaign is blamed exactly when one of them loses a day, and it's the lowest.
+  renewal on offer would save it. A campaign is blamed exactly when one of them loses a day, and it's
+  the lowest.
 - A change counts as dropping a flight that has begun exactly when the campaign is booked, and no
   flight is kept with that one's cut, territory, medium and first day.
 - An alternate is another cut of the same ad that's cleared for the whole flight, and no such cut
@@ -200,6 +220,8 @@ no link that's written makes a scene contain itself.
   flights that a change may harm, and putting together the answers for each cut and market.
 - That a route refuses a change which takes a day or drops a begun flight, and then saves nothing,
   and that two producers at once can't break each other's campaigns.
+- That each renewal's `buy_by` is compared with the right time, which is the database's when the
+  transaction began, and that a late purchase or booking gets its 409 and saves nothing.
 - Passing each calculation the right market, day and flights, and writing its answer in the reply.
   Of a reply, only whether flights and campaigns are cleared, a period's dates, that a quote adds up
   with no line twice, and what's said above of `on` are proved.
