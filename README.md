@@ -235,6 +235,6 @@ One test enters a random studio through the routes, with every kind of term. It 
 licenses and campaigns, books and releases, buys renewals, adds airings and deletes things, and
 compares the windows, checks and refusals with a model that goes one day at a time. Last, it buys what
 it's quoted. Another books a draft with its quote, in a studio where that often breaks something.
-test/largest.py checks 1,000 flights of a cut with 500 ingredients, which takes a few seconds, and
-has several callers ask at once for replies of about 100 MB. It also checks and books a draft that
-would break 10,000 flights.
+test/largest.py checks 1,000 flights of a cut with 500 ingredients, which takes a few seconds. It
+also checks and books a draft that would break 10,000 flights. slow/long_replies.py, which is run by
+hand, has several callers ask at once for replies of about 100 MB.
