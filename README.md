@@ -163,51 +163,51 @@ A check has two limits:
   clears its flights, but may cost more than it need.
 
 ## What's proved, checked and tested
-The proofs about rights start from a cut's ingredients and licenses, as they were read from the
-database. They cover the calls that return, and not those that panic or hit a limit. **Proved:**
+The proofs start from the ingredients, licenses, airings and flights that were found in the database.
+Finding them is only tested, and so is most of the work of putting the answers in a reply. Nothing
+proves that a request finishes: it may still fail or hit a limit.
+
+**Proved:**
 
 - A term covers exactly the days that it should, whether it's fixed, perpetual, or so many days,
   weeks or months from first use.
-- A clock starts on the earliest of the first airing that was found, the first plan that was found
-  and the day that's asked about, and is put down to the right one of those. It names a campaign
-  exactly when it's put down to the plan, and that's the plan's campaign.
+- A clock starts on the first airing, the first booked flight or the day that's asked about, whichever
+  is earliest, and `by` says which. It names a campaign exactly when that campaign's flight started it.
 - A cut's windows are exactly the days on which every ingredient is licensed for that territory and
   medium. Where markets are grouped, a group's windows and what runs out hold for each market in it,
   and no market that was asked about and has a window is left out.
-- The first possible day that's found is the earliest on which the cut could start, and one is found
-  whenever there is one. If a cut could start today or later in a market that's asked about without
-  `on`, `usable` isn't empty. Passing the day that a reply names gives the same reply.
-- An offer has ended exactly when its `buy_by` day is over in UTC. Of the renewals that were found for
-  a purchase, the test for lateness fails exactly when one is unbought and its offer has ended, and
-  the lowest of those is picked. No day that a license allows with what's bought depends on a `buy_by`.
-- A flight is cleared exactly when all of its days are such days, and a campaign when all of its
-  flights are. A flight's gaps are exactly each ingredient's unlicensed days, and a gap is renewable
-  exactly when buying every renewal on offer would fill it.
-- A cut that can start stays cleared through the day that's given as its last, and isn't cleared on
-  the next. Whether or not it can start, that day is never before its first window, and no
-  ingredient runs out between that window's start and that day. The licenses that are named are
-  exactly those that allow an ingredient which runs out then, and there's at least one.
-- Of its flights' expiries, a campaign's is the earliest that cuts a flight short, or else the
-  earliest of all, and it names every license in a tie.
-- The renewals that a license offers cover every day that buying them all would gain.
-- Each line of a quote is a listed, unbought renewal whose offer hasn't ended, with its listed price
-  and `buy_by`, of a license for a flight or a break that renewals can clear. No renewal is in a quote
-  twice, and its total is the sum of its lines.
-- Among the booked flights that were found for a cut and a market, each break is a whole run of days
-  that its flight loses, and no lost day is left out. A break is renewable exactly when buying every
-  renewal on offer would save it. A campaign is blamed exactly when one of them loses a day, and it's
-  the lowest.
-- A change counts as dropping a flight that has begun exactly when the campaign is booked, and no
-  flight is kept with that one's cut, territory, medium and first day.
-- An alternate is another cut of the same ad that's cleared for the whole flight, and no such cut
-  among those that were found is left out.
-- What a scene or a cut contains is only replaced if the search for its airings and begun flights
-  found none, or by a producer's correction. The compiler checks that only src/timelines.stet writes
-  contents, which otherwise only go when their cut is deleted.
+- A cut's first possible day is the earliest, today or later, on which it could start in a market
+  that's asked about. If there is one and you don't give `on`, you're shown a window. Passing the day
+  that a reply names as `on` gives the same reply.
+- An offer has ended exactly when its `buy_by` day is over in UTC. A purchase counts as late exactly
+  when it includes an unbought renewal whose offer has ended, and the one with the lowest id is blamed.
+- A bought renewal clears the same days whatever its `buy_by` is.
+- A flight is cleared exactly when its cut is cleared on all of its days, and a campaign when all of
+  its flights are. A flight's gaps are exactly each ingredient's unlicensed days, and a gap is
+  renewable exactly when buying every renewal on offer would fill it.
+- `runs_out` gives the earliest day on which an ingredient runs out, and exactly the licenses that stop
+  allowing one then. It skips a lapse that began before the cut's first window, or that was made good
+  by the day that's asked about. A cut that's cleared on the day that's asked about stays cleared
+  through the day that's given, and isn't cleared on the next.
+- A campaign's `runs_out` is the earliest that cuts a flight short, or else the earliest of all, and it
+  names every license in a tie.
+- Each line of a quote is a listed, unbought renewal that's still on offer, with its listed price and
+  `buy_by`. It's for an ingredient of a flight or a break that renewals can clear. No renewal is in a
+  quote twice, and its total is the sum of its lines.
+- The renewals that a license offers for a quote cover every day that renewing it could still add.
+- Within one cut and market, each break is a whole run of days that a booked flight loses, and no lost
+  day is left out. A break is renewable exactly when buying every renewal on offer would save it. A
+  change counts as harmful exactly when a flight loses a day, and the lowest such campaign is named.
+- A change counts as dropping a booked flight that has begun exactly when it keeps no flight with the
+  same cut, territory, medium and first day.
+- A flight's alternates are exactly the other cuts of the same ad that are cleared for all of its days.
+- If a cut was found to have aired or to have a begun flight, only a producer's correction replaces its
+  contents, or those of a scene in it. The compiler checks that only src/timelines.stet edits contents.
 
 **Checked on every call:** buying a quote's renewals clears every flight that renewals can clear, and
-every renewable break. From that it's proved that if every break is renewable, none of the booked
-flights that were found loses a day once the quote is bought.
+every renewable break. If it didn't, the check would fail and give no quote. From that it's proved that
+if every break is renewable, no booked flight loses a day once the quote is bought. That proof, and the
+one about breaks, assume that the booked flights were counted in their clocks, which is only tested.
 
 **Checked by the database at every commit,** whichever program writes: no scene or cut is empty, and
 no link that's written makes a scene contain itself.
@@ -216,6 +216,8 @@ no link that's written makes a scene contain itself.
 
 - All the SQL, which includes finding the ingredients of nested scenes, the earliest airings and
   plans, which campaign wins a tie, and whether something has aired or has a flight that has begun.
+- Which day is today, and so which flights have begun.
+- That booking with a quote succeeds. A very large booking can run out of time (see REVIEWS.md).
 - That drafts are left out of clocks and locks and booked flights are counted, finding the booked
   flights that a change may harm, and putting together the answers for each cut and market.
 - That a route refuses a change which takes a day or drops a begun flight, and then saves nothing,
