@@ -1,0 +1,54 @@
+#!/usr/bin/env python3
+"""Draws studios that are large in different ways, and have the same right answers. SEED draws others."""
+import os
+import random
+import sys
+
+sys.dont_write_bytecode = True
+from grown import add_assets, add_clean_draft, add_cuts, book_all, territories
+from largest import MEDIA, MOST_FLIGHTS, add, add_license, months, one_flight, run, timed
+
+FLIGHTS = 1750
+
+# `reach` is how many territories a license lists.
+LARGE = {"cuts": 300, "assets": 200, "licenses": 30, "reach": 250}
+
+
+def check_shape(rng, cuts, assets, licenses, reach):
+    asset_ids, everywhere = add_assets(assets), territories()
+    areas = [rng.sample(everywhere, reach) for _ in range(licenses)]
+    for area in areas:
+        add_license(asset_ids, months(6), area)
+
+    # This clears no day that's flown, but no other asset has the same licenses.
+    for asset in rng.sample(asset_ids, rng.choice([0, assets // 2, assets])):
+        add_license([asset], {"type": "fixed", "from": "2000-01-01", "to": "2000-12-31"})
+
+    def february(cut):
+        return one_flight(cut, "2090-02-01", "2090-02-28", rng.choice(rng.choice(areas)), rng.choice(MEDIA))
+
+    scene = add("/scenes", name="Scene", asset_ids=asset_ids)
+    flights = [february(cut) for cut in rng.choices(add_cuts(cuts, scene_ids=[scene]), k=FLIGHTS)]
+    booked = book_all(flights)
+
+    # These leave the clocks alone, move them harmlessly, and end them halfway through February.
+    add_clean_draft({**flights[0], "from": "2090-03-01", "to": "2090-03-10"})
+    add_clean_draft({**flights[0], "from": "2090-01-01"})
+    harmful = add("/campaigns", name="Draft", flights=[{**flights[0], "from": "2089-08-15"}])
+    lost = {"from": "2090-02-15", "to": "2090-02-28"}
+    assert timed(f"/campaigns/{harmful}/check")["breaks"] == [
+        {"campaign_id": booked[at // MOST_FLIGHTS], "flight": at % MOST_FLIGHTS, "days": lost, "is_renewable": False}
+        for at in range(len(flights))
+    ]
+
+
+def check_shapes():
+    rng = random.Random(os.environ.get("SEED", "1"))
+    for small in [*LARGE, None]:
+        shape = {name: 1 if name == small else rng.randint(most // 2, most) for name, most in LARGE.items()}
+        print(shape)
+        check_shape(rng, **shape)
+
+
+if __name__ == "__main__":
+    run(check_shapes)
