@@ -24,7 +24,8 @@ pub fn require_found(field: Str, wanted: Set<Int>, found: [Int]) {
 
 // For the routes that call `compute_reply`. With a time limit of their own, the CPU limit only
 // counts each stretch on the core. With `slow`, a computation that ends near it still gets a 500.
-pub const long_read = http.Options { time_limit: 30s }
+// Reading a large catalog's rows is one such stretch, which can't go in `compute_reply`.
+pub const long_read = http.Options { time_limit: 30s, cpu: 3s }
 
 // For the routes that clear other campaigns' flights. That has to be done in their transaction,
 // where `compute_reply` can't be used, and the database ends one that's idle for 3 s anyway.

@@ -25,11 +25,10 @@ fn book(producer: Producer, edit tx: Tx, id: Int, booking: Booking) {
     return renewals.record_purchases(edit tx, producer, renewal_ids)
   }
 
-  cut_ids = campaigns.cuts_of(campaign.flights)
-  timelines.pin_contents(edit tx, producer.caller, cut_ids)
+  timelines.pin_contents(edit tx, producer.caller, campaigns.cuts_of(campaign.flights))
 
   // This comes before the purchase, since nobody can lose a day that only the purchase would give.
-  neighbors = stakes.find_neighbors(edit tx, producer.caller, id, cut_ids)
+  neighbors = stakes.find_neighbors(edit tx, producer.caller, id, campaign.flights)
   renewals.record_purchases(edit tx, producer, renewal_ids)
   set_status(edit tx, producer, id, :booked)
   neighbors.require_unharmed(edit tx, producer.caller)

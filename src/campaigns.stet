@@ -71,8 +71,7 @@ fn replace_campaign(producer: Producer, edit tx: Tx, id: Int, why: Reason, new: 
   if new.flights == current.flights { return }
   if current.status is :draft { return set_flights(edit tx, producer, id, new.flights) }
 
-  cut_ids = cuts_of(current.flights).union(cuts_of(new.flights))
-  neighbors = stakes.find_neighbors(edit tx, producer.caller, id, cut_ids)
+  neighbors = stakes.find_neighbors(edit tx, producer.caller, id, current.flights + new.flights)
   set_flights(edit tx, producer, id, new.flights)
   current.require_begun_kept(new.flights, why)
   neighbors.require_unharmed(edit tx, producer.caller)

@@ -96,8 +96,7 @@ fn load_plan(edit tx: Tx, member: Member, id: Int) -> Plan {
 
   var at_stake = List<Stake>()
   if campaign.status is :draft {
-    own = cuts.values().filter(cut => cut_ids.has(cut.id))
-    neighbors = stakes.neighbors_of(edit tx, member, id, own)
+    neighbors = stakes.neighbors_of(edit tx, member, id, campaign.flights, cuts)
     neighbors.each_stake(edit tx, member, stake => at_stake.push(stake))
   }
 

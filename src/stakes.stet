@@ -2,35 +2,48 @@
 import error
 import server/db { Tx }
 import ./access { Member }
-import ./campaigns { FlightRow }
+import ./campaigns { Flight, FlightRow }
 import ./catalog
 import ./rights/breaks { Booked, Stake }
 import ./rights/clearance { Cut }
+import ./rights/exposure { Exposed }
+import ./rights/grants { LicenseId }
 import ./rights/markets { Market }
 
-// The cuts that other campaigns have booked and that share a clock with this one's, as they were
-// before it changed.
+// The cuts that other campaigns have booked and whose clocks this one may move, as they were before
+// it changed.
 pub type Neighbors { campaign_id: Int, cuts: Map<Int, Frozen<Cut>> }
 
-// `cut_ids` has the cuts that the campaign flies, both before and after the change.
+// `flights` has the campaign's flights, both before and after the change.
 pub fn find_neighbors(
   edit tx: Tx,
   member: Member,
   campaign_id: Int,
-  cut_ids: Set<Int>,
+  flights: [Flight],
 ) -> Neighbors {
-  own = catalog.load_cuts(edit tx, member, cut_ids.keys()).values()
-  neighbors_of(edit tx, member, campaign_id, own)
+  own = catalog.load_cuts(edit tx, member, campaigns.cuts_of(flights).keys())
+  neighbors_of(edit tx, member, campaign_id, flights, own)
 }
 
-// The same, for a caller who has already read those cuts.
+// The same, for a caller who has already read those flights' cuts.
 pub fn neighbors_of(
   edit tx: Tx,
   member: Member,
   campaign_id: Int,
-  own: [Frozen<Cut>],
+  flights: [Flight],
+  own: Map<Int, Frozen<Cut>>,
 ) -> Neighbors {
-  clocks = Set.of(own.flat_map(cut => cut.licenses_with_clocks().map(license => license.id)))
+  // Only an ingredient's earliest flight matters.
+  var clocks = Set<LicenseId>(), seen = Set<Int>()
+  for flight in flights.sorted_by(flight => flight.from) {
+    cut = own.get(flight.cut_id) else continue  // Saving that flight will be refused.
+    for ingredient in cut.ingredients {
+      if seen.has(ingredient.id) { continue }
+      seen.add(ingredient.id)
+      clocks.extend(exposure.movable_clocks(ingredient, flight.span().first))
+    }
+  }
+
   ids = tx.all<Int>("""
     with recursive used (timeline_id) as (
       select link.timeline_id
@@ -50,14 +63,12 @@ pub fn neighbors_of(
 // Compares the cuts with how they are now, supposing that the campaign is booked. It reads one
 // cut's flights at a time, so that a transaction isn't idle for long while `visit` works.
 pub fn Neighbors.each_stake(self, edit tx: Tx, member: Member, visit: fn(Stake)) {
-  for id, after in catalog.load_cuts(edit tx, member, @cuts.keys(), @campaign_id) {
-    before = @cuts.get(id) else panic("it was asked for")
-    if before == after { continue }
-
+  now = catalog.load_cuts(edit tx, member, @cuts.keys(), @campaign_id)
+  for Exposed { before, after } in exposure.exposed(@cuts, now) {
     var by_market = Map<Market, List<Booked>>()
     for FlightRow { campaign_id, position, flight } in tx.all<FlightRow>("""
       select * from {campaigns.booked_flights(member)}
-      where cut_id = {id} and campaign_id <> {@campaign_id}
+      where cut_id = {after.id} and campaign_id <> {@campaign_id}
       """) {
       booked = Booked { campaign_id, position, span: flight.span() }
       by_market.get_or_insert(flight.market(), []).push(booked)
