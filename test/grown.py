@@ -58,5 +58,20 @@ def check_shared_scene():
     add_clean_draft(one_flight(cuts[0], "2090-03-01", "2090-03-10"))
 
 
+def check_every_market():
+    assets, everywhere = add_assets(500), territories()
+    for territory in everywhere:
+        add_license(assets, months(6), [territory])
+    cut = add_cut(asset_ids=assets)
+    book_all([one_flight(cut, "2090-02-01", "2090-02-28", each, medium) for each in everywhere for medium in MEDIA])
+
+    booking = f"/campaigns/{add_clean_draft(one_flight(cut, '2090-01-01', '2090-01-10'))}/booking"
+    timed(booking, "POST", {}, 204)
+    timed(booking, "DELETE", None, 204)
+
+    third = add_booked([one_flight(cut, "2090-02-01", "2090-02-10")])
+    timed(f"/campaigns/{third}", "PUT", {"name": "Sooner", "flights": [one_flight(cut, "2090-01-31", "2090-02-10")]}, 204)
+
+
 if __name__ == "__main__":
-    run(check_shared_end_card, check_shared_scene)
+    run(check_every_market, check_shared_end_card, check_shared_scene)
