@@ -72,6 +72,11 @@ def check_every_market():
     third = add_booked([one_flight(cut, "2090-02-01", "2090-02-10")])
     timed(f"/campaigns/{third}", "PUT", {"name": "Sooner", "flights": [one_flight(cut, "2090-01-31", "2090-02-10")]}, 204)
 
+    # Once no two assets have the same licenses, each has to be cleared in every market.
+    for asset in assets:
+        add_license([asset], {"type": "fixed", "from": "2000-01-01", "to": "2000-12-31"})
+    timed(booking, "POST", {}, 204)
+
 
 if __name__ == "__main__":
     run(check_every_market, check_shared_end_card, check_shared_scene)

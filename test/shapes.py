@@ -1,5 +1,6 @@
 #!/usr/bin/env python3
 """Draws studios that are large in different ways, and have the same right answers. SEED draws others."""
+import itertools
 import os
 import random
 import sys
@@ -14,26 +15,25 @@ FLIGHTS = 1750
 LARGE = {"cuts": 300, "assets": 200, "licenses": 30, "reach": 250}
 
 
-def check_shape(rng, cuts, assets, licenses, reach):
+def check_shape(rng, cuts, assets, unlike, licenses, reach):
     asset_ids, everywhere = add_assets(assets), territories()
-    areas = [rng.sample(everywhere, reach) for _ in range(licenses)]
+    areas = [(everywhere * 2)[at : at + reach] for at in range(licenses)]
     for area in areas:
         add_license(asset_ids, months(6), area)
 
     # This clears no day that's flown, but no other asset has the same licenses.
-    for asset in rng.sample(asset_ids, rng.choice([0, assets // 2, assets])):
+    for asset in rng.sample(asset_ids, unlike):
         add_license([asset], {"type": "fixed", "from": "2000-01-01", "to": "2000-12-31"})
 
-    def february(cut):
-        return one_flight(cut, "2090-02-01", "2090-02-28", rng.choice(rng.choice(areas)), rng.choice(MEDIA))
-
+    markets = itertools.cycle(itertools.product(sorted(set().union(*areas)), MEDIA))
     scene = add("/scenes", name="Scene", asset_ids=asset_ids)
-    flights = [february(cut) for cut in rng.choices(add_cuts(cuts, scene_ids=[scene]), k=FLIGHTS)]
+    flown = rng.choices(add_cuts(cuts, scene_ids=[scene]), k=FLIGHTS)
+    flights = [one_flight(cut, "2090-02-01", "2090-02-28", *next(markets)) for cut in flown]
     booked = book_all(flights)
 
     # These leave the clocks alone, move them harmlessly, and end them halfway through February.
-    add_clean_draft({**flights[0], "from": "2090-03-01", "to": "2090-03-10"})
-    add_clean_draft({**flights[0], "from": "2090-01-01"})
+    later = add_clean_draft({**flights[0], "from": "2090-03-01", "to": "2090-03-10"})
+    sooner = add_clean_draft({**flights[0], "from": "2090-01-01"})
     harmful = add("/campaigns", name="Draft", flights=[{**flights[0], "from": "2089-08-15"}])
     lost = {"from": "2090-02-15", "to": "2090-02-28"}
     assert timed(f"/campaigns/{harmful}/check")["breaks"] == [
@@ -41,11 +41,15 @@ def check_shape(rng, cuts, assets, licenses, reach):
         for at in range(len(flights))
     ]
 
+    for draft, status in [(harmful, 409), (later, 204), (sooner, 204)]:
+        timed(f"/campaigns/{draft}/booking", "POST", {}, status)
+
 
 def check_shapes():
     rng = random.Random(os.environ.get("SEED", "1"))
     for small in [*LARGE, None]:
         shape = {name: 1 if name == small else rng.randint(most // 2, most) for name, most in LARGE.items()}
+        shape["unlike"] = rng.randint(0, shape["assets"])
         print(shape)
         check_shape(rng, **shape)
 
