@@ -60,22 +60,43 @@ pub fn neighbors_of(
   Neighbors { campaign_id, cuts: catalog.load_cuts(edit tx, member, ids) }
 }
 
-// Compares the cuts with how they are now, supposing that the campaign is booked. It reads one
-// cut's flights at a time, so that a transaction isn't idle for long while `visit` works.
+// Compares the cuts with how they are now, supposing that the campaign is booked.
 pub fn Neighbors.each_stake(self, edit tx: Tx, member: Member, visit: fn(Stake)) {
   now = catalog.load_cuts(edit tx, member, @cuts.keys(), @campaign_id)
-  for Exposed { before, after } in exposure.exposed(@cuts, now) {
-    var by_market = Map<Market, List<Booked>>()
-    for FlightRow { campaign_id, position, flight } in tx.all<FlightRow>("""
-      select * from {campaigns.booked_flights(member)}
-      where cut_id = {after.id} and campaign_id <> {@campaign_id}
-      """) {
-      booked = Booked { campaign_id, position, span: flight.span() }
-      by_market.get_or_insert(flight.market(), []).push(booked)
-    }
+  for batch in exposure.exposed(@cuts, now).chunks(cuts_at_once) {
+    at_stake = @stakes_in(edit tx, member, batch)
+    var last_read = Clock.monotonic()
+    for stake in at_stake {
+      visit(stake)
 
-    for market, flights in by_market { visit(Stake { before, after, market, flights }) }
+      // Any statement lets other requests run, and starts both the CPU limit and the database's
+      // limit on an idle transaction afresh. So a change has as long as a check does.
+      if Clock.monotonic() - last_read > 50ms {
+        _ = tx.one<Int>("select 1")
+        last_read = Clock.monotonic()
+      }
+    }
   }
+}
+
+// A change only holds this many cuts' flights in memory.
+const cuts_at_once = 50
+
+fn Neighbors.stakes_in(self, edit tx: Tx, member: Member, cuts: [Exposed]) -> List<Stake> {
+  ids = cuts.map(cut => cut.after.id)
+  var grouped = Map<(Int, Market), List<Booked>>()
+  for FlightRow { campaign_id, position, flight } in tx.all<FlightRow>("""
+    select * from {campaigns.booked_flights(member)}
+    where cut_id = any({ids}) and campaign_id <> {@campaign_id} order by cut_id
+    """) {
+    booked = Booked { campaign_id, position, span: flight.span() }
+    grouped.get_or_insert((flight.cut_id, flight.market()), []).push(booked)
+  }
+
+  grouped.map(((id, market), flights) => {
+    Exposed { before, after } = cuts[ids.find(id) else panic("it was asked for")]
+    Stake { before, after, market, flights }
+  })
 }
 
 // Call this after the change, which is rolled back if it has cost another campaign a day.

@@ -12,6 +12,8 @@ pub fn movable_clocks(ingredient: Ingredient, day: Day) -> List<LicenseId> {
   movable.map(license => license.id)
 }
 
+// A cut before and after a change. Each keeps just one ingredient of each kind, since the others
+// are licensed on the same days and have the same renewals.
 pub data Exposed { before: Frozen<Cut>, after: Frozen<Cut> }
 
 // Returns the cuts that may have lost a day, since they have an ingredient of a kind that they
@@ -24,7 +26,10 @@ pub fn exposed(before: Map<Int, Frozen<Cut>>, after: Map<Int, Frozen<Cut>>) -> L
     was = before.get(id) else panic("both have the same cuts")
     (had, has) = (by_kind(was, old_kinds), by_kind(now, new_kinds))
     if has.all((kind, _) => had.has(kind)) { return none }
-    Exposed { before: was, after: now }
+    Exposed {
+      before: Frozen.of(Cut { ..was.value, ingredients: had.values() }),
+      after: Frozen.of(Cut { ..now.value, ingredients: has.values() }),
+    }
   })
 }
 
