@@ -102,7 +102,19 @@ fn enter(pat: TestClient, world: World) -> Ids {
   Ids { assets, scenes, cuts, licenses, renewals, airings, campaigns }
 }
 
-// It keeps the ids in step with the change that's about to be made to `world`.
+fn delete(
+  caller: TestClient,
+  kind: Str,
+  edit ids: List<Int>,
+  at: Int,
+  is_correction: Bool,
+) -> Reply {
+  reply = caller.delete("/{kind}/{ids[at]}?is_correction={is_correction}")
+  if reply.status() == 204 { ids.remove(at) }
+  reply
+}
+
+// It keeps the ids in step with the change, if the server makes it.
 fn send(caller: TestClient, world: World, edit ids: Ids, change: Change) -> Reply {
   match change {
     :edit_scene(new) => {
@@ -119,8 +131,10 @@ fn send(caller: TestClient, world: World, edit ids: Ids, change: Change) -> Repl
       )
       caller.put("/cuts/{ids.cuts[new.at]}?is_correction={new.is_correction}", body)
     }
-    :correct_license(at, license) =>
-      caller.put("/licenses/{ids.licenses[at]}", license_json(ids.assets, license))
+    :replace_license(at, license, is_correction) => {
+      body = license_json(ids.assets, license)
+      caller.put("/licenses/{ids.licenses[at]}?is_correction={is_correction}", body)
+    }
     :delete_license(at) => {
       kept = numbers(world.renewals.size).filter(each => world.renewals[each].license != at)
       ids.renewals = pick(ids.renewals, kept)
@@ -134,16 +148,14 @@ fn send(caller: TestClient, world: World, edit ids: Ids, change: Change) -> Repl
       ids.airings.push(studio.added(reply))
       reply
     }
-    :delete_airing(at) => caller.delete("/airings/{ids.airings.remove(at)}")
+    :delete_airing(at, is_correction) =>
+      delete(caller, "airings", edit ids.airings, at, is_correction)
     :replace_campaign(at, flights, is_correction) => {
       body = campaign_json(ids.cuts, flights)
       caller.put("/campaigns/{ids.campaigns[at]}?is_correction={is_correction}", body)
     }
-    :delete_campaign(at, is_correction) => {
-      reply = caller.delete("/campaigns/{ids.campaigns[at]}?is_correction={is_correction}")
-      if world.refusal(change) is none { ids.campaigns.remove(at) }
-      reply
-    }
+    :delete_campaign(at, is_correction) =>
+      delete(caller, "campaigns", edit ids.campaigns, at, is_correction)
     :book(at, renewals) => studio.book(caller, ids.campaigns[at], pick(ids.renewals, renewals))
     :release(at, is_correction) =>
       caller.delete("/campaigns/{ids.campaigns[at]}/booking?is_correction={is_correction}")
@@ -362,7 +374,8 @@ test "the server agrees with a model that goes one day at a time" (seed: u64) {
     rng.shuffle(edit kinds)
     for batch in kinds.chunks(6) {
       for kind in batch {
-        change = world.random_change(edit rng, kind) else continue
+        is_correction = rng.below(2) == 0
+        change = world.random_change(edit rng, kind, is_correction) else continue
         change_both(pat, edit world, edit ids, change)
       }
 
@@ -392,7 +405,8 @@ test "drafts are priced, and bookings refused, as the model says" (seed: u64) {
     if is_booked { expect_promises_kept(report, check_first_campaign(pat, ids)) }
 
     for _ in 0..4 {
-      change = world.random_replan(edit rng) else panic("there are campaigns")
+      is_correction = rng.below(2) == 0
+      change = world.random_replan(edit rng, is_correction) else panic("there are campaigns")
       change_both(pat, edit world, edit ids, change)
     }
   })
@@ -459,4 +473,46 @@ test "exactly the cuts and scenes that the model locks can't be changed" (seed: 
 fn plain_edit(at: Int) -> model.Edit {
   timeline = model.Timeline { assets: numbers(model.asset_count), scenes: [] }
   model.Edit { at, timeline, is_correction: false }
+}
+
+// ## Harm
+// These don't ask the model what should be refused, so they don't share its mistakes.
+
+fn attempt(caller: TestClient, edit world: World, edit ids: Ids, change: Change) {
+  status = send(caller, world, edit ids, change).status()
+  expect [201, 204, 409].has(status)
+  if status != 409 { world.apply(change) }
+}
+
+fn history() -> Set<List<Text?>> { Set.of(test_db.rows("select airing::text from airing")) }
+
+fn licensed_assets(pat: TestClient) -> Map<Int, List<Int>> {
+  page = json.parse(pat.get("/licenses").body)
+  Map.of_pairs(
+    page.at("items").items().map(each => (each.at("id").int(), sorted_ids(each.at("asset_ids"))))
+  )
+}
+
+test "without a correction, no change erases what has happened" (seed: u64) {
+  set_time_limit(5m)
+  var rng = random.new(seed)
+  var world = model.random_world(edit rng)
+  studio.with_server(() => {
+    go_to_day(world.today)
+    pat = studio.add_member("pat", "producer")
+    var ids = enter(pat, world), kinds = numbers(model.kinds_of_change)
+    rng.shuffle(edit kinds)
+    for kind in kinds {
+      change = world.random_change(edit rng, kind, is_correction: false) else continue
+      aired = pick(ids.assets, numbers(model.asset_count).filter(asset => world.has_aired(asset)))
+      (happened, licensed) = (history(), licensed_assets(pat))
+      attempt(pat, edit world, edit ids, change)
+
+      expect history().has_all(happened)
+      for id, now in licensed_assets(pat) {
+        before = licensed.get(id) else panic("no change adds a license")
+        expect before.all(asset => now.has(asset) or not aired.has(asset))
+      }
+    }
+  })
 }

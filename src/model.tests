@@ -264,12 +264,12 @@ pub data Edit { at: Int, timeline: Timeline, is_correction: Bool }
 pub type Change =
   | edit_scene(Edit)
   | edit_cut(Edit)
-  | correct_license(Int, License)
+  | replace_license(at: Int, license: License, is_correction: Bool)
   | delete_license(Int)
   | buy_renewal(at: Int, is_correction: Bool)
   | delete_renewal(Int)
   | add_airing(Airing)
-  | delete_airing(Int)
+  | delete_airing(at: Int, is_correction: Bool)
   | replace_campaign(at: Int, flights: List<Flight>, is_correction: Bool)
   | delete_campaign(at: Int, is_correction: Bool)
   | book(at: Int, renewals: List<Int>)
@@ -295,6 +295,14 @@ fn World.locked_cuts(self) -> List<Int> {
   @airings.map(airing => airing.cut) + begun.map(flight => flight.cut)
 }
 
+pub fn World.has_aired(self, asset: Int) -> Bool {
+  @locked_cuts().any(cut => @ingredients(cut).has(asset))
+}
+
+fn World.drops_aired(self, license: Int, kept: [Int]) -> Bool {
+  @licenses[license].assets.any(asset => @has_aired(asset) and not kept.has(asset))
+}
+
 fn World.drops_begun(self, campaign: Int, kept: [Flight]) -> Bool {
   @begun(@campaigns[campaign]).any(ran => kept.all(new => Flight { ..new, last: ran.last } != ran))
 }
@@ -313,6 +321,8 @@ pub fn World.refusal(self, change: Change) -> Text? {
     }
     :replace_campaign(at, flights, false) if @drops_begun(at, flights) => "has_aired"
     :delete_campaign(at, false) | :release(at, false) if @drops_begun(at, []) => "has_aired"
+    :replace_license(at, license, false) if @drops_aired(at, license.assets) => "has_aired"
+    :delete_airing(_, false) => "has_aired"
     :buy_renewal(at, false) if @is_too_late(at) => "offer_ended"
     :book(_, renewals) if renewals.any(at => @is_too_late(at)) => "offer_ended"
     :replace_campaign(at, _, _) | :book(at, _) => {
@@ -328,7 +338,7 @@ pub fn World.apply(edit self, change: Change) {
   match change {
     :edit_scene(new) => @scenes[new.at] = new.timeline
     :edit_cut(new) => @cuts[new.at].timeline = new.timeline
-    :correct_license(at, license) => @licenses[at] = license
+    :replace_license(at, license, _) => @licenses[at] = license
     :delete_license(at) => {
       @licenses.remove(at)
       @renewals.retain(renewal => renewal.license != at)
@@ -339,7 +349,7 @@ pub fn World.apply(edit self, change: Change) {
     :buy_renewal(at, _) => @renewals[at].is_bought = true
     :delete_renewal(at) => @renewals.remove(at)
     :add_airing(airing) => @airings.push(airing)
-    :delete_airing(at) => @airings.remove(at)
+    :delete_airing(at, _) => @airings.remove(at)
     :replace_campaign(at, flights, _) => @campaigns[at].flights = flights
     :delete_campaign(at, _) => @campaigns.remove(at)
     :book(at, renewals) => {
@@ -411,10 +421,6 @@ fn World.random_airing(self, edit rng: random.Rng) -> Airing {
 
 fn World.random_buy_by(self, edit rng: random.Rng) -> Int? {
   if rng.below(2) == 0 { none } else { @today - 1 + rng.below(3) }
-}
-
-fn random_edit(edit rng: random.Rng, at: Int, scene_count: Size) -> Edit {
-  Edit { at, timeline: random_timeline(edit rng, scene_count), is_correction: rng.below(2) == 0 }
 }
 
 pub fn random_world(edit rng: random.Rng) -> World {
@@ -490,34 +496,39 @@ pub fn random_crowded_world(edit rng: random.Rng) -> World {
   world
 }
 
-pub fn World.random_replan(self, edit rng: random.Rng) -> Change? {
+pub fn World.random_replan(self, edit rng: random.Rng, is_correction: Bool) -> Change? {
   flights = List.filled_by(1 + rng.below(4), _ => random_flight(edit rng))
-  :replace_campaign(try rng.choice(numbers(@campaigns.size)), flights, rng.below(2) == 0)
+  :replace_campaign(try rng.choice(numbers(@campaigns.size)), flights, is_correction)
 }
 
 pub const kinds_of_change = 12
 
 // It's none if there's nothing to make that kind of change to.
-pub fn World.random_change(self, edit rng: random.Rng, kind: Int) -> Change? {
+pub fn World.random_change(self, edit rng: random.Rng, kind: Int, is_correction: Bool) -> Change? {
   match kind {
     0 => {
       // It may list the scene itself, or a later one that contains it.
       at = rng.below(3)
-      :edit_scene(random_edit(edit rng, at, if rng.below(3) == 0 { 3 } else { at }))
+      timeline = random_timeline(edit rng, if rng.below(3) == 0 { 3 } else { at })
+      :edit_scene(Edit { at, timeline, is_correction })
     }
-    1 => :edit_cut(random_edit(edit rng, rng.below(5), 3))
-    2 => :correct_license(try rng.choice(numbers(@licenses.size)), random_license(edit rng))
+    1 => :edit_cut(Edit { at: rng.below(5), timeline: random_timeline(edit rng, 3), is_correction })
+    2 => :replace_license(
+      try rng.choice(numbers(@licenses.size)),
+      random_license(edit rng),
+      is_correction,
+    )
     3 => :delete_license(try rng.choice(numbers(@licenses.size)))
-    4 => :buy_renewal(try rng.choice(numbers(@renewals.size)), rng.below(2) == 0)
+    4 => :buy_renewal(try rng.choice(numbers(@renewals.size)), is_correction)
     5 => :delete_renewal(try rng.choice(numbers(@renewals.size)))
     6 => :add_airing(@random_airing(edit rng))
-    7 => :delete_airing(try rng.choice(numbers(@airings.size)))
-    8 => @random_replan(edit rng)
+    7 => :delete_airing(try rng.choice(numbers(@airings.size)), is_correction)
+    8 => @random_replan(edit rng, is_correction)
     9 => {
       renewals = numbers(@renewals.size).filter(_ => rng.below(4) == 0)
       :book(try rng.choice(numbers(@campaigns.size)), renewals)
     }
-    10 => :release(try rng.choice(numbers(@campaigns.size)), rng.below(2) == 0)
-    else => :delete_campaign(try rng.choice(numbers(@campaigns.size)), rng.below(2) == 0)
+    10 => :release(try rng.choice(numbers(@campaigns.size)), is_correction)
+    else => :delete_campaign(try rng.choice(numbers(@campaigns.size)), is_correction)
   }
 }
