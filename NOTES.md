@@ -1,7 +1,9 @@
 # Notes
 
 ## Open questions about the spec
-None.
+- Should deleting a license need a correction once one of its assets has aired? It doesn't, since only
+  its `PUT` was asked for. But deleting it, and entering it again without that asset, gives the other
+  assets a fresh clock.
 
 ## Rules that must always hold
 1. A cut is cleared for a day only if every ingredient, including those in reused scenes, is
@@ -27,6 +29,8 @@ None.
     quote's renewals succeeds, and the flights that the quote promised to clear are cleared.
 14. Without a producer's correction, no renewal becomes bought after its last day.
 15. A bought renewal clears the same days whatever its `buy_by` is.
+16. Without a producer's correction, no airing is erased, and no edit takes an asset that has aired off
+    its license.
 
 ## Other rules
 - It serves one studio, with one currency. Everyone who's signed in may read everything, including
@@ -61,6 +65,8 @@ None.
   flight that has begun, changing its contents, or those of a scene in it at any depth, gets 409
   `has_aired`. A producer may pass `?is_correction=true` to say that the new list is what aired, and
   clocks then follow that list.
+- If an airing is recorded or a begun flight is booked while a license's `PUT` is under way, the `PUT`
+  is either saved first or judged with it. Its `unknown_id` comes before `has_aired`.
 - A flight has begun once an airing could be recorded for its first day. If a producer's correction
   deletes it, releases it or moves it to a day that's still to come, it no longer locks anything.
 - A cut with an airing or a flight, even a draft's, can't be deleted. Deleting a license deletes its

@@ -12,7 +12,7 @@ import ./access { Member, Producer }
 import ./api { Added, Paging }
 import ./cuts
 import ./rights/markets { Medium, Territory }
-import ./timelines
+import ./timelines { Reason }
 
 pub fn add_routes(edit router: http.Router<Text>) {
   router.change("POST /airings", add_airing)
@@ -51,6 +51,14 @@ fn list_airings(member: Member, filter: Filter, paging: Paging) -> Page<Airing> 
   db.page<Airing>(rows, "id", paging.page())
 }
 
-fn delete_airing(producer: Producer, edit tx: Tx, id: Int) {
+// Deleting one would reset the clocks that it started.
+fn delete_airing(producer: Producer, edit tx: Tx, id: Int, why: Reason) {
+  claim if succeeds { why.is_correction }
+
+  if not why.is_correction {
+    _ = error.found(tx.find<Airing>(access.airings(producer.caller), id))
+    fail error.conflict("that has aired, so pass is_correction if it didn't", code: "has_aired")
+  }
+
   tx.must_change("delete from {access.airings_to_edit(producer)} where id = {id}")
 }

@@ -20,7 +20,7 @@ test "only a producer records or deletes an airing, on a day that has come" {
     expect dee.get("/airings?cut_id={cut}").text_at("items.0.day") == "2027-03-01"
 
     expect dee.delete("/cuts/{cut}").status() == 409
-    expect pat.delete("/airings/{id}").status() == 204
+    expect pat.delete("/airings/{id}?is_correction=true").status() == 204
     expect dee.delete("/cuts/{cut}").status() == 204
   })
 }

@@ -11,6 +11,7 @@ import ./api { Added, Ids, Name, Paging }
 import ./assets
 import ./rights/markets { Area, Medium }
 import ./rights/terms { Term }
+import ./timelines { Reason }
 
 pub fn add_routes(edit router: http.Router<Text>) {
   router.change("POST /licenses", add_license)
@@ -53,14 +54,26 @@ fn add_license(producer: Producer, edit tx: Tx, new: NewLicense) -> Created<Adde
   Created(added)
 }
 
-fn replace_license(producer: Producer, edit tx: Tx, id: Int, new: NewLicense) {
+fn replace_license(producer: Producer, edit tx: Tx, id: Int, why: Reason, new: NewLicense) {
   tx.must_change("""
     update {access.licenses_to_edit(producer)}
     set name = {new.name}, territories = {new.territories}::text[], media = {new.media}::text[],
       term = {json.AsText(new.term)}
     where id = {id}
     """)
+  dropped = tx.all<Int>("""
+    select asset_id from {access.license_assets(producer.caller)}
+    where license_id = {id} and asset_id <> all({new.asset_ids})
+    """)
   set_assets(edit tx, producer, id, new.asset_ids)
+
+  // The clock would start afresh for the assets that remain.
+  if not why.is_correction and timelines.has_any_asset_aired(edit tx, producer.caller, dropped) {
+    fail error.conflict(
+      "an asset has aired, so keep it, or pass is_correction if this license never covered it",
+      code: "has_aired",
+    )
+  }
 }
 
 fn set_assets(edit tx: Tx, producer: Producer, id: Int, asset_ids: Ids) {

@@ -48,9 +48,19 @@ pub fn replace(edit tx: Tx, member: Member, id: Int, why: Reason, asset_ids: Ids
   set_contents(edit tx, member, id, asset_ids, scene_ids)
 }
 
+fn has_aired(edit tx: Tx, member: Member, id: Int) -> Bool { has_any_aired(edit tx, member, [id]) }
+
+pub fn has_any_asset_aired(edit tx: Tx, member: Member, asset_ids: [Int]) -> Bool {
+  listed_by = tx.all<Int>("""
+    select distinct timeline_id from {access.timeline_assets(member)}
+    where asset_id = any({asset_ids})
+    """)
+  not listed_by.is_empty() and has_any_aired(edit tx, member, listed_by)
+}
+
 // A booked flight that has begun counts too, since its airings may not have been entered yet.
-fn has_aired(edit tx: Tx, member: Member, id: Int) -> Bool {
-  around = enclosing(edit tx, member, id)
+fn has_any_aired(edit tx: Tx, member: Member, ids: [Int]) -> Bool {
+  around = enclosing(edit tx, member, ids)
   shown = tx.one<Int>("""
     select cut_id from {access.airings(member)} where cut_id = any({around})
     union all
@@ -61,15 +71,18 @@ fn has_aired(edit tx: Tx, member: Member, id: Int) -> Bool {
   shown is not none
 }
 
-// Call this when saving anything that may lock these cuts. Reading what they contain conflicts with
-// any change to it that's under way, which could otherwise be saved after they were locked.
+// Call this when saving anything that may lock these cuts. Reading their assets, and which licenses
+// those are on, conflicts with any change to either that's under way, which could otherwise be
+// saved after they were locked.
 pub fn pin_contents(edit tx: Tx, member: Member, cut_ids: Set<Int>) {
   _ = tx.one<Int>("""
     with recursive part (timeline_id) as (
       select id from {access.cuts(member)} where id = any({cut_ids})
       union
       select link.scene_id from part join {access.timeline_scenes(member)} link using (timeline_id))
-    select count(*) from part join {access.timeline_assets(member)} link using (timeline_id)
+    select count(*) from {access.license_assets(member)} where asset_id = any(array(
+      select distinct link.asset_id
+      from part join {access.timeline_assets(member)} link using (timeline_id)))
     """)
 }
 
@@ -83,7 +96,7 @@ fn set_contents(edit tx: Tx, member: Member, id: Int, asset_ids: Ids, scene_ids:
   known = tx.all<Int>("select id from {access.scenes(member)} where id = any({scene_ids})")
   api.require_found("scene_ids", scene_ids, known)
 
-  around = enclosing(edit tx, member, id)
+  around = enclosing(edit tx, member, [id])
   if scene_ids.any(scene_id => around.has(scene_id)) {
     fail error.conflict("a scene can't contain itself", code: "circular")
   }
@@ -100,11 +113,11 @@ fn set_contents(edit tx: Tx, member: Member, id: Int, asset_ids: Ids, scene_ids:
   )
 }
 
-// Returns this timeline and all that contain it, at any depth.
-fn enclosing(edit tx: Tx, member: Member, id: Int) -> Set<Int> {
+// Returns these timelines and all that contain one, at any depth.
+fn enclosing(edit tx: Tx, member: Member, ids: [Int]) -> Set<Int> {
   Set.of(tx.all<Int>("""
     with recursive around (id) as (
-      select {id}::bigint
+      select unnest({ids}::bigint[])
       union
       select link.timeline_id from {access.timeline_scenes(member)} link
         join around on link.scene_id = around.id)

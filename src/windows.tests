@@ -66,7 +66,7 @@ test "a first-use clock starts with the earliest airing of any cut that uses the
     expect pat.get(path).json_at("usable.0.windows") == `[{"from":"2027-01-10","to":"2027-07-09"}]`
     expect pat.get(path).text_at("clocks.0.by") == "airing"
 
-    expect pat.delete("/airings/{earliest}").status() == 204
+    expect pat.delete("/airings/{earliest}?is_correction=true").status() == 204
     expect pat.get(path).text_at("clocks.0.day") == "2027-02-20"
   })
 }
