@@ -300,3 +300,56 @@ test "a booking that races a correction is either booked in full or refused" {
     expect replies[1].status() == 204 and bought(quinn, launch.license) == [true, is_booked]
   })
 }
+
+test "only a producer's correction deletes a bought renewal, or its license" {
+  with_server(() => {
+    (launch, dee) = (add_launch(), add_member("dee", "designer"))
+    _ = launch.offer(none)
+    id = launch.offer(none)
+    later = studio.add_renewal(launch.pat, launch.license, months_from_first_use(6, after: 12), "5")
+    expect launch.buy(later).status() == 204 and launch.book([id]).status() == 204
+
+    (path, left) = each(
+      ("/renewals/{id}", `[{"from":"2090-04-01","to":"2090-09-30"}]`),
+      ("/licenses/{launch.license}", `[]`),
+    )
+    refusal = launch.pat.delete(path)
+    expect is_refused(refusal, "is_bought")
+    expect refusal.text_at("error").starts_with("renewal {id} ")
+    expect bought(launch.pat, launch.license) == [false, true, true]
+    expect launch.report().json_at("is_cleared") == "true"
+
+    expect dee.delete("{path}?is_correction=true").status() == 403
+    expect launch.pat.delete("{path}?is_correction=true").status() == 204
+    expect launch.report().json_at("flights.0.cleared") == left
+  })
+}
+
+test "a renewal that isn't bought can be deleted, and so can its license" {
+  with_server(() => {
+    (launch, other) = (add_launch(), add_launch())
+    expect other.buy(other.offer(none)).status() == 204
+    id = launch.offer(none)
+    expect launch.book([]).status() == 204
+
+    path = each("/renewals/{id}", "/licenses/{launch.license}")
+    expect launch.pat.delete(path).status() == 204
+    expect launch.pat.delete(path).status() == 404
+  })
+}
+
+test "a renewal that's bought and deleted at once is either bought or deleted" {
+  set_time_limit(5m)
+  with_server(() => {
+    (launch, quinn) = (add_launch(), add_member("quinn", "producer"))
+    id = launch.offer(none)
+    path = each("/renewals/{id}", "/licenses/{launch.license}")
+    replies = simulate(only: [], () => {
+      tasks.map_index(2, at => if at == 0 { launch.buy(id) } else { quinn.delete(path) })
+    })
+
+    is_kept = not test_db.rows("select id::text from renewal where is_bought").is_empty()
+    expect (replies[0].status(), replies[1].status())
+      == if is_kept { (204, 409) } else { (404, 204) }
+  })
+}
