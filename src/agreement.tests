@@ -135,14 +135,16 @@ fn send(caller: TestClient, world: World, edit ids: Ids, change: Change) -> Repl
       body = license_json(ids.assets, license)
       caller.put("/licenses/{ids.licenses[at]}?is_correction={is_correction}", body)
     }
-    :delete_license(at) => {
+    :delete_license(at, is_correction) => {
+      reply = delete(caller, "licenses", edit ids.licenses, at, is_correction)
       kept = numbers(world.renewals.size).filter(each => world.renewals[each].license != at)
-      ids.renewals = pick(ids.renewals, kept)
-      caller.delete("/licenses/{ids.licenses.remove(at)}")
+      if reply.status() == 204 { ids.renewals = pick(ids.renewals, kept) }
+      reply
     }
     :buy_renewal(at, is_correction) =>
       caller.post("/renewals/{ids.renewals[at]}/purchase?is_correction={is_correction}", "")
-    :delete_renewal(at) => caller.delete("/renewals/{ids.renewals.remove(at)}")
+    :delete_renewal(at, is_correction) =>
+      delete(caller, "renewals", edit ids.renewals, at, is_correction)
     :add_airing(airing) => {
       reply = caller.post("/airings", studio.airing_body(ids.cuts[airing.cut], date(airing.day)))
       ids.airings.push(studio.added(reply))
@@ -484,7 +486,11 @@ fn attempt(caller: TestClient, edit world: World, edit ids: Ids, change: Change)
   if status != 409 { world.apply(change) }
 }
 
-fn history() -> Set<List<Text?>> { Set.of(test_db.rows("select airing::text from airing")) }
+fn history() -> Set<List<Text?>> {
+  Set.of(test_db.rows("""
+    select airing::text from airing union all select renewal::text from renewal where is_bought
+    """))
+}
 
 fn licensed_assets(pat: TestClient) -> Map<Int, List<Int>> {
   page = json.parse(pat.get("/licenses").body)
@@ -497,6 +503,7 @@ test "without a correction, no change erases what has happened" (seed: u64) {
   set_time_limit(5m)
   var rng = random.new(seed)
   var world = model.random_world(edit rng)
+  for edit renewal in world.renewals { renewal.is_bought = rng.below(2) == 0 }
   studio.with_server(() => {
     go_to_day(world.today)
     pat = studio.add_member("pat", "producer")

@@ -265,9 +265,9 @@ pub type Change =
   | edit_scene(Edit)
   | edit_cut(Edit)
   | replace_license(at: Int, license: License, is_correction: Bool)
-  | delete_license(Int)
+  | delete_license(at: Int, is_correction: Bool)
   | buy_renewal(at: Int, is_correction: Bool)
-  | delete_renewal(Int)
+  | delete_renewal(at: Int, is_correction: Bool)
   | add_airing(Airing)
   | delete_airing(at: Int, is_correction: Bool)
   | replace_campaign(at: Int, flights: List<Flight>, is_correction: Bool)
@@ -323,6 +323,9 @@ pub fn World.refusal(self, change: Change) -> Text? {
     :delete_campaign(at, false) | :release(at, false) if @drops_begun(at, []) => "has_aired"
     :replace_license(at, license, false) if @drops_aired(at, license.assets) => "has_aired"
     :delete_airing(_, false) => "has_aired"
+    :delete_renewal(at, false) if @renewals[at].is_bought => "is_bought"
+    :delete_license(at, false) if @renewals.any(each => each.license == at and each.is_bought) =>
+      "is_bought"
     :buy_renewal(at, false) if @is_too_late(at) => "offer_ended"
     :book(_, renewals) if renewals.any(at => @is_too_late(at)) => "offer_ended"
     :replace_campaign(at, _, _) | :book(at, _) => {
@@ -339,7 +342,7 @@ pub fn World.apply(edit self, change: Change) {
     :edit_scene(new) => @scenes[new.at] = new.timeline
     :edit_cut(new) => @cuts[new.at].timeline = new.timeline
     :replace_license(at, license, _) => @licenses[at] = license
-    :delete_license(at) => {
+    :delete_license(at, _) => {
       @licenses.remove(at)
       @renewals.retain(renewal => renewal.license != at)
       for edit renewal in @renewals {
@@ -347,7 +350,7 @@ pub fn World.apply(edit self, change: Change) {
       }
     }
     :buy_renewal(at, _) => @renewals[at].is_bought = true
-    :delete_renewal(at) => @renewals.remove(at)
+    :delete_renewal(at, _) => @renewals.remove(at)
     :add_airing(airing) => @airings.push(airing)
     :delete_airing(at, _) => @airings.remove(at)
     :replace_campaign(at, flights, _) => @campaigns[at].flights = flights
@@ -518,9 +521,9 @@ pub fn World.random_change(self, edit rng: random.Rng, kind: Int, is_correction:
       random_license(edit rng),
       is_correction,
     )
-    3 => :delete_license(try rng.choice(numbers(@licenses.size)))
+    3 => :delete_license(try rng.choice(numbers(@licenses.size)), is_correction)
     4 => :buy_renewal(try rng.choice(numbers(@renewals.size)), is_correction)
-    5 => :delete_renewal(try rng.choice(numbers(@renewals.size)))
+    5 => :delete_renewal(try rng.choice(numbers(@renewals.size)), is_correction)
     6 => :add_airing(@random_airing(edit rng))
     7 => :delete_airing(try rng.choice(numbers(@airings.size)), is_correction)
     8 => @random_replan(edit rng, is_correction)
