@@ -29,8 +29,8 @@
     quote's renewals succeeds, and the flights that the quote promised to clear are cleared.
 14. Without a producer's correction, no renewal becomes bought after its last day.
 15. A bought renewal clears the same days whatever its `buy_by` is.
-16. Without a producer's correction, no airing is erased, and no edit takes an asset that has aired off
-    its license.
+16. Without a producer's correction, no airing or purchase is erased, and no edit takes an asset that
+    has aired off its license.
 
 ## Other rules
 - It serves one studio, with one currency. Everyone who's signed in may read everything, including
@@ -70,7 +70,7 @@
 - A flight has begun once an airing could be recorded for its first day. If a producer's correction
   deletes it, releases it or moves it to a day that's still to come, it no longer locks anything.
 - A cut with an airing or a flight, even a draft's, can't be deleted. Deleting a license deletes its
-  renewals.
+  renewals, so it takes a correction if one is bought.
 - An airing is recorded whether or not it was cleared, but not for a day that hasn't yet begun
   anywhere on earth. Other dates have no time zone, and "today" is in UTC.
 - A term of months ends the day before the same date comes round. If that month is too short, its

@@ -9,6 +9,7 @@ import server/verbs { Verbs }
 import ./access { Member, Producer }
 import ./api { Added, Ids, Name, Paging }
 import ./assets
+import ./renewals
 import ./rights/markets { Area, Medium }
 import ./rights/terms { Term }
 import ./timelines { Reason }
@@ -83,7 +84,9 @@ fn set_assets(edit tx: Tx, producer: Producer, id: Int, asset_ids: Ids) {
   _ = tx.insert_all(links, asset_ids.map(asset_id => AssetLink { license_id: id, asset_id }))
 }
 
-fn delete_license(producer: Producer, edit tx: Tx, id: Int) {
+fn delete_license(producer: Producer, edit tx: Tx, id: Int, why: Reason) {
+  its_renewals = access.renewals(producer.caller).where("license_id = {id}")
+  renewals.require_unbought(edit tx, its_renewals, why)
   tx.must_change("delete from {access.licenses_to_edit(producer)} where id = {id}")
 }
 

@@ -91,6 +91,17 @@ fn require_in_time(wanted: [grants.Renewal]) {
   fail error.conflict(message, code: "offer_ended")
 }
 
-fn delete_renewal(producer: Producer, edit tx: Tx, id: Int) {
+fn delete_renewal(producer: Producer, edit tx: Tx, id: Int, why: Reason) {
+  require_unbought(edit tx, access.renewals(producer.caller).where("id = {id}"), why)
   tx.must_change("delete from {access.renewals_to_edit(producer)} where id = {id}")
+}
+
+// Call this before deleting these renewals. A correction says that they weren't really bought.
+pub fn require_unbought(edit tx: Tx, to_delete: sql.Rows<access.Renewals>, why: Reason) {
+  if why.is_correction { return }
+  lowest = tx.one<Int>("select id from {to_delete} where is_bought order by id limit 1") else return
+  fail error.conflict(
+    "renewal {lowest} is bought, so keep it, or pass is_correction if it wasn't",
+    code: "is_bought",
+  )
 }

@@ -27,7 +27,7 @@ test "only a producer lists, buys and deletes a renewal" {
 
     expect pat.post("/renewals/{id}/purchase", "").status() == 204
     expect dee.get(path).json_at("items.0.is_bought") == "true"
-    expect pat.delete("/renewals/{id}").status() == 204
+    expect pat.delete("/renewals/{id}?is_correction=true").status() == 204
     expect dee.get(path).int_at("items.size") == 0
   })
 }
