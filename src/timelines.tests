@@ -1,6 +1,6 @@
 import keys
 import tasks
-import server/scenarios
+import server/scenarios { Reply, TestClient }
 import ./studio {
   add_ad, add_asset, add_campaign, add_cut, add_licensed, add_member, add_scene, campaign_body,
   cut_body, flight, with_server,
@@ -110,5 +110,164 @@ test "a change that's under way isn't saved after a flight or an airing has lock
     (changed, once_locked) = (replies[0], replies[1])
     expect pat.get(edited).body == once_locked.body
     expect [(204, jingle), (409, song)].has((changed.status(), once_locked.int_at("asset_ids.0")))
+  })
+}
+
+// The song has six months from first use, and a renewal for six more. Autumn is booked with Hero,
+// which has the song. January is a draft with Teaser, which has the logo in a scene within a scene.
+data Seasons {
+  pat: TestClient,
+  dee: TestClient,
+  song: Int,
+  logo: Int,
+  renewal: Int,
+  inner: Int,
+  outer: Int,
+  hero: Int,
+  teaser: Int,
+  january: Int,
+  autumn: Int,
+}
+
+fn add_seasons() -> Seasons {
+  (pat, dee) = (add_member("pat", "producer"), add_member("dee", "designer"))
+  song = add_asset(dee, "Song")
+  license = studio.add_license(pat, [song], studio.months_from_first_use(6))
+  renewal = studio.add_renewal(pat, license, studio.months_from_first_use(6, after: 6), "1200")
+  logo = add_licensed(pat, "Logo", `{"type":"perpetual","from":"2000-01-01"}`)
+  inner = add_scene(dee, [logo])
+  outer = add_scene(dee, [], [inner])
+  (hero, teaser) = (add_cut(dee, add_ad(dee), [song]), add_cut(dee, add_ad(dee), [], [outer]))
+  january = studio.add_draft(pat, [flight(teaser, "2090-01-01", "2090-01-31")])
+  autumn = add_campaign(pat, [flight(hero, "2090-09-01", "2090-12-31")])
+  Seasons { pat, dee, song, logo, renewal, inner, outer, hero, teaser, january, autumn }
+}
+
+// Returns the path and the body of each way to do it.
+fn Seasons.song_for_teaser(self) -> (Text, Text) {
+  match each("cut", "inner scene", "new scene") {
+    "cut" => ("/cuts/{@teaser}", cut_body([@song], [@outer]))
+    "inner scene" => ("/scenes/{@inner}", studio.contents([@logo, @song]).finish())
+    else => {
+      with_song = add_scene(@dee, [], [add_scene(@dee, [@song])])
+      ("/cuts/{@teaser}", cut_body([], [@outer, with_song]))
+    }
+  }
+}
+
+fn Seasons.autumn_days(self) -> Text {
+  @pat.get("/campaigns/{@autumn}/check").json_at("flights.0.cleared")
+}
+
+const whole_autumn: Str = `[{"from":"2090-09-01","to":"2090-12-31"}]`
+
+fn breaks(reply: Reply, campaign_id: Int) -> Bool {
+  studio.is_refused(reply, "breaks_booking")
+    and reply.text_at("error") == "campaign {campaign_id} would lose a cleared day"
+}
+
+test "only a producer's correction starts a song's clock at a booked campaign's cost" {
+  with_server(() => {
+    seasons = add_seasons()
+    Seasons { pat, dee, january, autumn, .. } = seasons
+    expect studio.book(pat, january).status() == 204
+    (path, body) = seasons.song_for_teaser()
+    before = pat.get(path).body
+    for member in [dee, pat] {
+      expect breaks(member.put(path, body.replace("Untitled", "Renamed")), autumn)
+    }
+
+    expect dee.put("{path}?is_correction=true", body).status() == 403
+    expect pat.get(path).body == before and seasons.autumn_days() == whole_autumn
+    expect pat.put("{path}?is_correction=true", body).status() == 204
+    expect seasons.autumn_days() == "[]"
+  })
+}
+
+test "a designer may add the song to a draft's cut, or once its renewal is bought" {
+  with_server(() => {
+    seasons = add_seasons()
+    if each(false, true) {
+      expect studio.book(seasons.pat, seasons.january, [seasons.renewal]).status() == 204
+    }
+
+    (path, body) = seasons.song_for_teaser()
+    expect seasons.dee.put(path, body).status() == 204
+    expect seasons.autumn_days() == whole_autumn
+  })
+}
+
+test "a cut can't lose its own booked days, and the lowest campaign is named" {
+  with_server(() => {
+    Seasons { pat, dee, song, logo, hero, autumn, .. } = add_seasons()
+    _ = add_campaign(pat, [flight(hero, "2090-08-01", "2090-08-01")])
+    unlicensed = add_asset(dee, "Clip")
+    expect breaks(dee.put("/cuts/{hero}", cut_body([song, unlicensed])), autumn)
+    expect dee.put("/cuts/{hero}", cut_body([song, logo])).status() == 204
+  })
+}
+
+test "taking a song out can cost days too, if its term begins some time after first use" {
+  with_server(() => {
+    Seasons { pat, dee, logo, inner, january, .. } = add_seasons()
+    late = add_licensed(pat, "Encore", studio.months_from_first_use(6, after: 6))
+    expect dee.put("/scenes/{inner}", studio.contents([logo, late]).finish()).status() == 204
+    expect studio.book(pat, january).status() == 204
+    july =
+      add_campaign(pat, [flight(add_cut(dee, add_ad(dee), [late]), "2090-07-01", "2090-07-31")])
+    expect breaks(dee.put("/scenes/{inner}", studio.contents([logo]).finish()), july)
+  })
+}
+
+test "a change to contents gets its other refusals before breaks_booking" {
+  with_server(() => {
+    Seasons { pat, dee, song, inner, outer, teaser, january, .. } = add_seasons()
+    expect studio.book(pat, january).status() == 204
+    path = "/scenes/{inner}"
+    expect dee.put(path, studio.contents([song, 99]).finish()).text_at("code") == "unknown_id"
+    expect dee.put(path, studio.contents([song], [99]).finish()).text_at("code") == "unknown_id"
+    expect dee.put(path, studio.contents([]).finish()).text_at("code") == "empty"
+    expect dee.put(path, studio.contents([song], [outer]).finish()).text_at("code") == "circular"
+
+    _ = studio.add_airing(pat, teaser, "2027-01-01")
+    expect dee.put(path, studio.contents([song]).finish()).text_at("code") == "has_aired"
+  })
+}
+
+test "of a booking and an edit that only do harm together, exactly one succeeds" {
+  set_time_limit(5m)
+  with_server(() => {
+    seasons = add_seasons()
+    Seasons { pat, dee, january, autumn, .. } = seasons
+    (path, body) = seasons.song_for_teaser()
+    replies = simulate(only: [], () => {
+      tasks.map_index(2, at => if at == 0 {
+        studio.book(pat, january)
+      } else {
+        dee.put(path, body)
+      })
+    })
+
+    expect replies.count(reply => reply.status() == 204) == 1
+    expect replies.any(reply => breaks(reply, autumn)) and seasons.autumn_days() == whole_autumn
+  })
+}
+
+test "of two edits that only do harm together, exactly one succeeds" {
+  set_time_limit(5m)
+  with_server(() => {
+    seasons = add_seasons()
+    Seasons { pat, dee, song, logo, teaser, january, autumn, .. } = seasons
+    expect studio.book(pat, january).status() == 204
+    spare = add_scene(dee, [logo])
+    replies = simulate(only: [], () => {
+      tasks.map_index(2, at => {
+        if at == 0 { return pat.put("/cuts/{teaser}", cut_body([], [spare])) }
+        dee.put("/scenes/{spare}", studio.contents([song]).finish())
+      })
+    })
+
+    expect replies.count(reply => reply.status() == 204) == 1
+    expect replies.any(reply => breaks(reply, autumn)) and seasons.autumn_days() == whole_autumn
   })
 }
