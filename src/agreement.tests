@@ -410,6 +410,7 @@ test "drafts are priced, and bookings refused, as the model says" (seed: u64) {
       is_correction = rng.below(2) == 0
       change = world.random_replan(edit rng, is_correction) else panic("there are campaigns")
       change_both(pat, edit world, edit ids, change)
+      change_both(pat, edit world, edit ids, world.random_recut(edit rng))
     }
   })
 }
@@ -520,6 +521,32 @@ test "without a correction, no change erases what has happened" (seed: u64) {
         before = licensed.get(id) else panic("no change adds a license")
         expect before.all(asset => now.has(asset) or not aired.has(asset))
       }
+    }
+  })
+}
+
+// Returns the cleared days of each booked flight.
+fn booked_days(pat: TestClient, world: World, ids: Ids) -> List<Set<Int>> {
+  numbers(world.campaigns.size).filter(at => world.campaigns[at].is_booked).flat_map(at => {
+    report = json.parse(pat.get("/campaigns/{ids.campaigns[at]}/check").body)
+    report.at("flights").items().map(flight => Set.of(days_in(flight.at("cleared").items().list())))
+  })
+}
+
+test "no designer's edit takes a day from a booked flight" (seed: u64) {
+  set_time_limit(5m)
+  var rng = random.new(seed)
+  var world = model.random_crowded_world(edit rng)
+  studio.with_server(() => {
+    go_to_day(world.today)
+    var ids = enter(studio.add_member("pat", "producer"), world)
+    dee = studio.add_member("dee", "designer")
+    var had = booked_days(dee, world, ids)
+    for _ in 0..6 {
+      attempt(dee, edit world, edit ids, world.random_recut(edit rng))
+      has = booked_days(dee, world, ids)
+      for at, days in has { expect days.has_all(had[at]) }
+      had = has
     }
   })
 }

@@ -217,8 +217,9 @@ pub fn World.campaign_runs_out(self, flights: [Flight]) -> Expiry? {
 // The position of a booked flight, and a run of days that it loses.
 pub data Break { campaign: Int, flight: Int, first: Int, last: Int }
 
-// Returns what the other campaigns lose when a change to this one leads to `after`.
-pub fn World.breaks(self, changed: Int, after: World) -> List<Break> {
+// Returns what campaigns lose when a change leads to `after`, apart from any that was itself
+// changed.
+pub fn World.breaks(self, changed: Int?, after: World) -> List<Break> {
   var runs = List<Break>()
   for campaign, other in @campaigns {
     if campaign == changed { continue }
@@ -313,11 +314,13 @@ pub fn World.refusal(self, change: Change) -> Text? {
     :edit_scene(new) => {
       is_locked = @locked_cuts().any(cut => @reuses(@cuts[cut].timeline, new.at))
       if is_locked and new.would_rewrite(@scenes[new.at]) { return "has_aired" }
-      if @reuses(new.timeline, new.at) { "circular" } else { none }
+      if @reuses(new.timeline, new.at) { return "circular" }
+      if new.is_correction { none } else { @refusal_for_breaks(none, change) }
     }
     :edit_cut(new) => {
       is_locked = @locked_cuts().has(new.at)
-      if is_locked and new.would_rewrite(@cuts[new.at].timeline) { "has_aired" } else { none }
+      if is_locked and new.would_rewrite(@cuts[new.at].timeline) { return "has_aired" }
+      if new.is_correction { none } else { @refusal_for_breaks(none, change) }
     }
     :replace_campaign(at, flights, false) if @drops_begun(at, flights) => "has_aired"
     :delete_campaign(at, false) | :release(at, false) if @drops_begun(at, []) => "has_aired"
@@ -328,13 +331,15 @@ pub fn World.refusal(self, change: Change) -> Text? {
       "is_bought"
     :buy_renewal(at, false) if @is_too_late(at) => "offer_ended"
     :book(_, renewals) if renewals.any(at => @is_too_late(at)) => "offer_ended"
-    :replace_campaign(at, _, _) | :book(at, _) => {
-      var after = copy self
-      after.apply(change)
-      if @breaks(at, after).is_empty() { none } else { "breaks_booking" }
-    }
+    :replace_campaign(at, _, _) | :book(at, _) => @refusal_for_breaks(at, change)
     else => none
   }
+}
+
+fn World.refusal_for_breaks(self, changed: Int?, change: Change) -> Text? {
+  var after = copy self
+  after.apply(change)
+  if @breaks(changed, after).is_empty() { none } else { "breaks_booking" }
 }
 
 pub fn World.apply(edit self, change: Change) {
@@ -502,6 +507,12 @@ pub fn random_crowded_world(edit rng: random.Rng) -> World {
 pub fn World.random_replan(self, edit rng: random.Rng, is_correction: Bool) -> Change? {
   flights = List.filled_by(1 + rng.below(4), _ => random_flight(edit rng))
   :replace_campaign(try rng.choice(numbers(@campaigns.size)), flights, is_correction)
+}
+
+// Changes what a scene or a cut contains, with no correction.
+pub fn World.random_recut(self, edit rng: random.Rng) -> Change {
+  kind = rng.below(2)
+  @random_change(edit rng, kind, is_correction: false) else panic("there are scenes and cuts")
 }
 
 pub const kinds_of_change = 12

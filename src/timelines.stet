@@ -10,6 +10,7 @@ import ./airings
 import ./api { Ids }
 import ./assets
 import ./campaigns
+import ./stakes
 
 data AssetLink is Row { timeline_id: Int, asset_id: Int }
 data SceneLink is Row { timeline_id: Int, scene_id: Int }
@@ -31,6 +32,15 @@ pub fn replace(edit tx: Tx, member: Member, id: Int, why: Reason, asset_ids: Ids
   claim before set_contents(_, _, changed, _, _) {
     last has_aired(id: changed) returned false
       or why.is_correction and member.role >= Int(access.Role.producer)
+  }
+
+  // A failure rolls the new contents back.
+  claim if succeeds and not why.is_correction {
+    after set_contents(_, _, _, _, _) returned _ { stakes.Neighbors.require_unharmed returned _ }
+  }
+
+  claim before set_contents(_, _, _, _, _) {
+    if why.is_correction { member.role >= Int(access.Role.producer) }
   }
 
   current = error.found(tx.find<Contents>(contents(member), id))

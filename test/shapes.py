@@ -6,7 +6,7 @@ import random
 import sys
 
 sys.dont_write_bytecode = True
-from grown import add_assets, add_clean_draft, add_cuts, book_all, territories
+from grown import add_assets, add_clean_draft, add_cuts, add_logo, book_all, territories
 from largest import MEDIA, MOST_FLIGHTS, add, add_license, months, one_flight, run, timed
 
 FLIGHTS = 1750
@@ -43,6 +43,11 @@ def check_shape(rng, cuts, assets, unlike, licenses, reach):
 
     for draft, status in [(harmful, 409), (later, 204), (sooner, 204)]:
         timed(f"/campaigns/{draft}/booking", "POST", {}, status)
+
+    # Every flight would lose its days to an unlicensed asset in the scene, and none does to a logo.
+    for asset, status in [(add_assets(1)[0], 409), (add_logo(), 204)]:
+        added = add("/scenes", name="Added", asset_ids=[asset])
+        timed(f"/scenes/{scene}", "PUT", {"name": "Scene", "asset_ids": asset_ids, "scene_ids": [added]}, status)
 
 
 def check_shapes():
