@@ -31,6 +31,10 @@
 15. A bought renewal clears the same days whatever its `buy_by` is.
 16. Without a producer's correction, no airing or purchase is erased, and no edit takes an asset that
     has aired off its license.
+17. Without a producer's correction, no change to a cut or a scene takes a cleared day from a booked
+    flight, even when two people act at once.
+18. A draft whose check shows no breaks can be booked, if nothing has changed since, within the limits
+    that README.md gives.
 
 ## Other rules
 - It serves one studio, with one currency. Everyone who's signed in may read everything, including
@@ -45,7 +49,8 @@
   does a `PUT` that keeps no flight with its cut, territory, medium and first day. A producer may
   pass `?is_correction=true` to say that it didn't run that way.
 - A booked flight can lose a day that has passed, and can lose one to a clock that starts later.
-  Only booking and a booked campaign's `PUT` get `breaks_booking`, and a correction doesn't lift it.
+  Only booking, a booked campaign's `PUT` and a change to a cut's or a scene's contents get
+  `breaks_booking`. A correction only lifts it for the last of those.
 - Of a campaign's refusals, `unknown_id` comes first, then `has_aired` or `offer_ended`, then
   `breaks_booking`.
 - Today "would start a clock" if, with today as `on`, any entry of `clocks` would be by supposition.

@@ -27,9 +27,12 @@ pub fn require_found(field: Str, wanted: Set<Int>, found: [Int]) {
 // Reading a large catalog's rows is one such stretch, which can't go in `compute_reply`.
 pub const long_read = http.Options { time_limit: 30s, cpu: 3s }
 
-// For the routes that clear other campaigns' flights. That has to be done in their transaction,
+// For the routes that clear booked flights. That has to be done in their transaction,
 // where `compute_reply` can't be used, and the database ends one that's idle for 3 s anyway.
-pub const long_change = http.Options { max_body: 1 << 20, time_limit: 30s, cpu: 3s }
+pub const long_change = http.Options { time_limit: 30s, cpu: 3s }
+
+// The same, with room for a campaign's flights or a quote's renewals.
+pub const large_change = http.Options { ..long_change, max_body: 1 << 20 }
 
 // Works out a reply and encodes it while other requests run. Either part may be the longer.
 pub fn compute_reply<T: Json>(request: http.Request, work: pure fn() -> T) -> http.Response {

@@ -11,7 +11,7 @@ import ./stakes
 import ./timelines { Reason }
 
 pub fn add_routes(edit router: http.Router<Text>) {
-  router.with(api.long_change, group => group.change("POST /campaigns/:id/booking", book))
+  router.with(api.large_change, group => group.change("POST /campaigns/:id/booking", book))
   router.change("DELETE /campaigns/:id/booking", release)
 }
 

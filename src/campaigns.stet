@@ -24,7 +24,7 @@ pub fn add_routes(edit router: http.Router<Text>) {
     group.change("POST /campaigns", add_campaign)
   })
 
-  router.with(api.long_change, group => group.change("PUT /campaigns/:id", replace_campaign))
+  router.with(api.large_change, group => group.change("PUT /campaigns/:id", replace_campaign))
 }
 
 // One cut, in one territory and medium, on every day of a period.

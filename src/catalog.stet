@@ -62,7 +62,8 @@ pub fn load_with_alternates(
 
 data AssetRow is Row { id: Int, name: Text, license_ids: List<LicenseId> }
 
-fn load_ingredients(
+// Returns the assets that exist, by id.
+pub fn load_ingredients(
   edit tx: Tx,
   member: Member,
   ids: Set<Int>,

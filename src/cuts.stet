@@ -16,7 +16,7 @@ pub fn add_routes(edit router: http.Router<Text>) {
   router.change("POST /ads/:ad_id/cuts", add_cut)
   router.read("GET /cuts", list_cuts)
   router.read("GET /cuts/:id", show_cut)
-  router.change("PUT /cuts/:id", replace_cut)
+  router.with(api.long_change, group => group.change("PUT /cuts/:id", replace_cut))
   router.change("DELETE /cuts/:id", delete_cut)
 }
 

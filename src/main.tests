@@ -98,6 +98,8 @@ fn set_up_team(name: Str) -> Customer {
   expect pat.put("/licenses/{license}", corrected).status() == 204
   _ = studio.add_renewal(pat, license, term, "5")
   _ = studio.add_airing(pat, aired, "2027-02-01")
+  mistake = studio.add_airing(pat, aired, "2027-02-02")
+  expect pat.delete("/airings/{mistake}?is_correction=true").status() == 204
   _ = studio.add_campaign(pat, [studio.flight(aired, "2027-05-01", "2027-05-31")])
   _ = studio.add_draft(pat, [studio.flight(aired, "2027-06-01", "2027-06-30")])
 

@@ -14,7 +14,7 @@ pub fn add_routes(edit router: http.Router<Text>) {
   router.change("POST /scenes", add_scene)
   router.read("GET /scenes", list_scenes)
   router.read("GET /scenes/:id", show_scene)
-  router.change("PUT /scenes/:id", replace_scene)
+  router.with(api.long_change, group => group.change("PUT /scenes/:id", replace_scene))
 }
 
 data NewScene is Json { name: Name, asset_ids: Ids = Set(), scene_ids: Ids = Set() }

@@ -1,5 +1,7 @@
-// Reads what other campaigns have at stake when one is booked or changed.
+// Reads what booked flights have at stake when a campaign, a cut or a scene changes.
 import error
+import sql { Row }
+import time { Date }
 import server/db { Tx }
 import ./access { Member }
 import ./campaigns { Flight, FlightRow }
@@ -9,10 +11,11 @@ import ./rights/clearance { Cut }
 import ./rights/exposure { Exposed }
 import ./rights/grants { LicenseId }
 import ./rights/markets { Market }
+import ./timelines
 
-// The cuts that other campaigns have booked and whose clocks this one may move, as they were before
-// it changed.
-pub type Neighbors { campaign_id: Int, cuts: Map<Int, Frozen<Cut>> }
+// The booked cuts that a change may harm, as they were before it. If it's a change to a campaign,
+// that one's own flights don't count.
+pub type Neighbors { campaign_id: Int?, cuts: Map<Int, Frozen<Cut>> }
 
 // `flights` has the campaign's flights, both before and after the change.
 pub fn find_neighbors(
@@ -44,7 +47,45 @@ pub fn neighbors_of(
     }
   }
 
-  ids = tx.all<Int>("""
+  ids = cuts_under(edit tx, member, clocks, campaign_id)
+  Neighbors { campaign_id, cuts: catalog.load_cuts(edit tx, member, ids) }
+}
+
+// Call this before giving a scene or a cut these contents.
+pub fn neighbors_of_contents(
+  edit tx: Tx,
+  member: Member,
+  id: Int,
+  asset_ids: Set<Int>,
+  scene_ids: Set<Int>,
+) -> Neighbors {
+  around = timelines.enclosing(edit tx, member, [id])
+  flown = tx.all<FirstFlight>("""
+    select cut_id, min(first_day) as day from {campaigns.booked_flights(member)}
+    where cut_id = any({around}) group by cut_id
+    """)
+  earliest = flown.map(first => first.day).min()
+    else return Neighbors { campaign_id: none, cuts: Map() }
+
+  had = timelines.assets_in(edit tx, member, [id])
+  has = timelines.assets_in(edit tx, member, scene_ids.keys()).union(asset_ids)
+  swapped = had.difference(has).union(has.difference(had))
+  var clocks = Set<LicenseId>()
+  for _, ingredient in catalog.load_ingredients(edit tx, member, swapped, none) {
+    clocks.extend(exposure.movable_clocks(ingredient, earliest.day_number()))
+  }
+
+  ids = flown.map(first => first.cut_id) + cuts_under(edit tx, member, clocks, none)
+  Neighbors { campaign_id: none, cuts: catalog.load_cuts(edit tx, member, ids) }
+}
+
+data FirstFlight is Row { cut_id: Int, day: Date }
+
+// Returns the cuts that use one of these licenses, and are booked by any campaign but that one.
+fn cuts_under(edit tx: Tx, member: Member, clocks: Set<LicenseId>, campaign_id: Int?) -> List<Int> {
+  if clocks.is_empty() { return [] }
+
+  tx.all<Int>("""
     with recursive used (timeline_id) as (
       select link.timeline_id
       from {access.license_assets(member)} covered
@@ -55,9 +96,8 @@ pub fn neighbors_of(
       from used join {access.timeline_scenes(member)} link on link.scene_id = used.timeline_id)
     select timeline_id from used where exists (
       select 1 from {campaigns.booked_flights(member)}
-      where flight.cut_id = used.timeline_id and flight.campaign_id <> {campaign_id})
+      where flight.cut_id = used.timeline_id and flight.campaign_id is distinct from {campaign_id})
     """)
-  Neighbors { campaign_id, cuts: catalog.load_cuts(edit tx, member, ids) }
 }
 
 // Compares the cuts with how they are now, supposing that the campaign is booked.
@@ -87,7 +127,7 @@ fn Neighbors.stakes_in(self, edit tx: Tx, member: Member, cuts: [Exposed]) -> Li
   var grouped = Map<(Int, Market), List<Booked>>()
   for FlightRow { campaign_id, position, flight } in tx.all<FlightRow>("""
     select * from {campaigns.booked_flights(member)}
-    where cut_id = any({ids}) and campaign_id <> {@campaign_id} order by cut_id
+    where cut_id = any({ids}) and campaign_id is distinct from {@campaign_id} order by cut_id
     """) {
     booked = Booked { campaign_id, position, span: flight.span() }
     grouped.get_or_insert((flight.cut_id, flight.market()), []).push(booked)

@@ -48,14 +48,19 @@ pub fn replace(edit tx: Tx, member: Member, id: Int, why: Reason, asset_ids: Ids
 
   if why.is_correction {
     access.require_producer(member)
-  } else if has_aired(edit tx, member, id) {
+    return set_contents(edit tx, member, id, asset_ids, scene_ids)
+  }
+
+  if has_aired(edit tx, member, id) {
     fail error.conflict(
       "that has aired, so add a new one or have a producer correct it",
       code: "has_aired",
     )
   }
 
+  neighbors = stakes.neighbors_of_contents(edit tx, member, id, asset_ids, scene_ids)
   set_contents(edit tx, member, id, asset_ids, scene_ids)
+  neighbors.require_unharmed(edit tx, member)
 }
 
 fn has_aired(edit tx: Tx, member: Member, id: Int) -> Bool { has_any_aired(edit tx, member, [id]) }
@@ -85,15 +90,22 @@ fn has_any_aired(edit tx: Tx, member: Member, ids: [Int]) -> Bool {
 // those are on, conflicts with any change to either that's under way, which could otherwise be
 // saved after they were locked.
 pub fn pin_contents(edit tx: Tx, member: Member, cut_ids: Set<Int>) {
-  _ = tx.one<Int>("""
+  asset_ids = assets_in(edit tx, member, cut_ids.keys())
+  _ = tx.one<Int>(
+    "select count(*) from {access.license_assets(member)} where asset_id = any({asset_ids})"
+  )
+}
+
+// Returns the assets that these timelines contain, at any depth.
+pub fn assets_in(edit tx: Tx, member: Member, ids: [Int]) -> Set<Int> {
+  Set.of(tx.all<Int>("""
     with recursive part (timeline_id) as (
-      select id from {access.cuts(member)} where id = any({cut_ids})
+      select unnest({ids}::bigint[])
       union
       select link.scene_id from part join {access.timeline_scenes(member)} link using (timeline_id))
-    select count(*) from {access.license_assets(member)} where asset_id = any(array(
-      select distinct link.asset_id
-      from part join {access.timeline_assets(member)} link using (timeline_id)))
-    """)
+    select distinct link.asset_id
+    from part join {access.timeline_assets(member)} link using (timeline_id)
+    """))
 }
 
 fn set_contents(edit tx: Tx, member: Member, id: Int, asset_ids: Ids, scene_ids: Ids) {
@@ -124,7 +136,7 @@ fn set_contents(edit tx: Tx, member: Member, id: Int, asset_ids: Ids, scene_ids:
 }
 
 // Returns these timelines and all that contain one, at any depth.
-fn enclosing(edit tx: Tx, member: Member, ids: [Int]) -> Set<Int> {
+pub fn enclosing(edit tx: Tx, member: Member, ids: [Int]) -> Set<Int> {
   Set.of(tx.all<Int>("""
     with recursive around (id) as (
       select unnest({ids}::bigint[])
