@@ -24,6 +24,7 @@ pub fn find_neighbors(
   campaign_id: Int,
   flights: [Flight],
 ) -> Neighbors {
+  turn_off_jit(edit tx)
   own = catalog.load_cuts(edit tx, member, campaigns.cuts_of(flights).keys())
   neighbors_of(edit tx, member, campaign_id, flights, own)
 }
@@ -67,6 +68,7 @@ pub fn neighbors_of_contents(
   earliest = flown.map(first => first.day).min()
     else return Neighbors { campaign_id: none, cuts: Map() }
 
+  turn_off_jit(edit tx)
   had = timelines.assets_in(edit tx, member, [id])
   has = timelines.assets_in(edit tx, member, scene_ids.keys()).union(asset_ids)
   swapped = had.difference(has).union(has.difference(had))
@@ -80,6 +82,10 @@ pub fn neighbors_of_contents(
 }
 
 data FirstFlight is Row { cut_id: Int, day: Date }
+
+// Until it has statistics, Postgres would spend a second compiling a change's statements, while the
+// change held its locks. This lasts until the transaction ends.
+fn turn_off_jit(edit tx: Tx) { tx.execute("select set_config('jit', 'off', true)") }
 
 // Returns the cuts that use one of these licenses, and are booked by any campaign but that one.
 fn cuts_under(edit tx: Tx, member: Member, clocks: Set<LicenseId>, campaign_id: Int?) -> List<Int> {
