@@ -51,6 +51,8 @@
 - A booked flight can lose a day that has passed, and can lose one to a clock that starts later.
   Only booking, a booked campaign's `PUT` and a change to a cut's or a scene's contents get
   `breaks_booking`. A correction only lifts it for the last of those.
+- If a producer gives a booked flight more days while a change of contents is under way, as by buying
+  a renewal, that change is either saved first or has to keep those days too.
 - Of a campaign's refusals, `unknown_id` comes first, then `has_aired` or `offer_ended`, then
   `breaks_booking`.
 - Today "would start a clock" if, with today as `on`, any entry of `clocks` would be by supposition.

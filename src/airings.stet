@@ -37,6 +37,7 @@ fn add_airing(producer: Producer, edit tx: Tx, new: NewAiring) -> Created<Added>
   cut_ids = Set.of([new.cut_id])
   cuts.require_known(edit tx, producer.caller, cut_ids)
   timelines.pin_contents(edit tx, producer.caller, cut_ids)
+  timelines.pin_all(edit tx, producer.caller)
   Created(row.required(tx.execute_one<Added>("""
     insert into {access.airings_to_edit(producer)} (cut_id, territory, medium, day)
     values ({new.cut_id}, {new.territory}, {new.medium}, {new.day}) returning id
@@ -60,5 +61,6 @@ fn delete_airing(producer: Producer, edit tx: Tx, id: Int, why: Reason) {
     fail error.conflict("that has aired, so pass is_correction if it didn't", code: "has_aired")
   }
 
+  timelines.pin_all(edit tx, producer.caller)
   tx.must_change("delete from {access.airings_to_edit(producer)} where id = {id}")
 }

@@ -36,6 +36,7 @@ fn book(producer: Producer, edit tx: Tx, id: Int, booking: Booking) {
 
 fn release(producer: Producer, edit tx: Tx, id: Int, why: Reason) {
   campaigns.show_campaign(producer.caller, edit tx, id).require_begun_kept([], why)
+  timelines.pin_all(edit tx, producer.caller)
   set_status(edit tx, producer, id, :draft)
 }
 

@@ -93,6 +93,7 @@ fn set_flights(edit tx: Tx, producer: Producer, id: Int, flights: [Flight]) {
 
 fn delete_campaign(producer: Producer, edit tx: Tx, id: Int, why: Reason) {
   show_campaign(producer.caller, edit tx, id).require_begun_kept([], why)
+  timelines.pin_all(edit tx, producer.caller)
   tx.must_change("delete from {access.campaigns_to_edit(producer)} where id = {id}")
 }
 

@@ -79,6 +79,7 @@ fn replace_license(producer: Producer, edit tx: Tx, id: Int, why: Reason, new: N
 
 fn set_assets(edit tx: Tx, producer: Producer, id: Int, asset_ids: Ids) {
   assets.require_known(edit tx, producer.caller, asset_ids)
+  timelines.pin_all(edit tx, producer.caller)
   links = access.license_assets_to_edit(producer)
   tx.execute("delete from {links} where license_id = {id}")
   _ = tx.insert_all(links, asset_ids.map(asset_id => AssetLink { license_id: id, asset_id }))

@@ -65,6 +65,7 @@ fn record_purchase(producer: Producer, edit tx: Tx, id: Int, why: Reason) {
     require_in_time(catalog.load_renewals(edit tx, producer.caller, Set.of([id])))
   }
 
+  timelines.pin_all(edit tx, producer.caller)
   tx.must_change("update {access.renewals_to_edit(producer)} set is_bought = true where id = {id}")
 }
 
@@ -74,6 +75,7 @@ pub fn record_purchases(edit tx: Tx, producer: Producer, ids: Set<Int>) {
   known = catalog.load_renewals(edit tx, producer.caller, ids)
   api.require_found("renewal_ids", ids, known.map(renewal => renewal.id))
   require_in_time(known)
+  timelines.pin_all(edit tx, producer.caller)
   tx.execute(
     "update {access.renewals_to_edit(producer)} set is_bought = true where id = any({ids})"
   )

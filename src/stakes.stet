@@ -106,7 +106,7 @@ fn cuts_under(edit tx: Tx, member: Member, clocks: Set<LicenseId>, campaign_id: 
     """)
 }
 
-// Compares the cuts with how they are now, supposing that the campaign is booked.
+// Compares the cuts with how they are now, supposing that any changed campaign is booked.
 pub fn Neighbors.each_stake(self, edit tx: Tx, member: Member, visit: fn(Stake)) {
   now = catalog.load_cuts(edit tx, member, @cuts.keys(), @campaign_id)
   for batch in exposure.exposed(@cuts, now).chunks(cuts_at_once) {
@@ -145,7 +145,7 @@ fn Neighbors.stakes_in(self, edit tx: Tx, member: Member, cuts: [Exposed]) -> Li
   })
 }
 
-// Call this after the change, which is rolled back if it has cost another campaign a day.
+// Call this after the change, which is rolled back if it has cost one of their flights a day.
 pub fn Neighbors.require_unharmed(self, edit tx: Tx, member: Member) {
   var harmed = List<Int>()
   @each_stake(edit tx, member, stake => if stake.first_harmed() is some(id) { harmed.push(id) })

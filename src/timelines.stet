@@ -48,6 +48,7 @@ pub fn replace(edit tx: Tx, member: Member, id: Int, why: Reason, asset_ids: Ids
 
   if why.is_correction {
     access.require_producer(member)
+    pin_all(edit tx, member)
     return set_contents(edit tx, member, id, asset_ids, scene_ids)
   }
 
@@ -94,6 +95,15 @@ pub fn pin_contents(edit tx: Tx, member: Member, cut_ids: Set<Int>) {
   _ = tx.one<Int>(
     "select count(*) from {access.license_assets(member)} where asset_id = any({asset_ids})"
   )
+}
+
+// Call this when saving anything that may give a booked flight more days. A change of contents
+// updates its cut or scene, so one that's under way is then judged again, and can't take those
+// days.
+pub fn pin_all(edit tx: Tx, member: Member) {
+  _ = tx.all<Int>("""
+    select count(*) from {access.cuts(member)} union all select count(*) from {access.scenes(member)}
+    """)
 }
 
 // Returns the assets that these timelines contain, at any depth.

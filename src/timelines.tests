@@ -1,3 +1,4 @@
+import json
 import keys
 import tasks
 import server/scenarios { Reply, TestClient }
@@ -269,5 +270,55 @@ test "of two edits that only do harm together, exactly one succeeds" {
 
     expect replies.count(reply => reply.status() == 204) == 1
     expect replies.any(reply => breaks(reply, autumn)) and seasons.autumn_days() == whole_autumn
+  })
+}
+
+// Returns the method, path and body of each request that would license the song for March 2091.
+fn Seasons.song_for_march(self) -> (Text, Text, Text) {
+  short = add_cut(@dee, add_ad(@dee), [@song])
+  match each("purchase", "booking", "license", "release", "airing", "correction") {
+    "purchase" => ("POST", "/renewals/{@renewal}/purchase", "")
+    "booking" => {
+      body = json.object().put("renewal_ids", [@renewal][..]).finish()
+      ("POST", "/campaigns/{@autumn}/booking", body)
+    }
+    "license" =>
+      ("POST", "/licenses", studio.license_body([@song], studio.months_from_first_use(7)))
+    "release" => ("DELETE", "/campaigns/{@autumn}{each("", "/booking")}", "")
+    "airing" => {
+      _ = studio.add_license(@pat, [@song], studio.months_from_first_use(1, after: 64 * 12))
+      ("POST", "/airings", studio.airing_body(short, "2027-03-01"))
+    }
+    else => {
+      airing = studio.add_airing(@pat, short, "2027-03-01")
+      expect studio.book(@pat, @autumn, [@renewal]).status() == 204
+      if each(true, false) {
+        return ("DELETE", "/airings/{airing}?is_correction=true", "")
+      }
+
+      ("PUT", "/cuts/{short}?is_correction=true", cut_body([@logo]))
+    }
+  }
+}
+
+test "an edit that's under way doesn't take days that a producer has just been shown as cleared" {
+  set_time_limit(5m)
+  with_server(() => {
+    seasons = add_seasons()
+    Seasons { pat, dee, song, hero, .. } = seasons
+    march = "/campaigns/{add_campaign(pat, [flight(hero, "2091-03-01", "2091-03-31")])}/check"
+    clip = add_licensed(pat, "Clip", studio.fixed("2090-01-01", "2090-12-31"))
+    (method, path, body) = seasons.song_for_march()
+    replies = simulate(only: [], () => {
+      tasks.map_index(2, at => {
+        if at == 0 { return dee.put("/cuts/{hero}", cut_body([song, clip])) }
+        expect pat.call(method, path, body).status() < 300
+        pat.get(march)
+      })
+    })
+
+    (edited, shown) = (replies[0].status(), replies[1].json_at("is_cleared"))
+    expect pat.get(march).json_at("is_cleared") == shown
+    expect edited == if shown == "true" { 409 } else { 204 }
   })
 }
