@@ -16,7 +16,7 @@ export ADMIN_TOKEN=$(openssl rand -hex 16)
 sh kit/bin/with-database tmp/main &
 ```
 
-On a small database, Postgres's JIT can add 0.15 s to each check. `alter role NAME set jit = off`,
+On a small database, Postgres's JIT can add a second to a check. `alter role NAME set jit = off`,
 with the service's role, avoids that.
 
 On an empty database, this enters a song with six months from first use, drafts a campaign of nine,
@@ -110,8 +110,8 @@ airings and booked flights start clocks or lock contents.
 A campaign may be booked though it isn't cleared. But if another campaign's booked flight would lose
 a day that's now cleared, even with the `renewal_ids` bought, the reply is 409 `breaks_booking`, and
 nothing is booked or bought. Its message has the lowest such campaign's id. A `PUT` of a booked
-campaign is refused in the same way. Nothing else is, so an airing, a release or a change to a license
-can still cost a booked campaign days.
+campaign is refused in the same way, and so is a change to a cut's or a scene's contents. Nothing else
+is, so an airing, a release or a change to a license can still cost a booked campaign days.
 
 Pass a quote's renewals with the booking. If you buy them first, they may give another campaign more
 days, which the booking then can't take.
@@ -119,6 +119,21 @@ days, which the booking then can't take.
 Once a booked flight has begun, deleting or releasing its campaign gets 409 `has_aired`. So does a
 `PUT` that keeps no flight with the same cut, territory, medium and first day. Pass
 `?is_correction=true` to say that it didn't run that way. A release leaves renewals bought.
+
+### Changes that need a correction
+These get 409, and save nothing. A producer may pass `?is_correction=true` to make the change anyway,
+and a designer who tries that gets 403. A correction never lifts a campaign's own `breaks_booking`.
+
+| Change | Code |
+|-|-|
+| Deleting an airing | `has_aired` |
+| A license's `PUT` that takes off an asset which has aired, whatever its term | `has_aired` |
+| Changing the contents of a cut or a scene that has aired | `has_aired` |
+| Changing contents so that any booked flight, even of that cut, loses a day that's now cleared | `breaks_booking`, after any other refusal, with the lowest such campaign's id |
+| Deleting a bought renewal, or a license that has one | `is_bought`, with the lowest such renewal's id |
+
+A cut has aired if it has an airing or a booked flight that has begun, and so have the scenes and assets
+in it, at any depth.
 
 ### `GET /cuts/:id/windows`
 `territory` and `medium` narrow the answer. It supposes that the cut airs on the day `on`, and so
@@ -154,10 +169,27 @@ A draft's check supposes that it alone is added to what's booked.
   other cuts that are.
 - `clocks` is as above, and `assets` and `licenses` give the names for the flights' ids.
 
-A check has two limits:
+### Limits
+A check, a booking, and a `PUT` of a campaign, a cut or a scene each have 30 s and 256 MiB. Past those,
+a check gets 504 or 507, and a change gets 503 or 500 and saves nothing.
+
+Their work grows with the booked cuts that are *at stake*: those that share a first-use clock which the
+campaign or the change may move, and those whose contents change. Campaigns that have ended count. A
+draft that begins after its clocks have started puts none at stake. On four cores, each of these sizes
+took at most about half of the 30 s, and larger ones may fail:
+
+- 100,000 cuts at stake, or 10 million ingredients among them.
+- 600,000 booked flights of those cuts.
+- 3 million pairs of a first-use license and a cut that uses it. That counts every cut, even a draft's,
+  for each such license of the campaign's ads or of a cut at stake.
+- 50 million licenses to go through, counting each ingredient's for each cut at stake, in each market
+  where it's booked. Ingredients that have just the same licenses count as one. If nearly all of them
+  are for other territories, it's 400 million.
+
+A check also has limits of its own:
 
 - It may get 507 past about 1.5 million gaps, as with 1,000 flights of 500 ingredients that have
-  four gaps each.
+  four gaps each. So may 1,000 uncleared flights that each have 1,000 alternates.
 - The search for the cheapest renewals may give up, as when a package ties together 15 or more
   ingredients that each have dozens of renewals. The quote then has `is_cheapest: false`. It still
   clears its flights, but may cost more than it need.
@@ -203,6 +235,9 @@ proves that a request finishes: it may still fail or hit a limit.
 - A flight's alternates are exactly the other cuts of the same ad that are cleared for all of its days.
 - If a cut was found to have aired or to have a begun flight, only a producer's correction replaces its
   contents, or those of a scene in it. The compiler checks that only src/timelines.stet edits contents.
+- Unless it's a producer's correction, replacing contents only succeeds if the test for lost days then
+  passes. Finding the flights for that test, and that it refuses when one loses a day, are only tested.
+- A request to delete an airing only succeeds with a correction.
 
 **Checked on every call:** buying a quote's renewals clears every flight that renewals can clear, and
 every renewable break. If it didn't, the check would fail and give no quote. From that it's proved that
@@ -217,11 +252,13 @@ no link that's written makes a scene contain itself.
 - All the SQL, which includes finding the ingredients of nested scenes, the earliest airings and
   plans, which campaign wins a tie, and whether something has aired or has a flight that has begun.
 - Which day is today, and so which flights have begun.
-- That booking with a quote succeeds. A very large booking can run out of time (see REVIEWS.md).
+- That booking succeeds with a quote, or for a draft with no breaks.
 - That drafts are left out of clocks and locks and booked flights are counted, finding the booked
-  flights that a change may harm, and putting together the answers for each cut and market.
+  flights that a change may harm, counting ingredients with the same licenses as one, and putting
+  together the answers for each cut and market.
 - That a route refuses a change which takes a day or drops a begun flight, and then saves nothing,
-  and that two producers at once can't break each other's campaigns.
+  and that two people at once can't take a booked flight's days by bookings or changes of contents.
+- That without a correction, no purchase is erased and no edit takes an aired asset off its license.
 - That each renewal's `buy_by` is compared with the right time, which is the database's when the
   transaction began, and that a late purchase or booking gets its 409 and saves nothing.
 - Passing each calculation the right market, day and flights, and writing its answer in the reply.
@@ -230,13 +267,19 @@ no link that's written makes a scene contain itself.
 - That the first possible day is supposed exactly when today would start a clock.
 - That a quote is the cheapest and has no line to spare, which licenses `clocks` and `starts_clocks`
   list, and that a market is in just one group.
-- That a change which is under way isn't saved once a new airing or flight has locked its cut.
+- That a change which is under way isn't saved once a new airing or flight has locked its cut, or
+  an asset on its license.
 - Signing in, and who may call each route.
 
 One test enters a random studio through the routes, with every kind of term. It edits scenes, cuts,
 licenses and campaigns, books and releases, buys renewals, adds airings and deletes things, and
 compares the windows, checks and refusals with a model that goes one day at a time. Last, it buys what
 it's quoted. Another books a draft with its quote, in a studio where that often breaks something.
+Two more make random changes with no correction, and expect that none erases an airing or a purchase,
+and that no change of contents takes a booked day.
+
 test/largest.py checks 1,000 flights of a cut with 500 ingredients, which takes a few seconds. It
-also checks and books a draft that would break 10,000 flights. slow/long_replies.py, which is run by
-hand, has several callers ask at once for replies of about 100 MB.
+also checks and books a draft that would break 10,000 flights. test/grown.py has 3,000 booked cuts
+share a clock, and books a cut that's licensed territory by territory. test/shapes.py checks, books and
+edits in large studios that it draws. The scripts in slow/ are run by hand: long_replies.py has several
+callers ask at once for replies of about 100 MB, and long_bookings.py makes changes that take seconds.
