@@ -1,26 +1,54 @@
 # How Long This Ad Can Run
 
-An HTTP service on Postgres that intersects the licenses for everything in an advertisement, to find
-where and when each cut can be shown. It checks planned campaigns, names the license that runs out
-first, prices the renewals that would close the gaps, and finds alternate cuts that remain usable.
-NOTES.md has the finer rules.
+A thirty-second ad may contain music, footage, lettering and a voice, each licensed for different
+places and dates. This HTTP service keeps a studio's licenses in Postgres, and works out where and when
+each version of an ad can be shown. It checks planned campaigns, names the license that runs out first,
+prices the renewals that would close the gaps, and finds other versions that can still be used.
+
+## The words that it uses
+Designers enter what an ad is made of:
+
+- An **asset** is anything that needs a license, such as a song.
+- A **cut** is one version of an ad, such as its thirty-second edit. It lists assets and scenes.
+- A **scene** is a piece that cuts and other scenes reuse, such as an end card. Changing it changes
+  every cut that uses it. A cut's **ingredients** are all of its assets, including those in its scenes.
+
+Producers enter the rights and the plans:
+
+- A **market** is one territory and one medium, such as television in the US.
+- A **license** allows some assets to be shown in some markets, for a period that's called its **term**.
+- A **renewal** is a further term of the same license, which can be bought at a listed price.
+- A **flight** is a plan to show one cut in one market, on every day from one date to another.
+- A **campaign** is a list of flights. It's a **draft** until a producer **books** it.
+- An **airing** is a record that a cut was really shown on some day.
+- A **correction** is a change by which a producer says that what's on record is wrong.
+
+The service works out the rest:
+
+- A term may count from first use, as in "six months from the first airing". That count is the
+  license's **clock**. It starts with the earliest airing or booked flight of any cut that has one of the
+  license's assets, even in a market that the license doesn't cover.
+- A cut is **cleared** for a day in a market if all of its ingredients are licensed there on that day.
+  A **window** is an unbroken run of cleared days. A **gap** is a run of a flight's days on which an
+  ingredient isn't licensed.
+- Booking a draft can start a clock sooner, so that a term ends sooner for other campaigns too. A
+  **break** is a run of days that a booked flight would lose in that way.
+- A **quote** lists the renewals that would close a campaign's gaps and prevent its breaks.
 
 ## Running it
-It needs Postgres 14 or later. This builds it, and serves http://127.0.0.1:8080 from a development
-database. To use your own, set `DATABASE_URL` and run `tmp/main` alone. `HOST` and `PORT` say where
-it listens, and `HOSTS` lists the names that it answers to.
+You need Stet, and Postgres 14 or later. The example also uses openssl, and curl 7.82 or later. These
+commands build the service, start it on http://127.0.0.1:8080 with a development database, and wait
+until it answers:
 
 ```sh
 stet build
 export ADMIN_TOKEN=$(openssl rand -hex 16)
 sh kit/bin/with-database tmp/main &
+curl -s --retry 30 --retry-delay 1 --retry-connrefused 127.0.0.1:8080/healthz
 ```
 
-On a small database, Postgres's JIT can add a second to a check. `alter role NAME set jit = off`,
-with the service's role, avoids that.
-
-On an empty database, this enters a song with six months from first use, drafts a campaign of nine,
-and books it with the renewal that it needs:
+The next commands enter a song that's licensed for six months from first use, and draft a campaign that
+lasts nine. They then book it with the renewal that it needs. The ids are those of an empty database.
 
 ```sh
 api() { to=$1; shift; curl -s "127.0.0.1:8080$to" -H "Authorization: Bearer $ADMIN_TOKEN" "$@"; echo; }
@@ -43,12 +71,38 @@ api /campaigns/1/booking --json '{"renewal_ids": [1]}'
 api /campaigns/1/check               # Cleared, and the song runs out on 2031-03-31.
 ```
 
-**A new campaign holds nothing until it's booked.** A draft starts no clock and locks no cut, and
-another campaign's booking can take the days that its check showed as cleared.
+To use your own database, set `DATABASE_URL` and run `tmp/main` alone. `HOST` and `PORT` say where it
+listens, and `HOSTS` lists the names that it answers to. On a small database, Postgres's query compiler
+(its JIT) can add a second to a check. To avoid that, run `alter role NAME set jit = off` with the
+service's role.
+
+## Warnings
+- **A new campaign holds nothing until it's booked.** A draft starts no clock and doesn't stop its cuts
+  from being changed. Another campaign's booking can take the days that its check showed as cleared.
+- **A `PUT` of a cut or a scene that leaves out a list empties that list.** Without `scene_ids`, for
+  example, a cut loses its scenes, and their licenses are no longer checked. That can hide a gap, so
+  always send both lists.
+- **A flight that has begun can be shortened with no correction.** Its check then says nothing of the
+  days that were taken off, even if it ran unlicensed on them.
+- **Widening a license widens its bought renewals.** They cover any asset, territory or medium that you
+  add, though you didn't buy them for it.
+- **A fresh deal for an asset that has already aired needs a fixed term.** A first-use term counts from
+  the asset's earliest airing, in any market and however long ago, so it may be over as soon as it's
+  entered.
+- **A license that's entered without an asset that has aired doesn't count that asset's airings,** even
+  if it replaces one that did. So if you delete a license and enter it again without that asset, its
+  other assets can get a fresh clock.
+- **A check only counts on renewals that can still be bought today.** One whose offer has ended stays
+  listed, but until it's recorded as bought it isn't quoted, and makes no gap or break renewable.
+- **Accounts can't be listed, removed or given another role.** Keep a note of each account's id, since
+  the only way to shut someone out is to replace their token.
+- **An older build runs on a newer database, and ignores the newer rules.** It may count a draft as
+  booked, or buy a renewal after its last day. Stop every old copy when you upgrade.
 
 ## Routes
-Every route but `GET /healthz` takes a bearer token. Anyone signed in may read everything. A
-producer may also do what a designer may, and an admin what either may.
+Every route but `GET /healthz` takes a bearer token. Anyone who's signed in may read everything,
+including prices. A producer may also do what a designer may, and an admin what either may. NOTES.md has
+the finer rules that this page leaves out.
 
 | Who | Route | Body |
 |-|-|-|
@@ -83,10 +137,6 @@ tv, streaming, online, social, cinema, outdoor or radio. A **term** includes bot
 
 The unit is days, weeks or months. With `"after": 13`, the last of those is the second 13 weeks.
 
-**A fresh deal for an asset that has already aired needs a fixed term.** A first-use term counts
-from the asset's earliest airing, in any market and however long ago, so it may be over as soon as
-it's entered.
-
 ### A renewal's last day
 `buy_by` is the last day to buy a renewal: a date in the years 1 to 9999, or null. It may have passed,
 and needn't come before the term. It's shown in a license's list of renewals and on each line of a
@@ -100,12 +150,10 @@ message has the lowest such renewal's id, and its date. That comes after `unknow
 If you bought in time and are entering it late, a producer passes `?is_correction=true` to
 `POST /renewals/:id/purchase`, which records it whatever the date. A booking has no such correction.
 
-**A check only counts on renewals that can still be bought today.** One whose offer has ended stays
-listed, but until it's recorded as bought it isn't quoted, and makes no gap or break renewable.
-
 ### Drafts and bookings
 A campaign's `status` is `draft` or `booked`. `POST` makes a draft, and `PUT` keeps the status. Only
-airings and booked flights start clocks or lock contents.
+airings and booked flights start clocks, or lock a cut so that its contents can't be changed. To
+**release** a booked campaign is to make it a draft again.
 
 A campaign may be booked though it isn't cleared. But if another campaign's booked flight would lose
 a day that's now cleared, even with the `renewal_ids` bought, the reply is 409 `breaks_booking`, and
@@ -136,8 +184,8 @@ A cut has aired if it has an airing or a booked flight that has begun, and so ha
 in it, at any depth.
 
 ### `GET /cuts/:id/windows`
-`territory` and `medium` narrow the answer. It supposes that the cut airs on the day `on`, and so
-starts any clock that hasn't started by then.
+This says where and when a cut can be shown. In the query, `territory` and `medium` narrow the answer.
+It supposes that the cut airs on the day `on`, and so starts any clock that hasn't started by then.
 
 If you don't give `on`, it's today, unless today would start a clock. Then it's the cut's first
 possible day: the earliest, today or later, on which the cut would be cleared in some market that
@@ -153,7 +201,8 @@ markets, so ask about a market alone to find its own first day.
 - `ingredients` lists every asset, including those in scenes, with the ids of its licenses.
 
 ### `GET /campaigns/:id/check`
-A draft's check supposes that it alone is added to what's booked.
+This says whether a campaign can run, and what it would cost to clear it. A draft's check supposes that
+it alone is added to what's booked.
 
 - `is_cleared` says whether every day of every flight is licensed, and `runs_out` names the license
   that runs out first.
@@ -167,6 +216,8 @@ A draft's check supposes that it alone is added to what's booked.
 - Each of the `flights` has its own `is_cleared` and `is_cleared_by_quote`, its `cleared` days, each
   ingredient's `gaps`, and what `runs_out` first. If it isn't cleared, `alternates` has the ad's
   other cuts that are.
+- Each alternate is judged alone. Its `starts_clocks` lists the licenses whose clocks it would start or
+  bring forward. That may cut other flights short, so check again after you swap it in.
 - `clocks` is as above, and `assets` and `licenses` give the names for the flights' ids.
 
 ### Limits
@@ -190,17 +241,19 @@ A check also has limits of its own:
 
 - It may get 507 past about 1.5 million gaps, as with 1,000 flights of 500 ingredients that have
   four gaps each. So may 1,000 uncleared flights that each have 1,000 alternates.
-- The search for the cheapest renewals may give up, as when a package ties together 15 or more
-  ingredients that each have dozens of renewals. The quote then has `is_cheapest: false`. It still
+- The search for the cheapest renewals may give up, as when one renewal covers a dozen or more
+  ingredients that each have dozens of their own. The quote then has `is_cheapest: false`. It still
   clears its flights, but may cost more than it need.
 
 ## What's proved, checked and tested
+What's proved holds for every input, and `stet prove --thorough` checks it. What's only tested has been
+tried on examples and on random studios, by `stet test --thorough --scripts`.
+
 The proofs start from the ingredients, licenses, airings and flights that were found in the database.
 Finding them is only tested, and so is most of the work of putting the answers in a reply. Nothing
 proves that a request finishes: it may still fail or hit a limit.
 
-**Proved:**
-
+### Proved
 - A term covers exactly the days that it should, whether it's fixed, perpetual, or so many days,
   weeks or months from first use.
 - A clock starts on the first airing, the first booked flight or the day that's asked about, whichever
@@ -239,37 +292,38 @@ proves that a request finishes: it may still fail or hit a limit.
   passes. Finding the flights for that test, and that it refuses when one loses a day, are only tested.
 - A request to delete an airing only succeeds with a correction.
 
-**Checked on every call:** buying a quote's renewals clears every flight that renewals can clear, and
+### Checked on every call
+Buying a quote's renewals clears every flight that renewals can clear, and
 every renewable break. If it didn't, the check would fail and give no quote. From that it's proved that
 if every break is renewable, no booked flight loses a day once the quote is bought. That proof, and the
 one about breaks, assume that the booked flights were counted in their clocks, which is only tested.
 
-**Checked by the database at every commit,** whichever program writes: no scene or cut is empty, and
-no link that's written makes a scene contain itself.
+### Checked by the database at every commit
+Whichever program writes to it, no scene or cut is empty, and no link that's written makes a scene
+contain itself.
 
-**Only tested:**
-
-- All the SQL, which includes finding the ingredients of nested scenes, the earliest airings and
-  plans, which campaign wins a tie, and whether something has aired or has a flight that has begun.
-- Which day is today, and so which flights have begun.
-- That booking succeeds with a quote, or for a draft with no breaks.
-- That drafts are left out of clocks and locks and booked flights are counted, finding the booked
-  flights that a change may harm, counting ingredients with the same licenses as one, and putting
-  together the answers for each cut and market.
-- That a route refuses a change which takes a day or drops a begun flight, and then saves nothing,
-  and that two people at once can't take a booked flight's days by bookings or changes of contents.
-- That without a correction, no purchase is erased and no edit takes an aired asset off its license.
-- That each renewal's `buy_by` is compared with the right time, which is the database's when the
-  transaction began, and that a late purchase or booking gets its 409 and saves nothing.
-- Passing each calculation the right market, day and flights, and writing its answer in the reply.
-  Of a reply, only whether flights and campaigns are cleared, a period's dates, that a quote adds up
-  with no line twice, and what's said above of `on` are proved.
-- That the first possible day is supposed exactly when today would start a clock.
-- That a quote is the cheapest and has no line to spare, which licenses `clocks` and `starts_clocks`
-  list, and that a market is in just one group.
-- That a change which is under way isn't saved once a new airing or flight has locked its cut, or
-  an asset on its license.
-- Signing in, and who may call each route.
+### Only tested
+- The SQL finds the right rows. Those include the ingredients of nested scenes, the earliest airings and
+  booked flights, the campaign that wins a tie, and whatever has aired or has a flight that has begun.
+- The service knows which day is today, and so which flights have begun.
+- Booking succeeds with a quote, or for a draft with no breaks.
+- Drafts are left out of clocks and locks, and booked flights are counted.
+- Every booked flight that a change may harm is found, and the answers for each cut and market are put
+  together correctly. Counting ingredients with the same licenses as one changes no answer.
+- A route refuses a change that takes a day or drops a begun flight, and then saves nothing. Two people
+  at once can't take a booked flight's days by bookings or changes of contents.
+- Without a correction, no purchase is erased and no edit takes an aired asset off its license.
+- Each renewal's `buy_by` is compared with the right time, which is the database's when the transaction
+  began. A late purchase or booking gets its 409 and saves nothing.
+- Each calculation is given the right market, day and flights, and its answer is written in the reply.
+  The proofs about a reply only cover whether flights and campaigns are cleared, a period's dates, that a
+  quote adds up with no line twice, and what's said above of `on`.
+- The first possible day is supposed exactly when today would start a clock.
+- A quote is the cheapest, and has no line to spare.
+- `clocks` and `starts_clocks` list the right licenses, and a market is in just one group.
+- A change that's under way isn't saved once a new airing or flight has locked its cut, or an asset on
+  its license. Nor does it take the days that a booked flight has just gained.
+- Signing in works, and each route only lets in the roles that may call it.
 
 One test enters a random studio through the routes, with every kind of term. It edits scenes, cuts,
 licenses and campaigns, books and releases, buys renewals, adds airings and deletes things, and
