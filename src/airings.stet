@@ -9,10 +9,10 @@ import server/http { Created }
 import server/row
 import server/verbs { Verbs }
 import ./access { Member, Producer }
-import ./api { Added, Paging }
+import ./api { Added, Paging, Reason }
 import ./cuts
 import ./rights/markets { Medium, Territory }
-import ./timelines { Reason }
+import ./timelines
 
 pub fn add_routes(edit router: http.Router<Text>) {
   router.change("POST /airings", add_airing)

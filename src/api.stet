@@ -38,3 +38,6 @@ pub const large_change = http.Options { ..long_change, max_body: 1 << 20 }
 pub fn compute_reply<T: Json>(request: http.Request, work: pure fn() -> T) -> http.Response {
   request.compute(() => http.json(200, json.encode(work())))
 }
+
+// A correction says that what's on record is wrong, and that this change is what really happened.
+pub data Reason is http.Query { is_correction: Bool = false }

@@ -4,11 +4,12 @@ import server/db { Tx }
 import server/http
 import server/verbs { Verbs }
 import ./access { Producer }
-import ./api
+import ./api { Reason }
 import ./campaigns { Status }
 import ./renewals
+import ./schedule
 import ./stakes
-import ./timelines { Reason }
+import ./timelines
 
 pub fn add_routes(edit router: http.Router<Text>) {
   router.with(api.large_change, group => group.change("POST /campaigns/:id/booking", book))
@@ -25,7 +26,7 @@ fn book(producer: Producer, edit tx: Tx, id: Int, booking: Booking) {
     return renewals.record_purchases(edit tx, producer, renewal_ids)
   }
 
-  timelines.pin_contents(edit tx, producer.caller, campaigns.cuts_of(campaign.flights))
+  timelines.pin_contents(edit tx, producer.caller, schedule.cuts_of(campaign.flights))
 
   // This comes before the purchase, since nobody can lose a day that only the purchase would give.
   neighbors = stakes.find_neighbors(edit tx, producer.caller, id, campaign.flights)

@@ -9,12 +9,11 @@ import server/row
 import server/verbs { Verbs }
 import ./access { Member, Producer }
 import ./airings
-import ./api { Added, Name, Paging }
+import ./api { Added, Name, Paging, Reason }
 import ./cuts
-import ./rights/days { Span }
-import ./rights/markets { Market, Medium, Territory }
+import ./schedule { Flight, FlightRow }
 import ./stakes
-import ./timelines { Reason }
+import ./timelines
 
 pub fn add_routes(edit router: http.Router<Text>) {
   router.read("GET /campaigns", list_campaigns)
@@ -27,22 +26,6 @@ pub fn add_routes(edit router: http.Router<Text>) {
   router.with(api.large_change, group => group.change("PUT /campaigns/:id", replace_campaign))
 }
 
-// One cut, in one territory and medium, on every day of a period.
-pub data Flight { cut_id: Int, territory: Territory, medium: Medium, from: Date, to: Date }
-  where from <= to, "can't end before it starts"
-
-pub Flight is Json
-
-Flight is Row {
-  from as "first_day"
-  to as "last_day"
-}
-
-pub fn Flight.market(self) -> Market { Market { territory: @territory, medium: @medium } }
-pub fn Flight.span(self) -> Span { Span { first: @from.day_number(), last: @to.day_number() } }
-
-pub fn cuts_of(flights: [Flight]) -> Set<Int> { Set.of(flights.map(flight => flight.cut_id)) }
-
 type Flights = List<Flight> where 1 <= it.size <= 1000
 
 pub type Status = draft | booked
@@ -52,7 +35,6 @@ pub Status is Row
 data NewCampaign is Json { name: Name, flights: Flights }
 data Heading is Json, Row { id: Int, name: Text, status: Status }
 pub data Campaign is Json { id: Int, name: Text, status: Status, flights: List<Flight> }
-pub data FlightRow is Row { campaign_id: Int, position: Int, flight: Flight }
 
 fn add_campaign(producer: Producer, edit tx: Tx, new: NewCampaign) -> Created<Added> {
   added = row.required(tx.execute_one<Added>("""
@@ -78,7 +60,7 @@ fn replace_campaign(producer: Producer, edit tx: Tx, id: Int, why: Reason, new: 
 }
 
 fn set_flights(edit tx: Tx, producer: Producer, id: Int, flights: [Flight]) {
-  cut_ids = cuts_of(flights)
+  cut_ids = schedule.cuts_of(flights)
   cuts.require_known(edit tx, producer.caller, cut_ids)
   timelines.pin_contents(edit tx, producer.caller, cut_ids)
   tx.execute("delete from {access.flights_to_edit(producer)} where campaign_id = {id}")
@@ -122,8 +104,6 @@ fn Campaign.keeps_begun(self, kept: [Flight], today: Date) -> Bool {
   @flights.all(flight => flight.from > today or starts.has(flight.start()))
 }
 
-fn Flight.start(self) -> (Int, Territory, Medium, Date) { (@cut_id, @territory, @medium, @from) }
-
 data Filter is http.Query { status: Status? = none }
 
 fn list_campaigns(member: Member, filter: Filter, paging: Paging) -> Page<Heading> {
@@ -138,14 +118,4 @@ pub fn show_campaign(member: Member, edit tx: Tx, id: Int) -> Campaign {
     "select * from {access.flights(member)} where campaign_id = {id} order by position"
   )
   Campaign { id, name: heading.name, status: heading.status, flights }
-}
-
-// The flights that start clocks and lock contents, supposing that a draft is booked as well.
-pub fn booked_flights(member: Member, draft_id: Int? = none) -> sql.Rows<access.Flights> {
-  // Postgres reads a `not in` just once. With a join, and no statistics yet, it would read a cut's
-  // flights again for every campaign.
-  access.flights(member).where("""
-    campaign_id not in (select campaign.id from {access.campaigns(member)}
-      where campaign.status = 'draft' and campaign.id is distinct from {draft_id})
-    """)
 }

@@ -4,11 +4,11 @@ import sql { Row }
 import time { Date }
 import server/db { Tx }
 import ./access { Member }
-import ./campaigns
 import ./rights/clearance { Cut, Ingredient }
 import ./rights/grants { License, LicenseId, Plan, Price, Renewal }
 import ./rights/markets { Medium }
 import ./rights/terms { Term }
+import ./schedule
 
 data CutRow is Row { id: Int, ad_id: Int, name: Text, seconds: Int, asset_ids: List<Int> }
 
@@ -175,7 +175,7 @@ fn first_uses(edit tx: Tx, member: Member, ids: [LicenseId], draft_id: Int?) -> 
       select cut.id as timeline_id, plan.first_day as planned, plan.campaign_id,
         (select min(day) from {access.airings(member)} where cut_id = cut.id) as aired
       from {access.cuts(member)} left join lateral (
-        select first_day, campaign_id from {campaigns.booked_flights(member, draft_id)}
+        select first_day, campaign_id from {schedule.booked_flights(member, draft_id)}
         where cut_id = cut.id order by first_day, campaign_id limit 1) plan on true
       where cut.id in (select timeline_id from used))
     select license_id, min(aired) as aired, min(planned) as planned,

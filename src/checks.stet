@@ -10,12 +10,13 @@ import ./campaigns
 import ./catalog
 import ./rights/breaks { Stake }
 import ./rights/clearance { Cut }
-import ./rights/days { Span }
+import ./rights/days
 import ./rights/expiry { Expiry }
 import ./rights/flights { Flight }
 import ./rights/grants { Money }
-import ./rights/markets { Market, Medium }
+import ./rights/markets { Medium }
 import ./rights/quotes
+import ./schedule
 import ./stakes
 import ./views { FirstUse, Period, RunsOut }
 
@@ -86,7 +87,7 @@ data Plan { flights: List<Flight>, cuts: List<Frozen<Cut>>, at_stake: List<Stake
 
 fn load_plan(edit tx: Tx, member: Member, id: Int) -> Plan {
   campaign = campaigns.show_campaign(member, edit tx, id)
-  cut_ids = campaigns.cuts_of(campaign.flights)
+  cut_ids = schedule.cuts_of(campaign.flights)
   cuts = catalog.load_with_alternates(edit tx, member, cut_ids.keys(), id)
   loaded = campaign.flights.map(flight => Flight {
     cut: cuts.get(flight.cut_id) else panic("a planned cut exists"),

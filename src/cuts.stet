@@ -7,7 +7,7 @@ import server/http { Created }
 import server/row
 import server/verbs { Verbs }
 import ./access { Member }
-import ./api { Added, Ids, Name, Paging }
+import ./api { Added, Ids, Name, Paging, Reason }
 import ./timelines
 
 pub fn add_routes(edit router: http.Router<Text>) {
@@ -60,7 +60,7 @@ fn add_cut(member: Member, edit tx: Tx, ad_id: Int, new: NewCut) -> Created<Adde
   Created(Added { id })
 }
 
-fn replace_cut(member: Member, edit tx: Tx, id: Int, why: timelines.Reason, new: NewCut) {
+fn replace_cut(member: Member, edit tx: Tx, id: Int, why: Reason, new: NewCut) {
   tx.must_change(
     "update {access.cuts(member)} set name = {new.name}, seconds = {new.seconds} where id = {id}"
   )

@@ -7,12 +7,12 @@ import server/http { Created }
 import server/row
 import server/verbs { Verbs }
 import ./access { Member, Producer }
-import ./api { Added, Ids, Name, Paging }
+import ./api { Added, Ids, Name, Paging, Reason }
 import ./assets
 import ./renewals
 import ./rights/markets { Area, Medium }
 import ./rights/terms { Term }
-import ./timelines { Reason }
+import ./timelines
 
 pub fn add_routes(edit router: http.Router<Text>) {
   router.change("POST /licenses", add_license)

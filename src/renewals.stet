@@ -8,11 +8,11 @@ import server/http { Created }
 import server/row
 import server/verbs { Verbs }
 import ./access { Member, Producer }
-import ./api { Added, Paging }
+import ./api { Added, Paging, Reason }
 import ./catalog
 import ./rights/grants { Price }
 import ./rights/terms { Term }
-import ./timelines { Reason }
+import ./timelines
 
 pub fn add_routes(edit router: http.Router<Text>) {
   router.change("POST /licenses/:license_id/renewals", add_renewal)

@@ -7,7 +7,7 @@ import server/db { Page, Tx }
 import server/http { Created }
 import server/verbs { Verbs }
 import ./access { Member }
-import ./api { Added, Ids, Name, Paging }
+import ./api { Added, Ids, Name, Paging, Reason }
 import ./timelines
 
 pub fn add_routes(edit router: http.Router<Text>) {
@@ -26,7 +26,7 @@ fn add_scene(member: Member, edit tx: Tx, new: NewScene) -> Created<Added> {
   Created(Added { id })
 }
 
-fn replace_scene(member: Member, edit tx: Tx, id: Int, why: timelines.Reason, new: NewScene) {
+fn replace_scene(member: Member, edit tx: Tx, id: Int, why: Reason, new: NewScene) {
   tx.must_change("update {access.scenes(member)} set name = {new.name} where id = {id}")
   timelines.replace(edit tx, member, id, why, new.asset_ids, new.scene_ids)
 }

@@ -4,13 +4,13 @@ import sql { Row }
 import time { Date }
 import server/db { Tx }
 import ./access { Member }
-import ./campaigns { Flight, FlightRow }
 import ./catalog
 import ./rights/breaks { Booked, Stake }
 import ./rights/clearance { Cut }
 import ./rights/exposure { Exposed }
 import ./rights/grants { LicenseId }
 import ./rights/markets { Market }
+import ./schedule { Flight, FlightRow }
 import ./timelines
 
 // The booked cuts that a change may harm, as they were before it. If it's a change to a campaign,
@@ -25,7 +25,7 @@ pub fn find_neighbors(
   flights: [Flight],
 ) -> Neighbors {
   turn_off_jit(edit tx)
-  own = catalog.load_cuts(edit tx, member, campaigns.cuts_of(flights).keys())
+  own = catalog.load_cuts(edit tx, member, schedule.cuts_of(flights).keys())
   neighbors_of(edit tx, member, campaign_id, flights, own)
 }
 
@@ -62,7 +62,7 @@ pub fn neighbors_of_contents(
 ) -> Neighbors {
   around = timelines.enclosing(edit tx, member, [id])
   flown = tx.all<FirstFlight>("""
-    select cut_id, min(first_day) as day from {campaigns.booked_flights(member)}
+    select cut_id, min(first_day) as day from {schedule.booked_flights(member)}
     where cut_id = any({around}) group by cut_id
     """)
   earliest = flown.map(first => first.day).min()
@@ -101,7 +101,7 @@ fn cuts_under(edit tx: Tx, member: Member, clocks: Set<LicenseId>, campaign_id: 
       select link.timeline_id
       from used join {access.timeline_scenes(member)} link on link.scene_id = used.timeline_id)
     select timeline_id from used where exists (
-      select 1 from {campaigns.booked_flights(member)}
+      select 1 from {schedule.booked_flights(member)}
       where flight.cut_id = used.timeline_id and flight.campaign_id is distinct from {campaign_id})
     """)
 }
@@ -132,7 +132,7 @@ fn Neighbors.stakes_in(self, edit tx: Tx, member: Member, cuts: [Exposed]) -> Li
   ids = cuts.map(cut => cut.after.id)
   var grouped = Map<(Int, Market), List<Booked>>()
   for FlightRow { campaign_id, position, flight } in tx.all<FlightRow>("""
-    select * from {campaigns.booked_flights(member)}
+    select * from {schedule.booked_flights(member)}
     where cut_id = any({ids}) and campaign_id is distinct from {@campaign_id} order by cut_id
     """) {
     booked = Booked { campaign_id, position, span: flight.span() }

@@ -3,13 +3,12 @@
 import error
 import sql { Row }
 import server/db { Tx }
-import server/http
 import server/row
 import ./access { Member }
 import ./airings
-import ./api { Ids }
+import ./api { Ids, Reason }
 import ./assets
-import ./campaigns
+import ./schedule
 import ./stakes
 
 data AssetLink is Row { timeline_id: Int, asset_id: Int }
@@ -22,9 +21,6 @@ pub fn add(edit tx: Tx, member: Member, asset_ids: Ids, scene_ids: Ids) -> Int {
   set_contents(edit tx, member, id, asset_ids, scene_ids)
   id
 }
-
-// A correction says that what's on record is wrong, and that this change is what really happened.
-pub data Reason is http.Query { is_correction: Bool = false }
 
 // Clocks are worked out from what the aired cuts contain, so changing that would reset or start
 // one.
@@ -80,7 +76,7 @@ fn has_any_aired(edit tx: Tx, member: Member, ids: [Int]) -> Bool {
   shown = tx.one<Int>("""
     select cut_id from {access.airings(member)} where cut_id = any({around})
     union all
-    select cut_id from {campaigns.booked_flights(member)}
+    select cut_id from {schedule.booked_flights(member)}
     where cut_id = any({around}) and first_day <= {airings.latest_day()}
     limit 1
     """)
