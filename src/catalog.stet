@@ -4,6 +4,7 @@ import sql { Row }
 import time { Date }
 import server/db { Tx }
 import ./access { Member }
+import ./nesting
 import ./rights/clearance { Cut, Ingredient }
 import ./rights/grants { License, LicenseId, Plan, Price, Renewal }
 import ./rights/markets { Medium }
@@ -23,16 +24,10 @@ pub fn load_cuts(
   if ids.is_empty() { return Map() }
 
   rows = tx.all<CutRow>("""
-    with recursive part (cut_id, timeline_id) as (
-      select id, id from {access.cuts(member)} where id = any({ids})
-      union
-      select part.cut_id, link.scene_id
-      from part join {access.timeline_scenes(member)} link using (timeline_id))
     select cut.id, cut.ad_id, cut.name, cut.seconds,
-      array_agg(distinct link.asset_id order by link.asset_id) as asset_ids
-    from part
-      join {access.timeline_assets(member)} link using (timeline_id)
-      join {access.cuts(member)} on cut.id = part.cut_id
+      array_agg(distinct contained.asset_id order by contained.asset_id) as asset_ids
+    from {nesting.assets_by_cut(member, ids)} contained
+      join {access.cuts(member)} on cut.id = contained.tag
     group by cut.id, cut.ad_id, cut.name, cut.seconds
     order by cut.id
     """)
@@ -162,24 +157,20 @@ data FirstUse is Row { license_id: LicenseId, aired: Date?, planned: Date?, camp
 // This goes up from all of a license's assets, through any scenes, to every cut that contains one.
 // So it counts cuts and assets that the question isn't about.
 fn first_uses(edit tx: Tx, member: Member, ids: [LicenseId], draft_id: Int?) -> List<FirstUse> {
+  // The least `rank` has the earliest day, and then the lowest campaign. That spares a sort of what
+  // may be millions of rows.
   tx.all<FirstUse>("""
-    with recursive used (license_id, timeline_id) as (
-      select covered.license_id, link.timeline_id
-      from {access.license_assets(member)} covered
-        join {access.timeline_assets(member)} link using (asset_id)
-      where covered.license_id = any({ids})
-      union
-      select used.license_id, link.timeline_id
-      from used join {access.timeline_scenes(member)} link on link.scene_id = used.timeline_id),
+    with used as (
+      select tag as license_id, timeline_id from {nesting.timelines_by_license(member, ids)}),
     earliest as materialized (
-      select cut.id as timeline_id, plan.first_day as planned, plan.campaign_id,
+      select cut.id as timeline_id, plan.first_day as planned, plan.rank,
         (select min(day) from {access.airings(member)} where cut_id = cut.id) as aired
       from {access.cuts(member)} left join lateral (
-        select first_day, campaign_id from {schedule.booked_flights(member, draft_id)}
+        select first_day, array[first_day - date '0001-01-01', campaign_id] as rank
+        from {schedule.booked_flights(member, draft_id)}
         where cut_id = cut.id order by first_day, campaign_id limit 1) plan on true
       where cut.id in (select timeline_id from used))
-    select license_id, min(aired) as aired, min(planned) as planned,
-      (array_agg(campaign_id order by planned, campaign_id))[1] as campaign_id
+    select license_id, min(aired) as aired, min(planned) as planned, (min(rank))[2] as campaign_id
     from used join earliest using (timeline_id) group by license_id
     """)
 }

@@ -5,13 +5,13 @@ import time { Date }
 import server/db { Tx }
 import ./access { Member }
 import ./catalog
+import ./nesting
 import ./rights/breaks { Booked, Stake }
 import ./rights/clearance { Cut }
 import ./rights/exposure { Exposed }
 import ./rights/grants { LicenseId }
 import ./rights/markets { Market }
 import ./schedule { Flight, FlightRow }
-import ./timelines
 
 // The booked cuts that a change may harm, as they were before it. If it's a change to a campaign,
 // that one's own flights don't count.
@@ -60,7 +60,7 @@ pub fn neighbors_of_contents(
   asset_ids: Set<Int>,
   scene_ids: Set<Int>,
 ) -> Neighbors {
-  around = timelines.enclosing(edit tx, member, [id])
+  around = nesting.enclosing(edit tx, member, [id])
   flown = tx.all<FirstFlight>("""
     select cut_id, min(first_day) as day from {schedule.booked_flights(member)}
     where cut_id = any({around}) group by cut_id
@@ -69,8 +69,8 @@ pub fn neighbors_of_contents(
     else return Neighbors { campaign_id: none, cuts: Map() }
 
   turn_off_jit(edit tx)
-  had = timelines.assets_in(edit tx, member, [id])
-  has = timelines.assets_in(edit tx, member, scene_ids.keys()).union(asset_ids)
+  had = nesting.assets_in(edit tx, member, [id])
+  has = nesting.assets_in(edit tx, member, scene_ids.keys()).union(asset_ids)
   swapped = had.difference(has).union(has.difference(had))
   var clocks = Set<LicenseId>()
   for _, ingredient in catalog.load_ingredients(edit tx, member, swapped, none) {
@@ -92,15 +92,7 @@ fn cuts_under(edit tx: Tx, member: Member, clocks: Set<LicenseId>, campaign_id: 
   if clocks.is_empty() { return [] }
 
   tx.all<Int>("""
-    with recursive used (timeline_id) as (
-      select link.timeline_id
-      from {access.license_assets(member)} covered
-        join {access.timeline_assets(member)} link using (asset_id)
-      where covered.license_id = any({clocks})
-      union
-      select link.timeline_id
-      from used join {access.timeline_scenes(member)} link on link.scene_id = used.timeline_id)
-    select timeline_id from used where exists (
+    select timeline_id from {nesting.timelines_under_any(member, clocks.keys())} used where exists (
       select 1 from {schedule.booked_flights(member)}
       where flight.cut_id = used.timeline_id and flight.campaign_id is distinct from {campaign_id})
     """)

@@ -8,6 +8,7 @@ import ./access { Member }
 import ./airings
 import ./api { Ids, Reason }
 import ./assets
+import ./nesting
 import ./schedule
 import ./stakes
 
@@ -72,7 +73,7 @@ pub fn has_any_asset_aired(edit tx: Tx, member: Member, asset_ids: [Int]) -> Boo
 
 // A booked flight that has begun counts too, since its airings may not have been entered yet.
 fn has_any_aired(edit tx: Tx, member: Member, ids: [Int]) -> Bool {
-  around = enclosing(edit tx, member, ids)
+  around = nesting.enclosing(edit tx, member, ids)
   shown = tx.one<Int>("""
     select cut_id from {access.airings(member)} where cut_id = any({around})
     union all
@@ -87,7 +88,7 @@ fn has_any_aired(edit tx: Tx, member: Member, ids: [Int]) -> Bool {
 // those are on, conflicts with any change to either that's under way, which could otherwise be
 // saved after they were locked.
 pub fn pin_contents(edit tx: Tx, member: Member, cut_ids: Set<Int>) {
-  asset_ids = assets_in(edit tx, member, cut_ids.keys())
+  asset_ids = nesting.assets_in(edit tx, member, cut_ids.keys())
   _ = tx.one<Int>(
     "select count(*) from {access.license_assets(member)} where asset_id = any({asset_ids})"
   )
@@ -102,18 +103,6 @@ pub fn pin_all(edit tx: Tx, member: Member) {
     """)
 }
 
-// Returns the assets that these timelines contain, at any depth.
-pub fn assets_in(edit tx: Tx, member: Member, ids: [Int]) -> Set<Int> {
-  Set.of(tx.all<Int>("""
-    with recursive part (timeline_id) as (
-      select unnest({ids}::bigint[])
-      union
-      select link.scene_id from part join {access.timeline_scenes(member)} link using (timeline_id))
-    select distinct link.asset_id
-    from part join {access.timeline_assets(member)} link using (timeline_id)
-    """))
-}
-
 fn set_contents(edit tx: Tx, member: Member, id: Int, asset_ids: Ids, scene_ids: Ids) {
   // With nothing to license, a cut would be cleared everywhere and forever.
   if asset_ids.is_empty() and scene_ids.is_empty() {
@@ -124,7 +113,7 @@ fn set_contents(edit tx: Tx, member: Member, id: Int, asset_ids: Ids, scene_ids:
   known = tx.all<Int>("select id from {access.scenes(member)} where id = any({scene_ids})")
   api.require_found("scene_ids", scene_ids, known)
 
-  around = enclosing(edit tx, member, [id])
+  around = nesting.enclosing(edit tx, member, [id])
   if scene_ids.any(scene_id => around.has(scene_id)) {
     fail error.conflict("a scene can't contain itself", code: "circular")
   }
@@ -139,18 +128,6 @@ fn set_contents(edit tx: Tx, member: Member, id: Int, asset_ids: Ids, scene_ids:
     access.timeline_scenes_to_edit(member),
     scene_ids.map(scene_id => SceneLink { timeline_id: id, scene_id }),
   )
-}
-
-// Returns these timelines and all that contain one, at any depth.
-pub fn enclosing(edit tx: Tx, member: Member, ids: [Int]) -> Set<Int> {
-  Set.of(tx.all<Int>("""
-    with recursive around (id) as (
-      select unnest({ids}::bigint[])
-      union
-      select link.timeline_id from {access.timeline_scenes(member)} link
-        join around on link.scene_id = around.id)
-    select id from around
-    """))
 }
 
 pub data Contents is Row { id: Int, asset_ids: List<Int>, scene_ids: List<Int> }
