@@ -11,8 +11,9 @@ import server/verbs { Verbs }
 import ./access { Member, Producer }
 import ./api { Added, Paging, Reason }
 import ./cuts
+import ./history
+import ./races
 import ./rights/markets { Medium, Territory }
-import ./timelines
 
 pub fn add_routes(edit router: http.Router<Text>) {
   router.change("POST /airings", add_airing)
@@ -23,21 +24,15 @@ pub fn add_routes(edit router: http.Router<Text>) {
 data NewAiring is Json { cut_id: Int, territory: Territory, medium: Medium, day: Date }
 data Airing is Json, Row { id: Int, cut_id: Int, territory: Text, medium: Medium, day: Date }
 
-// No time zone is further ahead of UTC than this.
-const furthest_ahead = 14h
-
-// Returns the latest day that has begun anywhere, and so the latest that an airing can be on.
-pub fn latest_day() -> Date { time.date(Clock.now() + furthest_ahead) }
-
 fn add_airing(producer: Producer, edit tx: Tx, new: NewAiring) -> Created<Added> {
-  if new.day > latest_day() {
+  if new.day > history.latest_day() {
     fail error.with_field(error.bad_request("that day hasn't come yet", code: "in_future"), "day")
   }
 
   cut_ids = Set.of([new.cut_id])
   cuts.require_known(edit tx, producer.caller, cut_ids)
-  timelines.pin_contents(edit tx, producer.caller, cut_ids)
-  timelines.pin_all(edit tx, producer.caller)
+  races.guard_new_locks(edit tx, producer.caller, cut_ids)
+  races.guard_gained_days(edit tx, producer.caller)
   Created(row.required(tx.execute_one<Added>("""
     insert into {access.airings_to_edit(producer)} (cut_id, territory, medium, day)
     values ({new.cut_id}, {new.territory}, {new.medium}, {new.day}) returning id
@@ -61,6 +56,6 @@ fn delete_airing(producer: Producer, edit tx: Tx, id: Int, why: Reason) {
     fail error.conflict("that has aired, so pass is_correction if it didn't", code: "has_aired")
   }
 
-  timelines.pin_all(edit tx, producer.caller)
+  races.guard_gained_days(edit tx, producer.caller)
   tx.must_change("delete from {access.airings_to_edit(producer)} where id = {id}")
 }

@@ -6,10 +6,10 @@ import server/verbs { Verbs }
 import ./access { Producer }
 import ./api { Reason }
 import ./campaigns { Status }
+import ./races
 import ./renewals
 import ./schedule
 import ./stakes
-import ./timelines
 
 pub fn add_routes(edit router: http.Router<Text>) {
   router.with(api.large_change, group => group.change("POST /campaigns/:id/booking", book))
@@ -26,7 +26,7 @@ fn book(producer: Producer, edit tx: Tx, id: Int, booking: Booking) {
     return renewals.record_purchases(edit tx, producer, renewal_ids)
   }
 
-  timelines.pin_contents(edit tx, producer.caller, schedule.cuts_of(campaign.flights))
+  races.guard_new_locks(edit tx, producer.caller, schedule.cuts_of(campaign.flights))
 
   // This comes before the purchase, since nobody can lose a day that only the purchase would give.
   neighbors = stakes.find_neighbors(edit tx, producer.caller, id, campaign.flights)
@@ -37,7 +37,7 @@ fn book(producer: Producer, edit tx: Tx, id: Int, booking: Booking) {
 
 fn release(producer: Producer, edit tx: Tx, id: Int, why: Reason) {
   campaigns.show_campaign(producer.caller, edit tx, id).require_begun_kept([], why)
-  timelines.pin_all(edit tx, producer.caller)
+  races.guard_gained_days(edit tx, producer.caller)
   set_status(edit tx, producer, id, :draft)
 }
 

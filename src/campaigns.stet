@@ -8,12 +8,12 @@ import server/http { Created }
 import server/row
 import server/verbs { Verbs }
 import ./access { Member, Producer }
-import ./airings
 import ./api { Added, Name, Paging, Reason }
 import ./cuts
+import ./history
+import ./races
 import ./schedule { Flight, FlightRow }
 import ./stakes
-import ./timelines
 
 pub fn add_routes(edit router: http.Router<Text>) {
   router.read("GET /campaigns", list_campaigns)
@@ -62,7 +62,7 @@ fn replace_campaign(producer: Producer, edit tx: Tx, id: Int, why: Reason, new: 
 fn set_flights(edit tx: Tx, producer: Producer, id: Int, flights: [Flight]) {
   cut_ids = schedule.cuts_of(flights)
   cuts.require_known(edit tx, producer.caller, cut_ids)
-  timelines.pin_contents(edit tx, producer.caller, cut_ids)
+  races.guard_new_locks(edit tx, producer.caller, cut_ids)
   tx.execute("delete from {access.flights_to_edit(producer)} where campaign_id = {id}")
   rows = List.filled_by(flights.size, position => FlightRow {
     campaign_id: id,
@@ -75,14 +75,14 @@ fn set_flights(edit tx: Tx, producer: Producer, id: Int, flights: [Flight]) {
 
 fn delete_campaign(producer: Producer, edit tx: Tx, id: Int, why: Reason) {
   show_campaign(producer.caller, edit tx, id).require_begun_kept([], why)
-  timelines.pin_all(edit tx, producer.caller)
+  races.guard_gained_days(edit tx, producer.caller)
   tx.must_change("delete from {access.campaigns_to_edit(producer)} where id = {id}")
 }
 
 // `kept` has the flights that will be booked after a change. Dropping one that ran would reset the
 // clocks that it started.
 pub fn Campaign.require_begun_kept(self, kept: [Flight], why: Reason) {
-  if not why.is_correction and not @keeps_begun(kept, airings.latest_day()) {
+  if not why.is_correction and not @keeps_begun(kept, history.latest_day()) {
     fail error.conflict(
       "a flight has begun, so keep it, or pass is_correction if it didn't run that way",
       code: "has_aired",

@@ -9,10 +9,11 @@ import server/verbs { Verbs }
 import ./access { Member, Producer }
 import ./api { Added, Ids, Name, Paging, Reason }
 import ./assets
+import ./history
+import ./races
 import ./renewals
 import ./rights/markets { Area, Medium }
 import ./rights/terms { Term }
-import ./timelines
 
 pub fn add_routes(edit router: http.Router<Text>) {
   router.change("POST /licenses", add_license)
@@ -69,7 +70,7 @@ fn replace_license(producer: Producer, edit tx: Tx, id: Int, why: Reason, new: N
   set_assets(edit tx, producer, id, new.asset_ids)
 
   // The clock would start afresh for the assets that remain.
-  if not why.is_correction and timelines.has_any_asset_aired(edit tx, producer.caller, dropped) {
+  if not why.is_correction and history.has_any_asset_aired(edit tx, producer.caller, dropped) {
     fail error.conflict(
       "an asset has aired, so keep it, or pass is_correction if this license never covered it",
       code: "has_aired",
@@ -79,7 +80,7 @@ fn replace_license(producer: Producer, edit tx: Tx, id: Int, why: Reason, new: N
 
 fn set_assets(edit tx: Tx, producer: Producer, id: Int, asset_ids: Ids) {
   assets.require_known(edit tx, producer.caller, asset_ids)
-  timelines.pin_all(edit tx, producer.caller)
+  races.guard_gained_days(edit tx, producer.caller)
   links = access.license_assets_to_edit(producer)
   tx.execute("delete from {links} where license_id = {id}")
   _ = tx.insert_all(links, asset_ids.map(asset_id => AssetLink { license_id: id, asset_id }))

@@ -10,9 +10,9 @@ import server/verbs { Verbs }
 import ./access { Member, Producer }
 import ./api { Added, Paging, Reason }
 import ./catalog
+import ./races
 import ./rights/grants { Price }
 import ./rights/terms { Term }
-import ./timelines
 
 pub fn add_routes(edit router: http.Router<Text>) {
   router.change("POST /licenses/:license_id/renewals", add_renewal)
@@ -65,7 +65,7 @@ fn record_purchase(producer: Producer, edit tx: Tx, id: Int, why: Reason) {
     require_in_time(catalog.load_renewals(edit tx, producer.caller, Set.of([id])))
   }
 
-  timelines.pin_all(edit tx, producer.caller)
+  races.guard_gained_days(edit tx, producer.caller)
   tx.must_change("update {access.renewals_to_edit(producer)} set is_bought = true where id = {id}")
 }
 
@@ -75,7 +75,7 @@ pub fn record_purchases(edit tx: Tx, producer: Producer, ids: Set<Int>) {
   known = catalog.load_renewals(edit tx, producer.caller, ids)
   api.require_found("renewal_ids", ids, known.map(renewal => renewal.id))
   require_in_time(known)
-  timelines.pin_all(edit tx, producer.caller)
+  races.guard_gained_days(edit tx, producer.caller)
   tx.execute(
     "update {access.renewals_to_edit(producer)} set is_bought = true where id = any({ids})"
   )

@@ -5,11 +5,11 @@ import sql { Row }
 import server/db { Tx }
 import server/row
 import ./access { Member }
-import ./airings
 import ./api { Ids, Reason }
 import ./assets
+import ./history
 import ./nesting
-import ./schedule
+import ./races
 import ./stakes
 
 data AssetLink is Row { timeline_id: Int, asset_id: Int }
@@ -27,7 +27,7 @@ pub fn add(edit tx: Tx, member: Member, asset_ids: Ids, scene_ids: Ids) -> Int {
 // one.
 pub fn replace(edit tx: Tx, member: Member, id: Int, why: Reason, asset_ids: Ids, scene_ids: Ids) {
   claim before set_contents(_, _, changed, _, _) {
-    last has_aired(id: changed) returned false
+    last history.has_aired(id: changed) returned false
       or why.is_correction and member.role >= Int(access.Role.producer)
   }
 
@@ -45,11 +45,11 @@ pub fn replace(edit tx: Tx, member: Member, id: Int, why: Reason, asset_ids: Ids
 
   if why.is_correction {
     access.require_producer(member)
-    pin_all(edit tx, member)
+    races.guard_gained_days(edit tx, member)
     return set_contents(edit tx, member, id, asset_ids, scene_ids)
   }
 
-  if has_aired(edit tx, member, id) {
+  if history.has_aired(edit tx, member, id) {
     fail error.conflict(
       "that has aired, so add a new one or have a producer correct it",
       code: "has_aired",
@@ -59,48 +59,6 @@ pub fn replace(edit tx: Tx, member: Member, id: Int, why: Reason, asset_ids: Ids
   neighbors = stakes.neighbors_of_contents(edit tx, member, id, asset_ids, scene_ids)
   set_contents(edit tx, member, id, asset_ids, scene_ids)
   neighbors.require_unharmed(edit tx, member)
-}
-
-fn has_aired(edit tx: Tx, member: Member, id: Int) -> Bool { has_any_aired(edit tx, member, [id]) }
-
-pub fn has_any_asset_aired(edit tx: Tx, member: Member, asset_ids: [Int]) -> Bool {
-  listed_by = tx.all<Int>("""
-    select distinct timeline_id from {access.timeline_assets(member)}
-    where asset_id = any({asset_ids})
-    """)
-  not listed_by.is_empty() and has_any_aired(edit tx, member, listed_by)
-}
-
-// A booked flight that has begun counts too, since its airings may not have been entered yet.
-fn has_any_aired(edit tx: Tx, member: Member, ids: [Int]) -> Bool {
-  around = nesting.enclosing(edit tx, member, ids)
-  shown = tx.one<Int>("""
-    select cut_id from {access.airings(member)} where cut_id = any({around})
-    union all
-    select cut_id from {schedule.booked_flights(member)}
-    where cut_id = any({around}) and first_day <= {airings.latest_day()}
-    limit 1
-    """)
-  shown is not none
-}
-
-// Call this when saving anything that may lock these cuts. Reading their assets, and which licenses
-// those are on, conflicts with any change to either that's under way, which could otherwise be
-// saved after they were locked.
-pub fn pin_contents(edit tx: Tx, member: Member, cut_ids: Set<Int>) {
-  asset_ids = nesting.assets_in(edit tx, member, cut_ids.keys())
-  _ = tx.one<Int>(
-    "select count(*) from {access.license_assets(member)} where asset_id = any({asset_ids})"
-  )
-}
-
-// Call this when saving anything that may give a booked flight more days. A change of contents
-// updates its cut or scene, so one that's under way is then judged again, and can't take those
-// days.
-pub fn pin_all(edit tx: Tx, member: Member) {
-  _ = tx.all<Int>("""
-    select count(*) from {access.cuts(member)} union all select count(*) from {access.scenes(member)}
-    """)
 }
 
 fn set_contents(edit tx: Tx, member: Member, id: Int, asset_ids: Ids, scene_ids: Ids) {
