@@ -23,14 +23,14 @@ fn book(producer: Producer, edit tx: Tx, id: Int, booking: Booking) {
   campaign = campaigns.show_campaign(producer.caller, edit tx, id)
   renewal_ids = Set.of(booking.renewal_ids)
   if campaign.status is :booked {
-    return renewals.record_purchases(edit tx, producer, renewal_ids)
+    return renewals.buy_with_booking(edit tx, producer, renewal_ids)
   }
 
   races.guard_new_locks(edit tx, producer.caller, schedule.cuts_of(campaign.flights))
 
   // This comes before the purchase, since nobody can lose a day that only the purchase would give.
   neighbors = stakes.find_neighbors(edit tx, producer.caller, id, campaign.flights)
-  renewals.record_purchases(edit tx, producer, renewal_ids)
+  renewals.buy_with_booking(edit tx, producer, renewal_ids)
   set_status(edit tx, producer, id, :booked)
   neighbors.require_unharmed(edit tx, producer.caller)
 }

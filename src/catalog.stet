@@ -6,7 +6,7 @@ import server/db { Tx }
 import ./access { Member }
 import ./nesting
 import ./rights/clearance { Cut, Ingredient }
-import ./rights/grants { License, LicenseId, Plan, Price, Renewal }
+import ./rights/grants { BookedStart, License, LicenseId, Price, Renewal }
 import ./rights/markets { Medium }
 import ./rights/terms { Term }
 import ./schedule
@@ -143,7 +143,7 @@ fn load_licenses(
   for row in first_uses(edit tx, member, with_clocks, draft_id) {
     edit license = licenses.get(row.license_id) else panic("it was asked for")
     license.first_aired = row.aired?.day_number()
-    license.first_planned = row.planned.map(day => Plan {
+    license.first_booked = row.booked.map(day => BookedStart {
       day: day.day_number(),
       campaign_id: row.campaign_id else panic("a flight is in a campaign"),
     })
@@ -152,7 +152,7 @@ fn load_licenses(
   Map.of(licenses.into_list(), ((id, license)) => (id, Frozen.of(license)))
 }
 
-data FirstUse is Row { license_id: LicenseId, aired: Date?, planned: Date?, campaign_id: Int? }
+data FirstUse is Row { license_id: LicenseId, aired: Date?, booked: Date?, campaign_id: Int? }
 
 // This goes up from all of a license's assets, through any scenes, to every cut that contains one.
 // So it counts cuts and assets that the question isn't about.
@@ -163,14 +163,14 @@ fn first_uses(edit tx: Tx, member: Member, ids: [LicenseId], draft_id: Int?) -> 
     with used as (
       select tag as license_id, timeline_id from {nesting.timelines_by_license(member, ids)}),
     earliest as materialized (
-      select cut.id as timeline_id, plan.first_day as planned, plan.rank,
+      select cut.id as timeline_id, soonest.first_day as booked, soonest.rank,
         (select min(day) from {access.airings(member)} where cut_id = cut.id) as aired
       from {access.cuts(member)} left join lateral (
         select first_day, array[first_day - date '0001-01-01', campaign_id] as rank
         from {schedule.booked_flights(member, draft_id)}
-        where cut_id = cut.id order by first_day, campaign_id limit 1) plan on true
+        where cut_id = cut.id order by first_day, campaign_id limit 1) soonest on true
       where cut.id in (select timeline_id from used))
-    select license_id, min(aired) as aired, min(planned) as planned, (min(rank))[2] as campaign_id
+    select license_id, min(aired) as aired, min(booked) as booked, (min(rank))[2] as campaign_id
     from used join earliest using (timeline_id) group by license_id
     """)
 }

@@ -78,19 +78,20 @@ Report is Json { writes_null = true }
 
 // The calculation holds no database connection, and lets other requests run.
 fn check_campaign(member: Member, request: http.Request, id: Int) -> http.Response {
-  plan = db.snapshot(tx => load_plan(edit tx, member, id))
-  api.compute_reply(request, () => report(plan))
+  subject = db.snapshot(tx => load_subject(edit tx, member, id))
+  api.compute_reply(request, () => report(subject))
 }
 
-// The cuts are all those of the ads that the flights show. Only a draft puts anything at stake.
-data Plan { flights: List<Flight>, cuts: List<Frozen<Cut>>, at_stake: List<Stake> }
+// What a check is about. The cuts are all those of the ads that the flights show. Only a draft puts
+// anything at stake.
+data Subject { flights: List<Flight>, cuts: List<Frozen<Cut>>, at_stake: List<Stake> }
 
-fn load_plan(edit tx: Tx, member: Member, id: Int) -> Plan {
+fn load_subject(edit tx: Tx, member: Member, id: Int) -> Subject {
   campaign = campaigns.show_campaign(member, edit tx, id)
   cut_ids = schedule.cuts_of(campaign.flights)
   cuts = catalog.load_with_alternates(edit tx, member, cut_ids.keys(), id)
   loaded = campaign.flights.map(flight => Flight {
-    cut: cuts.get(flight.cut_id) else panic("a planned cut exists"),
+    cut: cuts.get(flight.cut_id) else panic("a flight's cut exists"),
     market: flight.market(),
     span: flight.span(),
   })
@@ -101,30 +102,30 @@ fn load_plan(edit tx: Tx, member: Member, id: Int) -> Plan {
     neighbors.each_stake(edit tx, member, stake => at_stake.push(stake))
   }
 
-  Plan { flights: loaded, cuts: cuts.values(), at_stake }
+  Subject { flights: loaded, cuts: cuts.values(), at_stake }
 }
 
-fn report(plan: Plan) -> Report {
-  claim result.is_cleared == every flight in plan.flights { flight.is_cleared(:nothing) }
+fn report(subject: Subject) -> Report {
+  claim result.is_cleared == every flight in subject.flights { flight.is_cleared(:nothing) }
   claim result.is_cleared_by_quote
-    == every flight in plan.flights { flight.is_cleared(:everything) }
+    == every flight in subject.flights { flight.is_cleared(:everything) }
 
   var reports = List<FlightReport>(), expiries = List<(days.Day, Expiry)>()
-  for flight in plan.flights {
+  for flight in subject.flights {
     first_expiry = expiry.first_to_run_out(flight.cut, flight.showing())
-    reports.push(flight_report(flight, first_expiry, plan.cuts))
+    reports.push(flight_report(flight, first_expiry, subject.cuts))
     if first_expiry is some(found) { expiries.push((flight.span.last, found)) }
   }
 
-  names = views.names_in(plan.cuts)
-  cost = breaks.whole_cost(plan.flights, plan.at_stake)
+  names = views.names_in(subject.cuts)
+  cost = breaks.whole_cost(subject.flights, subject.at_stake)
   Report {
     is_cleared: reports.all(each => each.is_cleared),
     is_cleared_by_quote: reports.all(each => each.is_cleared_by_quote),
     quote: quote(cost.quote),
     breaks: in_order(cost.breaks),
     runs_out: flights.first_of(expiries).map(found => views.runs_out(found, names)),
-    clocks: clocks(plan.flights),
+    clocks: clocks(subject.flights),
     flights: reports,
     assets: names.assets.map((id, name) => Named { id, name }),
     licenses: names.licenses.map((id, name) => Named { id, name }),
@@ -194,10 +195,10 @@ fn alternates(flight: Flight, cuts: [Frozen<Cut>]) -> List<Alternate> {
   })
 }
 
-// These flights are among the plans that start clocks, so all of them see a clock start on one day.
-fn clocks(planned: [Flight]) -> List<FirstUse> {
+// These flights are booked, or supposed to be, so all of them see a clock start on one day.
+fn clocks(booked: [Flight]) -> List<FirstUse> {
   var by_license = Map<Int, FirstUse>()
-  for flight in planned {
+  for flight in booked {
     for license in flight.cut.licenses_with_clocks() {
       _ = by_license.get_or_insert_by(license.id, () => views.first_use(license, flight.span.first))
     }

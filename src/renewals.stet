@@ -17,7 +17,7 @@ import ./rights/terms { Term }
 pub fn add_routes(edit router: http.Router<Text>) {
   router.change("POST /licenses/:license_id/renewals", add_renewal)
   router.query("GET /licenses/:license_id/renewals", list_renewals)
-  router.change("POST /renewals/:id/purchase", record_purchase)
+  router.change("POST /renewals/:id/purchase", buy_renewal)
   router.change("DELETE /renewals/:id", delete_renewal)
 }
 
@@ -58,25 +58,30 @@ fn list_renewals(member: Member, edit tx: Tx, license_id: Int, paging: Paging) -
 }
 
 // A correction says that the renewal was bought in time, and is only being entered late.
-fn record_purchase(producer: Producer, edit tx: Tx, id: Int, why: Reason) {
+fn buy_renewal(producer: Producer, edit tx: Tx, id: Int, why: Reason) {
   claim if succeeds and not why.is_correction { require_in_time returned _ }
 
   if not why.is_correction {
     require_in_time(catalog.load_renewals(edit tx, producer.caller, Set.of([id])))
   }
 
-  races.guard_gained_days(edit tx, producer.caller)
-  tx.must_change("update {access.renewals_to_edit(producer)} set is_bought = true where id = {id}")
+  mark_bought(edit tx, producer, Set.of([id]))
 }
 
-pub fn record_purchases(edit tx: Tx, producer: Producer, ids: Set<Int>) {
+// Unlike a lone purchase, this takes no correction, and an unknown id gets 400 and not 404.
+pub fn buy_with_booking(edit tx: Tx, producer: Producer, ids: Set<Int>) {
   claim if succeeds { require_in_time returned _ }
 
   known = catalog.load_renewals(edit tx, producer.caller, ids)
   api.require_found("renewal_ids", ids, known.map(renewal => renewal.id))
   require_in_time(known)
+  mark_bought(edit tx, producer, ids)
+}
+
+fn mark_bought(edit tx: Tx, producer: Producer, ids: Set<Int>) {
   races.guard_gained_days(edit tx, producer.caller)
-  tx.execute(
+  if ids.is_empty() { return }
+  tx.must_change(
     "update {access.renewals_to_edit(producer)} set is_bought = true where id = any({ids})"
   )
 }

@@ -56,7 +56,7 @@ pub FirstUse is Json { writes_null = true }
 pub fn first_use(license: License, starts: Day) -> FirstUse {
   claim (result.campaign_id is not none) == (result.by is :plan)
   claim if result.campaign_id is some(campaign_id) {
-    license.first_planned == grants.Plan { day: result.day.day_number(), campaign_id }
+    license.first_booked == grants.BookedStart { day: result.day.day_number(), campaign_id }
   }
 
   by = license.started_by(starts)
@@ -65,6 +65,6 @@ pub fn first_use(license: License, starts: Day) -> FirstUse {
     license: license.name,
     day: Date.from_day_number(license.first_use(starts)),
     by,
-    campaign_id: if by is :plan { license.first_planned?.campaign_id } else { none },
+    campaign_id: if by is :plan { license.first_booked?.campaign_id } else { none },
   }
 }

@@ -27,7 +27,7 @@ pub spec fn Stake.loses(self, day: Int, buying: Buying) -> Bool {
   @before.is_cleared_on(@showing(:nothing), day) and not @after.is_cleared_on(@showing(buying), day)
 }
 
-// The catalog has counted these flights among the plans that start clocks.
+// The catalog has counted these flights among those that start clocks.
 pub spec fn Stake.has_started_clocks(self) -> Bool {
   every flight in @flights {
     not @before.would_start_clock(flight.span.first)

@@ -1,12 +1,12 @@
 import ./clearance { cut_of }
 import ./days { Day, span }
-import ./grants { License, Renewal, days_from_first_use, fixed, license, plan }
+import ./grants { License, Renewal, booked_from, days_from_first_use, fixed, license }
 
 // A cut's only license has its clock moved from one day to another.
 pub fn stake_of(held: License, from: Day, to: Day, spans: [Span]) -> Stake {
   Stake {
-    before: Frozen.of(cut_of(1, [[License { ..held, first_planned: plan(from) }]])),
-    after: Frozen.of(cut_of(1, [[License { ..held, first_planned: plan(to) }]])),
+    before: Frozen.of(cut_of(1, [[License { ..held, first_booked: booked_from(from) }]])),
+    after: Frozen.of(cut_of(1, [[License { ..held, first_booked: booked_from(to) }]])),
     market: Market { territory: "US", medium: :tv },
     flights: List.filled_by(spans.size, at => Booked {
       campaign_id: at,

@@ -1,13 +1,13 @@
 import random
 import ./days { all_time }
-import ./grants { License, Renewal, days_from_first_use, license, plan, showing }
+import ./grants { License, Renewal, booked_from, days_from_first_use, license, showing }
 
 // Two draws differ only in their clocks, their cuts' ingredients and what's bought.
 fn random_cuts(edit rng: random.Rng, is_bought: Bool) -> Map<Int, Frozen<Cut>> {
   licenses = List.filled_by(3, id => {
     renewal = Renewal { id, term: days_from_first_use(2, after: 6), price: 1, is_bought }
     held = license(id, days_from_first_use(5, after: id), [renewal])
-    Frozen.of(License { ..held, first_planned: plan(rng.below(5) / 4) })
+    Frozen.of(License { ..held, first_booked: booked_from(rng.below(5) / 4) })
   })
 
   held: List<List<Int>> = [[0], [0], [1], [0, 1], [0, 1], [2], [1, 2], []]

@@ -45,8 +45,8 @@ pub fn first_missed(renewals: [Renewal]) -> Renewal? {
   missed.min_by(renewal => renewal.id)
 }
 
-// The first day of a flight, and the campaign that it's in.
-pub data Plan { day: Day, campaign_id: Int }
+// The first day of a booked flight, and the campaign that it's in.
+pub data BookedStart { day: Day, campaign_id: Int }
 
 pub data License {
   id: LicenseId,
@@ -56,9 +56,10 @@ pub data License {
   term: Term,
   renewals: List<Renewal> = [],
 
-  // The earliest recorded airing, and the earliest planned flight, of any cut that uses it.
+  // The earliest recorded airing, and the earliest booked flight, of any cut that uses it. A draft
+  // only counts in its own check.
   first_aired: Day? = none,
-  first_planned: Plan? = none,
+  first_booked: BookedStart? = none,
 }
 
 // What a question supposes: that a cut is shown in this market, starting on this day, and that some
@@ -87,12 +88,13 @@ pub fn Showing.holds(self, renewal: Renewal) -> Bool {
 pub fn License.first_use(self, starts: Day) -> Day {
   claim result <= starts
   claim if @first_aired is some(aired) { result <= aired }
-  claim if @first_planned is some(planned) { result <= planned.day }
-  claim result == starts or result == @first_aired or result == @first_planned?.day
+  claim if @first_booked is some(booked) { result <= booked.day }
+  claim result == starts or result == @first_aired or result == @first_booked?.day
 
-  min(starts, min(@first_aired else starts, @first_planned?.day else starts))
+  min(starts, min(@first_aired else starts, @first_booked?.day else starts))
 }
 
+// Replies call a booked flight a plan.
 pub type StartedBy = airing | plan | supposition
 pub StartedBy is Json
 
@@ -100,12 +102,12 @@ pub fn License.started_by(self, starts: Day) -> StartedBy {
   // In a tie, an airing comes before a plan, and either before a supposition.
   claim (result is :airing) == (@first_use(starts) == @first_aired)
   claim (result is :supposition)
-    == ((@first_aired else starts + 1) > starts and (@first_planned?.day else starts + 1) > starts)
+    == ((@first_aired else starts + 1) > starts and (@first_booked?.day else starts + 1) > starts)
 
   day = @first_use(starts)
   if day == @first_aired {
     :airing
-  } else if day == @first_planned?.day {
+  } else if day == @first_booked?.day {
     :plan
   } else {
     :supposition
@@ -134,12 +136,12 @@ spec fn License.is_in_term(self, term: Term, showing: Showing, day: Int) -> Bool
   term.includes(@first_use(showing.starts), day)
 }
 
-// The catalog doesn't look for the airings and plans of a license that has no clock.
+// The catalog doesn't look for the airings and booked flights of a license that has no clock.
 pub proof fn only_a_clock_needs_airings(license: License, showing: Showing, day: Int) {
   require not license.has_clock()
 
   claim license.permits(showing, day)
-    == License { ..license, first_aired: none, first_planned: none }.permits(showing, day)
+    == License { ..license, first_aired: none, first_booked: none }.permits(showing, day)
 }
 
 // Nobody loses a day that they've paid for, or gains one, because of a last day to buy.

@@ -15,7 +15,7 @@ pub fn license(id: LicenseId, term: Term, renewals: List<Renewal> = []) -> Licen
   License { id, name: "{id}", territories: Set.of(["US"]), media: [:tv], term, renewals }
 }
 
-pub fn plan(day: Day) -> Plan { Plan { day, campaign_id: 1 } }
+pub fn booked_from(day: Day) -> BookedStart { BookedStart { day, campaign_id: 1 } }
 
 pub fn showing(starts: Day, territory: Str = "US", medium: Medium = :tv) -> Showing {
   Showing { market: Market { territory, medium }, starts }
@@ -35,9 +35,9 @@ test "a license needs both the territory and the medium" {
 test "a clock starts with the earliest airing, plan or supposed showing" {
   unused = license(1, days_from_first_use(10))
   expect unused.spans(showing(20)) == [span(20, 29)]
-  expect License { ..unused, first_aired: 5, first_planned: plan(8) }.spans(showing(20))
+  expect License { ..unused, first_aired: 5, first_booked: booked_from(8) }.spans(showing(20))
     == [span(5, 14)]
-  expect License { ..unused, first_aired: 8, first_planned: plan(5) }.spans(showing(20))
+  expect License { ..unused, first_aired: 8, first_booked: booked_from(5) }.spans(showing(20))
     == [span(5, 14)]
   expect License { ..unused, first_aired: 30 }.spans(showing(20)) == [span(20, 29)]
 }

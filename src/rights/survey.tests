@@ -41,7 +41,7 @@ test "a term that begins after first use gives a possible day only once a plan s
   delayed = license(1, days_from_first_use(10, after: 5))
   expect day_to_suppose(cut_of(1, [[delayed]]), 0, ["US"], [:tv]) == 0
 
-  planned = License { ..delayed, first_planned: grants.plan(20) }
+  planned = License { ..delayed, first_booked: grants.booked_from(20) }
   expect day_to_suppose(cut_of(1, [[planned]]), 0, ["US"], [:tv]) == 25
 
   // From the plan's day on, today would start no clock.
