@@ -36,8 +36,7 @@ fn book(producer: Producer, edit tx: Tx, id: Int, booking: Booking) {
 }
 
 fn release(producer: Producer, edit tx: Tx, id: Int, why: Reason) {
-  campaigns.show_campaign(producer.caller, edit tx, id).require_begun_kept([], why)
-  races.guard_gained_days(edit tx, producer.caller)
+  campaigns.prepare_to_withdraw(edit tx, producer, id, why)
   set_status(edit tx, producer, id, :draft)
 }
 

@@ -37,6 +37,7 @@ data Heading is Json, Row { id: Int, name: Text, status: Status }
 pub data Campaign is Json { id: Int, name: Text, status: Status, flights: List<Flight> }
 
 fn add_campaign(producer: Producer, edit tx: Tx, new: NewCampaign) -> Created<Added> {
+  races.skip_guard("a draft starts no clock")
   added = row.required(tx.execute_one<Added>("""
     insert into {access.campaigns_to_edit(producer)} (name, status)
     values ({new.name}, 'draft') returning id
@@ -46,6 +47,12 @@ fn add_campaign(producer: Producer, edit tx: Tx, new: NewCampaign) -> Created<Ad
 }
 
 fn replace_campaign(producer: Producer, edit tx: Tx, id: Int, why: Reason, new: NewCampaign) {
+  // A booked campaign's new flights can gain days, and so can others whose clocks it moves. But to
+  // look for harm, this reads the contents of all those flights' cuts, and finds every cut that
+  // shares a clock with one. Any edit that could take those days writes some of that, so it
+  // conflicts anyway.
+  races.skip_guard("looking for harm reads all that the new days depend on")
+
   current = show_campaign(producer.caller, edit tx, id)
   tx.must_change(
     "update {access.campaigns_to_edit(producer)} set name = {new.name} where id = {id}"
@@ -74,9 +81,15 @@ fn set_flights(edit tx: Tx, producer: Producer, id: Int, flights: [Flight]) {
 }
 
 fn delete_campaign(producer: Producer, edit tx: Tx, id: Int, why: Reason) {
+  prepare_to_withdraw(edit tx, producer, id, why)
+  tx.must_change("delete from {access.campaigns_to_edit(producer)} where id = {id}")
+}
+
+// Call this before deleting or releasing a campaign. Its clocks may then start later, which can
+// give other flights more days.
+pub fn prepare_to_withdraw(edit tx: Tx, producer: Producer, id: Int, why: Reason) {
   show_campaign(producer.caller, edit tx, id).require_begun_kept([], why)
   races.guard_gained_days(edit tx, producer.caller)
-  tx.must_change("delete from {access.campaigns_to_edit(producer)} where id = {id}")
 }
 
 // `kept` has the flights that will be booked after a change. Dropping one that ran would reset the

@@ -47,6 +47,7 @@ data License is Json, Row {
 data AssetLink is Row { license_id: Int, asset_id: Int }
 
 fn add_license(producer: Producer, edit tx: Tx, new: NewLicense) -> Created<Added> {
+  races.guard_gained_days(edit tx, producer.caller)
   added = row.required(tx.execute_one<Added>("""
     insert into {access.licenses_to_edit(producer)} (name, territories, media, term)
     values ({new.name}, {new.territories}::text[], {new.media}::text[], {json.AsText(new.term)})
@@ -57,6 +58,7 @@ fn add_license(producer: Producer, edit tx: Tx, new: NewLicense) -> Created<Adde
 }
 
 fn replace_license(producer: Producer, edit tx: Tx, id: Int, why: Reason, new: NewLicense) {
+  races.guard_gained_days(edit tx, producer.caller)
   tx.must_change("""
     update {access.licenses_to_edit(producer)}
     set name = {new.name}, territories = {new.territories}::text[], media = {new.media}::text[],
@@ -80,7 +82,6 @@ fn replace_license(producer: Producer, edit tx: Tx, id: Int, why: Reason, new: N
 
 fn set_assets(edit tx: Tx, producer: Producer, id: Int, asset_ids: Ids) {
   assets.require_known(edit tx, producer.caller, asset_ids)
-  races.guard_gained_days(edit tx, producer.caller)
   links = access.license_assets_to_edit(producer)
   tx.execute("delete from {links} where license_id = {id}")
   _ = tx.insert_all(links, asset_ids.map(asset_id => AssetLink { license_id: id, asset_id }))
@@ -89,6 +90,7 @@ fn set_assets(edit tx: Tx, producer: Producer, id: Int, asset_ids: Ids) {
 fn delete_license(producer: Producer, edit tx: Tx, id: Int, why: Reason) {
   its_renewals = access.renewals(producer.caller).where("license_id = {id}")
   renewals.require_unbought(edit tx, its_renewals, why)
+  races.skip_guard("this only takes days away")
   tx.must_change("delete from {access.licenses_to_edit(producer)} where id = {id}")
 }
 

@@ -18,6 +18,7 @@ import ./checks
 import ./cuts
 import ./database
 import ./licenses
+import ./races
 import ./renewals
 import ./scenes
 import ./timelines
@@ -26,6 +27,15 @@ import ./windows
 // With the limits in package.stet, this leaves no way to change contents but past the test of
 // whether they've aired.
 claim never uses timelines.set_contents except [timelines.add, timelines.replace]
+
+// A change to any of these tables may give a booked flight more days, so no route can forget to
+// guard them.
+claim before access.licenses_to_edit(_) inside db.change { races.is_guarded_or_exempt() }
+claim before access.license_assets_to_edit(_) inside db.change { races.is_guarded_or_exempt() }
+claim before access.renewals_to_edit(_) inside db.change { races.is_guarded_or_exempt() }
+claim before access.airings_to_edit(_) inside db.change { races.is_guarded_or_exempt() }
+claim before access.campaigns_to_edit(_) inside db.change { races.is_guarded_or_exempt() }
+claim before access.flights_to_edit(_) inside db.change { races.is_guarded_or_exempt() }
 
 fn add_routes(edit router: http.Router<Text>) {
   accounts.add_routes(edit router)

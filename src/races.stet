@@ -24,3 +24,10 @@ pub fn guard_gained_days(edit tx: Tx, member: Member) {
     select count(*) from {access.cuts(member)} union all select count(*) from {access.scenes(member)}
     """)
 }
+
+// For a change that has no need of `guard_gained_days`, and so spares its two scans. Nothing checks
+// the reason.
+pub fn skip_guard(_reason: Str) {}
+
+// main.stet claims this before every change to a table that's a producer's.
+pub spec fn is_guarded_or_exempt() -> Bool { guard_gained_days returned _ or skip_guard returned _ }

@@ -46,6 +46,7 @@ fn add_renewal(
   new: NewRenewal,
 ) -> Created<Added> {
   require_license(edit tx, producer.caller, license_id)
+  races.skip_guard("an unbought renewal clears no day")
   Created(row.required(tx.execute_one<Added>("""
     insert into {access.renewals_to_edit(producer)} (license_id, term, price, buy_by)
     values ({license_id}, {json.AsText(new.term)}, {new.price}, {new.buy_by}) returning id
@@ -100,6 +101,7 @@ fn require_in_time(wanted: [grants.Renewal]) {
 
 fn delete_renewal(producer: Producer, edit tx: Tx, id: Int, why: Reason) {
   require_unbought(edit tx, access.renewals(producer.caller).where("id = {id}"), why)
+  races.skip_guard("this only takes days away")
   tx.must_change("delete from {access.renewals_to_edit(producer)} where id = {id}")
 }
 

@@ -40,6 +40,11 @@ pub fn replace(edit tx: Tx, member: Member, id: Int, why: Reason, asset_ids: Ids
     if why.is_correction { member.role >= Int(access.Role.producer) }
   }
 
+  // A correction doesn't look for harm, so nothing else reads the cuts that it gives days to.
+  claim before set_contents(_, _, _, _, _) {
+    if why.is_correction { races.guard_gained_days returned _ }
+  }
+
   current = error.found(tx.find<Contents>(contents(member), id))
   if Set.of(current.asset_ids) == asset_ids and Set.of(current.scene_ids) == scene_ids { return }
 
