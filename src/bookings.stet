@@ -29,10 +29,10 @@ fn book(producer: Producer, edit tx: Tx, id: Int, booking: Booking) {
   races.guard_new_locks(edit tx, producer.caller, schedule.cuts_of(campaign.flights))
 
   // This comes before the purchase, since nobody can lose a day that only the purchase would give.
-  neighbors = stakes.find_neighbors(edit tx, producer.caller, id, campaign.flights)
+  at_stake = stakes.before_campaign_change(edit tx, producer.caller, id, campaign.flights)
   renewals.buy_with_booking(edit tx, producer, renewal_ids)
   set_status(edit tx, producer, id, :booked)
-  neighbors.require_unharmed(edit tx, producer.caller)
+  at_stake.require_unharmed(edit tx, producer.caller)
 }
 
 fn release(producer: Producer, edit tx: Tx, id: Int, why: Reason) {

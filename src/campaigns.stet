@@ -60,10 +60,11 @@ fn replace_campaign(producer: Producer, edit tx: Tx, id: Int, why: Reason, new: 
   if new.flights == current.flights { return }
   if current.status is :draft { return set_flights(edit tx, producer, id, new.flights) }
 
-  neighbors = stakes.find_neighbors(edit tx, producer.caller, id, current.flights + new.flights)
+  at_stake =
+    stakes.before_campaign_change(edit tx, producer.caller, id, current.flights + new.flights)
   set_flights(edit tx, producer, id, new.flights)
   current.require_begun_kept(new.flights, why)
-  neighbors.require_unharmed(edit tx, producer.caller)
+  at_stake.require_unharmed(edit tx, producer.caller)
 }
 
 fn set_flights(edit tx: Tx, producer: Producer, id: Int, flights: [Flight]) {

@@ -96,10 +96,9 @@ fn load_subject(edit tx: Tx, member: Member, id: Int) -> Subject {
     span: flight.span(),
   })
 
-  var at_stake = List<Stake>()
-  if campaign.status is :draft {
-    neighbors = stakes.neighbors_of(edit tx, member, id, campaign.flights, cuts)
-    neighbors.each_stake(edit tx, member, stake => at_stake.push(stake))
+  at_stake = match campaign.status {
+    :draft => stakes.of_draft(edit tx, member, id, campaign.flights, cuts)
+    :booked => List<Stake>()
   }
 
   Subject { flights: loaded, cuts: cuts.values(), at_stake }

@@ -33,7 +33,7 @@ pub fn replace(edit tx: Tx, member: Member, id: Int, why: Reason, asset_ids: Ids
 
   // A failure rolls the new contents back.
   claim if succeeds and not why.is_correction {
-    after set_contents(_, _, _, _, _) returned _ { stakes.Neighbors.require_unharmed returned _ }
+    after set_contents(_, _, _, _, _) returned _ { stakes.AtStake.require_unharmed returned _ }
   }
 
   claim before set_contents(_, _, _, _, _) {
@@ -61,9 +61,9 @@ pub fn replace(edit tx: Tx, member: Member, id: Int, why: Reason, asset_ids: Ids
     )
   }
 
-  neighbors = stakes.neighbors_of_contents(edit tx, member, id, asset_ids, scene_ids)
+  at_stake = stakes.before_contents_change(edit tx, member, id, asset_ids, scene_ids)
   set_contents(edit tx, member, id, asset_ids, scene_ids)
-  neighbors.require_unharmed(edit tx, member)
+  at_stake.require_unharmed(edit tx, member)
 }
 
 fn set_contents(edit tx: Tx, member: Member, id: Int, asset_ids: Ids, scene_ids: Ids) {

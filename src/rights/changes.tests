@@ -23,11 +23,13 @@ fn random_cuts(edit rng: random.Rng, is_bought: Bool) -> Map<Int, Frozen<Cut>> {
 
 fn windows(cut: Cut) -> List<days.Span> { cut.windows(showing(days.last_day), all_time) }
 
-test "each cut that loses a day is exposed, with the windows that it had and has" (seed: u64) {
+test "each cut that loses a day counts as changed, with the windows that it had and has" (
+  seed: u64,
+) {
   var rng = random.new(seed)
   before = random_cuts(edit rng, is_bought: false)
   after = random_cuts(edit rng, is_bought: each(false, true))
-  found = exposed(before, after)
+  found = changed_cuts(before, after)
   for id, was in before {
     now = after.get(id) else panic("both have the same cuts")
     if found.first_where(cut => cut.after.id == id) is some(cut) {
@@ -37,5 +39,5 @@ test "each cut that loses a day is exposed, with the windows that it had and has
     }
   }
 
-  expect exposed(before, before).is_empty()
+  expect changed_cuts(before, before).is_empty()
 }

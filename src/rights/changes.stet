@@ -1,5 +1,5 @@
-// Narrows down what a change may harm. Thousands of cuts may share an ingredient, so its licenses
-// are only gone through once.
+// Narrows down what's at stake in a change. Thousands of cuts may share an ingredient, so its
+// licenses are only gone through once.
 import ./clearance { Cut, Ingredient }
 import ./days { Day }
 import ./grants { LicenseId }
@@ -14,11 +14,14 @@ pub fn movable_clocks(ingredient: Ingredient, day: Day) -> List<LicenseId> {
 
 // A cut before and after a change. Each keeps just one ingredient of each kind, since the others
 // are licensed on the same days and have the same renewals.
-pub data Exposed { before: Frozen<Cut>, after: Frozen<Cut> }
+pub data BeforeAndAfter { before: Frozen<Cut>, after: Frozen<Cut> }
 
 // Returns the cuts that may have lost a day, since they have an ingredient of a kind that they
 // didn't. The change may move clocks, replace ingredients and buy renewals, but not edit a license.
-pub fn exposed(before: Map<Int, Frozen<Cut>>, after: Map<Int, Frozen<Cut>>) -> List<Exposed> {
+pub fn changed_cuts(
+  before: Map<Int, Frozen<Cut>>,
+  after: Map<Int, Frozen<Cut>>,
+) -> List<BeforeAndAfter> {
   var numbers = Map<Kind, Int>()
   old_kinds = kinds_in(before, edit numbers)
   new_kinds = kinds_in(after, edit numbers)
@@ -26,7 +29,7 @@ pub fn exposed(before: Map<Int, Frozen<Cut>>, after: Map<Int, Frozen<Cut>>) -> L
     was = before.get(id) else panic("both have the same cuts")
     (had, has) = (by_kind(was, old_kinds), by_kind(now, new_kinds))
     if has.all((kind, _) => had.has(kind)) { return none }
-    Exposed {
+    BeforeAndAfter {
       before: Frozen.of(Cut { ..was.value, ingredients: had.values() }),
       after: Frozen.of(Cut { ..now.value, ingredients: has.values() }),
     }
