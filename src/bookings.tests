@@ -1,15 +1,10 @@
 import json
 import keys
-import sql
 import tasks
-import server/db { Schema }
 import server/scenarios { Reply, TestClient }
-import server/test_db
-import ./database
-import ./main
 import ./studio {
-  add_ad, add_asset, add_campaign, add_cut, add_draft, add_member, break_json, flight, is_refused,
-  months_from_first_use, with_server,
+  add_ad, add_asset, add_booked, add_cut, add_draft, add_member, break_json, check, flight,
+  is_refused, months_from_first_use, statuses, with_server,
 }
 
 with scenarios
@@ -37,11 +32,6 @@ fn is_renewed(pat: TestClient, song: Song) -> Bool {
   pat.get("/licenses/{song.license}/renewals").json_at("items.0.is_bought") == "true"
 }
 
-fn listed(pat: TestClient, query: Str) -> List<(Int, Text)> {
-  page = json.parse(pat.get("/campaigns?{query}").body)
-  page.at("items").items().map(item => (item.at("id").int(), item.at("status").text()))
-}
-
 test "a campaign is a draft until a producer books it, and again once it's released" {
   with_server(() => {
     (pat, dee) = (add_member("pat", "producer"), add_member("dee", "designer"))
@@ -58,9 +48,9 @@ test "a campaign is a draft until a producer books it, and again once it's relea
     }
 
     expect dee.get(path).text_at("status") == "booked"
-    expect listed(dee, "") == [(autumn, "booked"), (teaser, "draft")]
-    expect listed(dee, "status=booked") == [(autumn, "booked")]
-    expect listed(dee, "status=draft") == [(teaser, "draft")]
+    expect statuses(dee) == [(autumn, "booked"), (teaser, "draft")]
+    expect statuses(dee, "status=booked") == [(autumn, "booked")]
+    expect statuses(dee, "status=draft") == [(teaser, "draft")]
     expect dee.get("/campaigns?status=aired").status() == 400
 
     for _ in 0..2 { expect pat.delete("{path}/booking").status() == 204 }
@@ -78,7 +68,7 @@ test "a booking buys all of its renewals or none, and they stay bought" {
 
     refusal = studio.book(pat, autumn, [song.renewal, 99])
     expect refusal.status() == 400 and refusal.text_at("code") == "unknown_id"
-    expect not is_renewed(pat, song) and listed(pat, "") == [(autumn, "draft")]
+    expect not is_renewed(pat, song) and statuses(pat) == [(autumn, "draft")]
 
     expect studio.book(pat, autumn, [song.renewal, song.renewal]).status() == 204
     expect is_renewed(pat, song) and not is_renewed(pat, other)
@@ -88,40 +78,11 @@ test "a booking buys all of its renewals or none, and they stay bought" {
   })
 }
 
-// Autumn is campaign 1, and Teaser has used up most of its song.
-const saved_before_drafts: Sql = """
-  insert into asset (name, kind) values ('Song', 'music');
-  insert into ad (name) values ('Spring');
-  with added as (insert into timeline (id) values (1)) insert into timeline_asset values (1, 1);
-  insert into cut values (1, 1, 'Short', 30);
-  insert into license values (1, 'Sync', array['worldwide'], array['tv'],
-    jsonb_build_object('type', 'first_use', 'length', 6, 'unit', 'months'));
-  insert into license_asset values (1, 1);
-  insert into campaign (name) values ('Autumn'), ('Teaser');
-  insert into flight values
-    (1, 0, 1, 'US', 'tv', '2090-09-01', '2090-12-31'),
-    (2, 0, 1, 'US', 'tv', '2090-05-01', '2090-05-14')
-  """
-
-test "campaigns that were saved before there were drafts are booked" {
-  old_steps = database.Migrations.steps[..13]
-  test_db.run(main.main, old_steps, inserts: [saved_before_drafts], () => {
-    pat = add_member("pat", "producer")
-    expect listed(pat, "") == [(1, "booked"), (2, "booked")]
-    expect pat.get("/campaigns/1/check").text_at("runs_out.last_day") == "2090-10-31"
-
-    renamed = studio.campaign_body([flight(1, "2090-05-01", "2090-05-14")])
-    expect pat.put("/campaigns/2", renamed).status() == 204
-  })
-}
-
-fn check(pat: TestClient, id: Int) -> Reply { pat.get("/campaigns/{id}/check") }
-
 test "a draft starts a clock in its own check, and nowhere else" {
   with_server(() => {
     pat = add_member("pat", "producer")
     song = add_song(pat)
-    (autumn, rival) = (add_campaign(pat, [song.autumn()]), add_draft(pat, [song.autumn()]))
+    (autumn, rival) = (add_booked(pat, [song.autumn()]), add_draft(pat, [song.autumn()]))
     paths = ["/campaigns/{autumn}/check", "/campaigns/{rival}/check", "/cuts/{song.short}/windows"]
     before = paths.map(path => pat.get(path).body)
 
@@ -179,7 +140,7 @@ test "a draft's breaks are in order of campaign, flight and day" {
   with_server(() => {
     pat = add_member("pat", "producer")
     song = add_song(pat)
-    first = add_campaign(pat, [
+    first = add_booked(pat, [
       flight(song.hero, "2090-10-01", "2090-10-31"),
       song.autumn(),
       flight(song.short, "2090-11-01", "2090-11-01", "CA"),
@@ -209,7 +170,7 @@ test "a draft is quoted for what it would break, and a renewal that it needs too
   with_server(() => {
     pat = add_member("pat", "producer")
     song = add_song(pat)
-    (autumn, teaser) = (add_campaign(pat, [song.autumn()]), add_draft(pat, [song.teaser()]))
+    (autumn, teaser) = (add_booked(pat, [song.autumn()]), add_draft(pat, [song.teaser()]))
     brief = check(pat, teaser)
     expect brief.json_at("is_cleared") == "true" and quoted(brief) == ([song.renewal], "1200.00")
     expect brief.json_at("breaks") == "[{break_json(autumn, 0, "2090-11-01", "2090-12-31", true)}]"
@@ -230,12 +191,12 @@ test "a booking that would break another is refused, unless it buys the renewal"
   with_server(() => {
     (pat, dee) = (add_member("pat", "producer"), add_member("dee", "designer"))
     (song, other) = (add_song(pat), add_song(pat))
-    (autumn, teaser) = (add_campaign(pat, [song.autumn()]), add_draft(pat, [song.teaser()]))
+    (autumn, teaser) = (add_booked(pat, [song.autumn()]), add_draft(pat, [song.teaser()]))
     expect studio.book(dee, teaser).status() == 403
     expect is_refused(pat.post("/campaigns/{teaser}/booking", `{}`), "breaks_booking")
     expect is_refused(studio.book(pat, teaser, [other.renewal]), "breaks_booking")
     expect studio.book(pat, teaser, [99]).text_at("code") == "unknown_id"
-    expect not is_renewed(pat, other) and listed(pat, "status=draft") == [(teaser, "draft")]
+    expect not is_renewed(pat, other) and statuses(pat, "status=draft") == [(teaser, "draft")]
 
     expect studio.book(pat, teaser, [song.renewal]).status() == 204
     for report in [check(pat, autumn), check(pat, teaser)] {
@@ -252,9 +213,9 @@ test "a refusal names the lowest campaign that would lose a day" {
   with_server(() => {
     pat = add_member("pat", "producer")
     song = add_song(pat)
-    _ = add_campaign(pat, [song.autumn(to: "2090-10-31")])
-    lowest = add_campaign(pat, [song.autumn()])
-    _ = add_campaign(pat, [flight(song.short, "2090-11-01", "2090-11-01"), song.autumn()])
+    _ = add_booked(pat, [song.autumn(to: "2090-10-31")])
+    lowest = add_booked(pat, [song.autumn()])
+    _ = add_booked(pat, [flight(song.short, "2090-11-01", "2090-11-01"), song.autumn()])
     expect studio.book(pat, add_draft(pat, [song.teaser()])).text_at("error")
       == "campaign {lowest} would lose a cleared day"
   })
@@ -264,7 +225,7 @@ test "a campaign that isn't cleared only holds the days that it has" {
   with_server(() => {
     pat = add_member("pat", "producer")
     song = add_song(pat)
-    autumn = add_campaign(pat, [song.autumn(to: "2091-06-30")])
+    autumn = add_booked(pat, [song.autumn(to: "2091-06-30")])
     teaser = add_draft(pat, [song.teaser()])
     expect check(pat, teaser).json_at("breaks")
       == "[{break_json(autumn, 0, "2090-11-01", "2091-02-28", true)}]"
@@ -279,8 +240,8 @@ test "a booked campaign can't be moved so that it breaks another, though an airi
   with_server(() => {
     pat = add_member("pat", "producer")
     song = add_song(pat)
-    autumn = add_campaign(pat, [song.autumn()])
-    path = "/campaigns/{add_campaign(pat, [flight(song.short, "2090-10-01", "2090-10-31")])}"
+    autumn = add_booked(pat, [song.autumn()])
+    path = "/campaigns/{add_booked(pat, [flight(song.short, "2090-10-01", "2090-10-31")])}"
     july = flight(song.short, "2090-07-01", "2090-10-31")
     expect pat.put(path, studio.campaign_body([july])).status() == 204
 
@@ -298,7 +259,7 @@ test "a booked campaign may take days from its own flights" {
   with_server(() => {
     pat = add_member("pat", "producer")
     song = add_song(pat)
-    autumn = add_campaign(pat, [song.autumn()])
+    autumn = add_booked(pat, [song.autumn()])
     both = studio.campaign_body([song.autumn(), song.teaser()])
     expect pat.put("/campaigns/{autumn}", both).status() == 204
   })
@@ -310,8 +271,8 @@ test "dropping the flight that started a clock can break another, but releasing 
     (song, other) = (add_song(pat), add_song(pat))
     second_half = studio.license_body([1], months_from_first_use(6, after: 6))
     expect pat.put("/licenses/{song.license}", second_half).status() == 204
-    path = "/campaigns/{add_campaign(pat, [flight(song.short, "2027-01-01", "2027-01-31")])}"
-    summer = add_campaign(pat, [flight(song.hero, "2027-07-01", "2027-07-31")])
+    path = "/campaigns/{add_booked(pat, [flight(song.short, "2027-01-01", "2027-01-31")])}"
+    summer = add_booked(pat, [flight(song.hero, "2027-07-01", "2027-07-31")])
 
     swapped = studio.campaign_body([other.teaser()])
     expect is_refused(pat.put(path, swapped), "has_aired")
@@ -337,7 +298,7 @@ test "of two producers who would break each other's campaigns at once, one is re
     // Each either books a draft, or puts its flights in a campaign that's booked.
     is_draft = each([true, true], [true, false], [false, false])
     ids = List.filled_by(2, at => {
-      if is_draft[at] { add_draft(pat, plans[at]) } else { add_campaign(pat, [spare.teaser()]) }
+      if is_draft[at] { add_draft(pat, plans[at]) } else { add_booked(pat, [spare.teaser()]) }
     })
 
     for report in ids.map(id => check(pat, id)) {
@@ -353,7 +314,7 @@ test "of two producers who would break each other's campaigns at once, one is re
 
     expect replies.count(reply => reply.status() == 204) == 1
     expect replies.count(reply => is_refused(reply, "breaks_booking")) == 1
-    expect listed(pat, "status=booked")
+    expect statuses(pat, "status=booked")
       .all(((id, _)) => check(pat, id).json_at("is_cleared") == "true")
   })
 }
@@ -363,7 +324,7 @@ test "a draft that's changed while it's being booked breaks nothing" {
   with_server(() => {
     (pat, quinn) = (add_member("pat", "producer"), add_member("quinn", "producer"))
     song = add_song(pat)
-    (autumn, draft) = (add_campaign(pat, [song.autumn()]), add_draft(pat, [song.autumn()]))
+    (autumn, draft) = (add_booked(pat, [song.autumn()]), add_draft(pat, [song.autumn()]))
     replies = simulate(only: [], () => {
       tasks.map_index(2, at => {
         if at == 0 { return studio.book(pat, draft) }

@@ -11,7 +11,7 @@ test "only a producer plans, changes and deletes a campaign" {
     (pat, dee) = (add_member("pat", "producer"), add_member("dee", "designer"))
     cut = studio.add_cut(dee, studio.add_ad(dee), [add_asset(dee, "Song")])
     (may, june) = (flight(cut, "2027-05-01", "2027-05-31"), flight(cut, "2027-06-01", "2027-06-01"))
-    id = studio.add_campaign(pat, [copy may])
+    id = studio.add_booked(pat, [copy may])
     body = campaign_body([copy june, copy may])
 
     expect dee.post("/campaigns", body).status() == 403
@@ -52,7 +52,7 @@ test "when two producers change a campaign at once, their flights aren't mixed" 
       List.filled(2, flight(cut, "2027-05-01", "2027-05-31")),
       List.filled(3, flight(cut, "2027-06-01", "2027-06-30")),
     ]
-    path = "/campaigns/{studio.add_campaign(producers[0], plans[0])}"
+    path = "/campaigns/{studio.add_booked(producers[0], plans[0])}"
     expect tasks.map_index(2, at => producers[at].put(path, campaign_body(plans[at])).status())
       == [204, 204]
 

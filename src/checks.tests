@@ -1,7 +1,7 @@
 import keys
 import server/scenarios { kill, start }
 import ./studio {
-  add_ad, add_asset, add_campaign, add_cut, add_license, add_member, fixed, flight,
+  add_ad, add_asset, add_booked, add_cut, add_license, add_member, fixed, flight,
   months_from_first_use, with_server,
 }
 
@@ -15,7 +15,7 @@ test "a check says which days of each flight are cleared, and why the others are
     cut = add_cut(pat, add_ad(pat), [song, voice])
     _ = add_license(pat, [song], fixed("2027-01-01", "2027-12-31"), ["US", "CA"])
     recording = add_license(pat, [voice], fixed("2027-01-01", "2027-06-30"))
-    campaign = add_campaign(pat, [
+    campaign = add_booked(pat, [
       flight(cut, "2027-06-01", "2027-06-30"),
       flight(cut, "2027-06-01", "2027-07-01"),
       flight(cut, "2027-06-01", "2027-06-30", "CA"),
@@ -50,7 +50,7 @@ test "two campaigns can't each have the same first-use term" {
     expect pat.get(path).json_at("is_cleared") == "true"
 
     spring =
-      add_campaign(pat, [flight(add_cut(pat, add_ad(pat), [song]), "2027-04-01", "2027-04-30")])
+      add_booked(pat, [flight(add_cut(pat, add_ad(pat), [song]), "2027-04-01", "2027-04-30")])
     expect studio.book(pat, winter).status() == 204
     expect pat.get(path).json_at("is_cleared") == "false"
     expect pat.get(path).text_at("clocks.0.day") == "2027-04-01"
@@ -68,9 +68,9 @@ test "a clock names the campaign whose plan started it, even ahead of a later ai
     cut = add_cut(pat, add_ad(pat), [song])
     other = add_cut(pat, add_ad(pat), [song])
     slipped =
-      [each(cut, other), cut].map(id => add_campaign(pat, [flight(id, "2026-06-01", "2026-06-30")]))
+      [each(cut, other), cut].map(id => add_booked(pat, [flight(id, "2026-06-01", "2026-06-30")]))
     _ = studio.add_airing(pat, cut, "2026-12-01")
-    current = add_campaign(pat, [flight(cut, "2026-12-01", "2027-03-31")])
+    current = add_booked(pat, [flight(cut, "2026-12-01", "2027-03-31")])
     path = "/campaigns/{current}/check"
 
     for campaign in slipped {
@@ -98,7 +98,7 @@ test "an alternate is offered for a flight that isn't cleared, and clears it" {
     (with_hit, with_jingle) = (add_cut(pat, ad, [hit]), add_cut(pat, ad, [jingle]))
     _ = add_cut(pat, ad, [jingle], [studio.add_scene(pat, [hit])])
     _ = add_cut(pat, add_ad(pat), [jingle])
-    campaign = add_campaign(pat, [
+    campaign = add_booked(pat, [
       flight(with_hit, "2027-06-01", "2027-08-31"),
       flight(with_hit, "2027-06-01", "2027-09-01"),
     ])
@@ -124,7 +124,7 @@ test "a shared renewal is quoted once, and buying it clears the flights that it 
     renewal = studio.add_renewal(pat, package, months_from_first_use(2, after: 1), "800.50")
     _ = studio.add_renewal(pat, package, months_from_first_use(11, after: 1), "2000")
     (long, short) = (add_cut(pat, ad, [sea, sky]), add_cut(pat, ad, [sky]))
-    campaign = add_campaign(pat, [
+    campaign = add_booked(pat, [
       flight(long, "2027-04-01", "2027-06-30"),
       flight(short, "2027-05-01", "2027-06-30", "CA"),
       flight(short, "2027-05-01", "2027-12-31", "FR"),
@@ -161,7 +161,7 @@ test "a campaign and an airing may be at the very ends of the calendar" {
       months_from_first_use(100_000, after: 100_000),
       "1000000000",
     )
-    campaign = add_campaign(pat, [flight(cut, "0001-01-02", "9999-12-31")])
+    campaign = add_booked(pat, [flight(cut, "0001-01-02", "9999-12-31")])
     _ = studio.add_airing(pat, cut, "0001-01-01")
 
     report = pat.get("/campaigns/{campaign}/check")

@@ -130,18 +130,22 @@ pub Migrations is db.Schema {
     db_rules.on_insert("new_link_is_not_circular", "timeline_scene", is_not_circular).ignorable(),
     db_rules.on_update("changed_link_is_not_circular", "timeline_scene", is_not_circular)
       .ignorable(),
-
-    // A campaign that an older build saved has started its clocks, so it's booked.
-    db.step(
-      "add_campaign_status",
-      """
-        alter table campaign
-          add column status text not null default 'booked' check (status in ('draft', 'booked'))
-        """,
-    ),
-    db.step("add_renewal_buy_by", "alter table renewal add column buy_by date"),
+    add_campaign_status,
+    add_renewal_buy_by,
   ]
 }
+
+// A campaign that an older build saved has started its clocks, so it's booked.
+pub const add_campaign_status = db.step(
+  "add_campaign_status",
+  """
+    alter table campaign
+      add column status text not null default 'booked' check (status in ('draft', 'booked'))
+    """,
+)
+
+pub const add_renewal_buy_by =
+  db.step("add_renewal_buy_by", "alter table renewal add column buy_by date")
 
 // It looks outward from the link, so that a cut's links cost nothing: nothing contains a cut. This
 // is part of two steps, so never edit it.

@@ -100,7 +100,7 @@ fn set_up_team(name: Str) -> Customer {
   _ = studio.add_airing(pat, aired, "2027-02-01")
   mistake = studio.add_airing(pat, aired, "2027-02-02")
   expect pat.delete("/airings/{mistake}?is_correction=true").status() == 204
-  _ = studio.add_campaign(pat, [studio.flight(aired, "2027-05-01", "2027-05-31")])
+  _ = studio.add_booked(pat, [studio.flight(aired, "2027-05-01", "2027-05-31")])
   _ = studio.add_draft(pat, [studio.flight(aired, "2027-06-01", "2027-06-30")])
 
   Customer {

@@ -1,12 +1,9 @@
 import keys
 import tasks
-import server/db { Schema }
 import server/scenarios { Reply, TestClient }
 import server/test_db
-import ./database
-import ./main
 import ./studio {
-  add_asset, add_member, is_refused, months_from_first_use, renewal_body, with_server,
+  add_asset, add_member, bought, is_refused, months_from_first_use, renewal_body, with_server,
 }
 
 with scenarios
@@ -101,27 +98,6 @@ test "a renewal needn't have a last day" {
   })
 }
 
-const launch_before_last_days: Sql = """
-  insert into asset (name, kind) values ('Song', 'music');
-  insert into ad (name) values ('Spring');
-  with added as (insert into timeline (id) values (1)) insert into timeline_asset values (1, 1);
-  insert into cut values (1, 1, 'Hero', 30);
-  insert into license values (1, 'Sync', array['worldwide'], array['tv'],
-    jsonb_build_object('type', 'first_use', 'length', 6, 'unit', 'months'));
-  insert into license_asset values (1, 1);
-  insert into renewal (license_id, term, price) values
-    (1, jsonb_build_object('type', 'first_use', 'after', 6, 'length', 6, 'unit', 'months'), 1200);
-  insert into campaign (name, status) values ('Launch', 'draft');
-  insert into flight values (1, 0, 1, 'US', 'tv', '2090-04-01', '2090-12-31')
-  """
-
-test "a renewal that was saved before there were last days has none" {
-  old_steps = database.Migrations.steps[..14]
-  test_db.run(main.main, old_steps, inserts: [launch_before_last_days], () => {
-    expect_no_last_day(Launch { pat: add_member("pat", "producer"), license: 1, hero: 1, id: 1 }, 1)
-  })
-}
-
 test "a last day is a date in the years 1 to 9999" {
   with_server(() => {
     launch = add_launch()
@@ -172,8 +148,7 @@ test "a break stops being renewable when the offer that would save it ends" {
   with_server(() => {
     launch = add_launch()
     _ = launch.offer(today)
-    autumn =
-      studio.add_campaign(launch.pat, [studio.flight(launch.hero, "2090-09-01", "2090-12-31")])
+    autumn = studio.add_booked(launch.pat, [studio.flight(launch.hero, "2090-09-01", "2090-12-31")])
     for is_renewable in [true, false] {
       expect launch.report().json_at("breaks")
         == "[{studio.break_json(autumn, 0, "2090-10-01", "2090-12-31", is_renewable)}]"
@@ -195,11 +170,6 @@ test "the end of an offer changes no cut's windows or clocks" {
     scenarios.move_clock(24h)
     expect launch.pat.get(path).body == before.body
   })
-}
-
-fn bought(pat: TestClient, license: Int) -> List<Bool> {
-  page = json.parse(pat.get("/licenses/{license}/renewals").body)
-  page.at("items").items().map(item => item.at("is_bought").bool())
 }
 
 test "a renewal can be bought on its last day, and not after" {
@@ -272,7 +242,7 @@ test "a booking with an offer that has ended buys and books nothing, even as a c
 test "an offer that has ended is refused before a break is" {
   with_server(() => {
     launch = add_launch()
-    _ = studio.add_campaign(launch.pat, [studio.flight(launch.hero, "2091-09-01", "2091-12-31")])
+    _ = studio.add_booked(launch.pat, [studio.flight(launch.hero, "2091-09-01", "2091-12-31")])
     expect is_refused(launch.book([launch.offer(today)]), "breaks_booking")
     expect is_refused(launch.book([launch.offer(yesterday)]), "offer_ended")
   })

@@ -120,6 +120,20 @@ pub fn add_renewal(
   added(client.post("/licenses/{license_id}/renewals", renewal_body(term, price, buy_by)))
 }
 
+pub fn renewals(client: TestClient, license_id: Int) -> Reply {
+  client.get("/licenses/{license_id}/renewals")
+}
+
+// Says whether each of a license's renewals is bought.
+pub fn bought(client: TestClient, license_id: Int) -> List<Bool> {
+  page = json.parse(renewals(client, license_id).body)
+  page.at("items").items().map(item => item.at("is_bought").bool())
+}
+
+pub fn buy(client: TestClient, renewal_id: Int) -> Reply {
+  client.post("/renewals/{renewal_id}/purchase", "")
+}
+
 pub fn airing_body(cut_id: Int, day: Str, territory: Str = "US") -> Text {
   json.object()
     .put("cut_id", cut_id)
@@ -157,10 +171,20 @@ pub fn book(client: TestClient, campaign_id: Int, renewal_ids: [Int] = []) -> Re
 }
 
 // Adds a draft, and books it.
-pub fn add_campaign(client: TestClient, flights: [Text]) -> Int {
+pub fn add_booked(client: TestClient, flights: [Text]) -> Int {
   id = add_draft(client, flights)
   expect book(client, id).status() == 204
   id
+}
+
+// Lists the campaigns, by id and status.
+pub fn statuses(client: TestClient, query: Str = "") -> List<(Int, Text)> {
+  page = json.parse(client.get("/campaigns?{query}").body)
+  page.at("items").items().map(item => (item.at("id").int(), item.at("status").text()))
+}
+
+pub fn check(client: TestClient, campaign_id: Int) -> Reply {
+  client.get("/campaigns/{campaign_id}/check")
 }
 
 pub fn break_json(campaign_id: Int, position: Int, from: Str, to: Str, is_renewable: Bool) -> Text {

@@ -3,7 +3,7 @@ import keys
 import tasks
 import server/scenarios { Reply, TestClient }
 import ./studio {
-  add_ad, add_asset, add_campaign, add_cut, add_licensed, add_member, add_scene, campaign_body,
+  add_ad, add_asset, add_booked, add_cut, add_licensed, add_member, add_scene, campaign_body,
   cut_body, flight, with_server,
 }
 
@@ -18,8 +18,8 @@ test "a song can't be taken out of a cut that has flown, except by a producer's 
     inner = add_scene(dee, [song])
     outer = add_scene(dee, [], [inner])
     (hero, short) = (add_cut(dee, add_ad(dee), [logo], [outer]), add_cut(dee, add_ad(dee), [song]))
-    _ = add_campaign(pat, [flight(hero, "2026-01-01", "2026-03-31")])
-    later = add_campaign(pat, [flight(short, "2090-01-01", "2090-03-31")])
+    _ = add_booked(pat, [flight(hero, "2026-01-01", "2026-03-31")])
+    later = add_booked(pat, [flight(short, "2090-01-01", "2090-03-31")])
 
     swapped = studio.contents([logo]).finish()
     for member in [dee, pat] {
@@ -47,7 +47,7 @@ test "a flight that starts today locks its cut, until it's moved or deleted" {
   with_server(() => {
     (pat, dee) = (add_member("pat", "producer"), add_member("dee", "designer"))
     cut = add_cut(dee, add_ad(dee), [add_asset(dee, "Song")])
-    campaign = add_campaign(pat, [flight(cut, "2027-03-01", "2027-03-31")])
+    campaign = add_booked(pat, [flight(cut, "2027-03-01", "2027-03-31")])
     changed = cut_body([add_asset(dee, "Jingle")])
     expect dee.put("/cuts/{cut}", changed).status() == 409
 
@@ -68,7 +68,7 @@ test "a flight has begun exactly when an airing could be recorded for its first 
   with_server(() => {
     (pat, dee) = (add_member("pat", "producer"), add_member("dee", "designer"))
     cut = add_cut(dee, add_ad(dee), [add_asset(dee, "Song")])
-    _ = add_campaign(pat, [flight(cut, "2027-03-02", "2027-03-03")])
+    _ = add_booked(pat, [flight(cut, "2027-03-02", "2027-03-03")])
     passed = each(59m, 61m, 16h, 100h)
     scenarios.move_clock(passed)
 
@@ -92,7 +92,7 @@ test "a change that's under way isn't saved after a flight or an airing has lock
     )
     begun = [flight(cut, "2027-03-01", "2027-03-31")]
     draft = studio.add_draft(pat, begun)
-    booked = add_campaign(pat, [flight(cut, "2027-04-01", "2027-04-30")])
+    booked = add_booked(pat, [flight(cut, "2027-04-01", "2027-04-30")])
     locked_by = each("booking", "moving", "airing")
 
     replies = simulate(only: [], () => {
@@ -140,7 +140,7 @@ fn add_seasons() -> Seasons {
   outer = add_scene(dee, [], [inner])
   (hero, teaser) = (add_cut(dee, add_ad(dee), [song]), add_cut(dee, add_ad(dee), [], [outer]))
   january = studio.add_draft(pat, [flight(teaser, "2090-01-01", "2090-01-31")])
-  autumn = add_campaign(pat, [flight(hero, "2090-09-01", "2090-12-31")])
+  autumn = add_booked(pat, [flight(hero, "2090-09-01", "2090-12-31")])
   Seasons { pat, dee, song, logo, renewal, inner, outer, hero, teaser, january, autumn }
 }
 
@@ -201,7 +201,7 @@ test "a designer may add the song to a draft's cut, or once its renewal is bough
 test "a cut can't lose its own booked days, and the lowest campaign is named" {
   with_server(() => {
     Seasons { pat, dee, song, logo, hero, autumn, .. } = add_seasons()
-    _ = add_campaign(pat, [flight(hero, "2090-08-01", "2090-08-01")])
+    _ = add_booked(pat, [flight(hero, "2090-08-01", "2090-08-01")])
     unlicensed = add_asset(dee, "Clip")
     expect breaks(dee.put("/cuts/{hero}", cut_body([song, unlicensed])), autumn)
     expect dee.put("/cuts/{hero}", cut_body([song, logo])).status() == 204
@@ -214,8 +214,7 @@ test "taking a song out can cost days too, if its term begins some time after fi
     late = add_licensed(pat, "Encore", studio.months_from_first_use(6, after: 6))
     expect dee.put("/scenes/{inner}", studio.contents([logo, late]).finish()).status() == 204
     expect studio.book(pat, january).status() == 204
-    july =
-      add_campaign(pat, [flight(add_cut(dee, add_ad(dee), [late]), "2090-07-01", "2090-07-31")])
+    july = add_booked(pat, [flight(add_cut(dee, add_ad(dee), [late]), "2090-07-01", "2090-07-31")])
     expect breaks(dee.put("/scenes/{inner}", studio.contents([logo]).finish()), july)
   })
 }
@@ -306,7 +305,7 @@ test "an edit that's under way doesn't take days that a producer has just been s
   with_server(() => {
     seasons = add_seasons()
     Seasons { pat, dee, song, hero, .. } = seasons
-    march = "/campaigns/{add_campaign(pat, [flight(hero, "2091-03-01", "2091-03-31")])}/check"
+    march = "/campaigns/{add_booked(pat, [flight(hero, "2091-03-01", "2091-03-31")])}/check"
     clip = add_licensed(pat, "Clip", studio.fixed("2090-01-01", "2090-12-31"))
     (method, path, body) = seasons.song_for_march()
     replies = simulate(only: [], () => {

@@ -55,7 +55,7 @@ test "a first-use clock starts with the earliest airing of any cut that uses the
     expect pat.get(path).text_at("clocks.0.by") == "supposition"
     expect pat.get("/cuts/{cut}/windows").text_at("clocks.0.day") == "2027-03-01"
 
-    _ = studio.add_campaign(pat, [studio.flight(teaser, "2027-04-01", "2027-04-02")])
+    _ = studio.add_booked(pat, [studio.flight(teaser, "2027-04-01", "2027-04-02")])
     expect pat.get(path).text_at("usable.0.windows.0.to") == "2027-09-30"
     expect pat.get(path).text_at("clocks.0.by") == "plan"
 
@@ -86,7 +86,7 @@ test "a license that ends before a cut's first window isn't the one that runs ou
       expect answer.text_at("usable.0.runs_out.last_day") == "2027-09-30"
       expect answer.int_at("usable.0.runs_out.licenses.0.license_id") == recording
 
-      campaign = studio.add_campaign(pat, [studio.flight(cut, on, "2027-12-31")])
+      campaign = studio.add_booked(pat, [studio.flight(cut, on, "2027-12-31")])
       expect pat.get("/campaigns/{campaign}/check").json_at("runs_out")
         == answer.json_at("usable.0.runs_out")
     }
@@ -144,7 +144,7 @@ test "another cut's plan can start the clock before the first possible day" {
     voice = studio.add_licensed(pat, "Voice", fixed("2090-01-01", "2090-12-31"))
     path = "/cuts/{add_cut(pat, add_ad(pat), [song, voice])}/windows"
     other = add_cut(pat, add_ad(pat), [song])
-    campaign = studio.add_campaign(pat, [studio.flight(other, "2089-10-01", "2089-10-31")])
+    campaign = studio.add_booked(pat, [studio.flight(other, "2089-10-01", "2089-10-31")])
 
     answer = pat.get(path)
     expect answer.text_at("on") == "2090-01-01"
