@@ -2,35 +2,16 @@ import json
 import keys
 import tasks
 import server/scenarios { Reply, TestClient }
+import ./songs { Song, add_song }
 import ./studio {
-  add_ad, add_asset, add_booked, add_cut, add_draft, add_member, break_json, check, flight,
-  is_refused, months_from_first_use, statuses, with_server,
+  add_asset, add_booked, add_draft, add_member, break_json, check, flight, is_refused, statuses,
+  with_server,
 }
 
 with scenarios
 with Keys, KeyChecks = studio.fake_keys()
 
-// It has six months from first use, and a renewal gives six more for 1200. Short has the song, and
-// Hero has it through a scene.
-data Song { license: Int, renewal: Int, short: Int, hero: Int }
-
-fn add_song(pat: TestClient) -> Song {
-  (asset, ad) = (add_asset(pat, "Song"), add_ad(pat))
-  license = studio.add_license(pat, [asset], months_from_first_use(6), ["worldwide"])
-  Song {
-    license,
-    renewal: studio.add_renewal(pat, license, months_from_first_use(6, after: 6), "1200"),
-    short: add_cut(pat, ad, [asset]),
-    hero: add_cut(pat, ad, [], [studio.add_scene(pat, [asset])]),
-  }
-}
-
-fn Song.autumn(self, to: Str = "2090-12-31") -> Text { flight(@hero, "2090-09-01", to) }
-fn Song.teaser(self, to: Str = "2090-05-14") -> Text { flight(@short, "2090-05-01", to) }
-
-fn is_renewed(pat: TestClient, song: Song) -> Bool {
-  pat.get("/licenses/{song.license}/renewals").json_at("items.0.is_bought") == "true"
-}
+fn is_renewed(pat: TestClient, song: Song) -> Bool { studio.bought(pat, song.license)[0] }
 
 test "a campaign is a draft until a producer books it, and again once it's released" {
   with_server(() => {
@@ -269,7 +250,7 @@ test "dropping the flight that started a clock can break another, but releasing 
   with_server(() => {
     pat = add_member("pat", "producer")
     (song, other) = (add_song(pat), add_song(pat))
-    second_half = studio.license_body([1], months_from_first_use(6, after: 6))
+    second_half = studio.license_body([song.asset], songs.second_six_months())
     expect pat.put("/licenses/{song.license}", second_half).status() == 204
     path = "/campaigns/{add_booked(pat, [flight(song.short, "2027-01-01", "2027-01-31")])}"
     summer = add_booked(pat, [flight(song.hero, "2027-07-01", "2027-07-31")])
