@@ -1,6 +1,6 @@
 import keys
-import tasks
-import server/scenarios { TestClient }
+import server/scenarios
+import ./songs { add_song }
 import ./studio {
   add_asset, add_member, add_scene, airing_body, contents, cut_body, is_refused, with_server,
 }
@@ -60,103 +60,17 @@ test "a retry doesn't record an airing twice, even if a reply is lost" {
   })
 }
 
-// One license gives a song and a voice six months from first use. Hero has the song, in a scene
-// within a scene, and Promo has the voice.
-data Package { pat: TestClient, song: Int, voice: Int, license: Int, hero: Int, promo: Int }
-
-fn add_package() -> Package {
-  pat = add_member("pat", "producer")
-  (song, voice, ad) = (add_asset(pat, "Song"), add_asset(pat, "Voice", "voice"), studio.add_ad(pat))
-  license = studio.add_license(pat, [song, voice], studio.months_from_first_use(6))
-  hero = studio.add_cut(pat, ad, [], [add_scene(pat, [], [add_scene(pat, [song])])])
-  promo = studio.add_cut(pat, ad, [voice])
-  Package { pat, song, voice, license, hero, promo }
-}
-
-fn covering(asset_ids: [Int]) -> Text {
-  studio.license_body(asset_ids, studio.months_from_first_use(6))
-}
-
-fn Package.promo_ends(self) -> Text {
-  @pat.get("/cuts/{@promo}/windows?on=2090-01-01").text_at("usable.0.windows.0.to")
-}
-
-test "only a producer's correction restarts a clock that has run out" {
+test "only a producer's correction deletes the airing that started a clock" {
   with_server(() => {
-    (package, dee) = (add_package(), add_member("dee", "designer"))
-    (pat, license) = (package.pat, "/licenses/{package.license}")
-    airing = "/airings/{studio.add_airing(pat, package.hero, "2025-01-01")}"
-    (before, voice_alone) = (pat.get(license).body, covering([package.voice]))
-    expect is_refused(pat.delete(airing), "has_aired")
-    expect is_refused(pat.put(license, voice_alone.replace("License", "Renamed")), "has_aired")
-    expect pat.get(license).body == before and package.promo_ends() == "2025-06-30"
+    (pat, dee) = (add_member("pat", "producer"), add_member("dee", "designer"))
+    song = add_song(pat)
+    promo = song.add_promo(pat)
+    airing = "/airings/{studio.add_airing(pat, song.hero, "2025-01-01")}"
+    expect is_refused(pat.delete(airing), "has_aired") and promo.last_day(pat) == "2025-06-30"
 
     expect dee.delete("{airing}?is_correction=true").status() == 403
-    expect dee.put("{license}?is_correction=true", voice_alone).status() == 403
-    corrected = if each(true, false) {
-      pat.delete("{airing}?is_correction=true")
-    } else {
-      pat.put("{license}?is_correction=true", voice_alone)
-    }
-
-    expect corrected.status() == 204 and package.promo_ends() == "2090-06-30"
-  })
-}
-
-test "a license of any term keeps an asset that has aired, and may change in other ways" {
-  with_server(() => {
-    package = add_package()
-    (pat, license) = (package.pat, "/licenses/{package.license}")
-    _ = studio.add_airing(pat, package.hero, "2025-01-01")
-    expect pat.put(license, covering([package.song])).status() == 204
-
-    term = studio.fixed("2030-01-01", "2030-12-31")
-    expect pat.put(license, studio.license_body([package.song], term, ["JP"])).status() == 204
-    expect is_refused(pat.put(license, studio.license_body([package.voice], term)), "has_aired")
-    expect pat.put(license, covering([99])).text_at("code") == "unknown_id"
+    expect pat.delete("{airing}?is_correction=true").status() == 204
+    expect promo.last_day(pat) == "2090-06-30"
     expect pat.delete("/airings/99?is_correction={each(false, true)}").status() == 404
-  })
-}
-
-test "a flight keeps its assets on their licenses once it's booked and has begun" {
-  with_server(() => {
-    package = add_package()
-    (is_booked, from) =
-      (each(true, false), each("2025-01-01", "2027-03-01", "2027-03-02", "2090-01-01"))
-    id = studio.add_draft(package.pat, [studio.flight(package.hero, from, "2090-01-31")])
-    if is_booked { expect studio.book(package.pat, id).status() == 204 }
-
-    reply = package.pat.put("/licenses/{package.license}", covering([package.voice]))
-    if is_booked and from <= "2027-03-01" {
-      expect is_refused(reply, "has_aired")
-    } else {
-      expect reply.status() == 204
-    }
-  })
-}
-
-test "an edit that's under way doesn't take an asset off its license after it has aired" {
-  set_time_limit(5m)
-  with_server(() => {
-    (package, quinn) = (add_package(), add_member("quinn", "producer"))
-    (pat, license) = (package.pat, "/licenses/{package.license}")
-    begun = studio.add_draft(pat, [studio.flight(package.hero, "2027-03-01", "2027-03-31")])
-    is_booking = each(true, false)
-    replies = simulate(only: [], () => {
-      tasks.map_index(2, at => {
-        if at == 0 { return quinn.put(license, covering([package.voice])) }
-        if is_booking {
-          expect studio.book(pat, begun).status() == 204
-        } else {
-          _ = studio.add_airing(pat, package.hero, "2027-03-01")
-        }
-
-        pat.get(license)
-      })
-    })
-
-    (edited, once_aired) = (replies[0], replies[1])
-    expect pat.get(license).body == once_aired.body
-    expect [(204, 1), (409, 2)].has((edited.status(), once_aired.int_at("asset_ids.size")))
   })
 }

@@ -1,6 +1,10 @@
 import keys
+import tasks
 import server/scenarios
-import ./studio { add_asset, add_member, fixed, license_body, months_from_first_use, with_server }
+import ./songs { add_song }
+import ./studio {
+  add_asset, add_member, fixed, is_refused, license_body, months_from_first_use, with_server,
+}
 
 with scenarios
 with Keys, KeyChecks = studio.fake_keys()
@@ -55,5 +59,84 @@ test "a designer can read a license, but can't change one" {
     expect dee.post("/licenses", body).status() == 403
     expect dee.put("/licenses/{id}", body).status() == 403
     expect dee.delete("/licenses/{id}").status() == 403
+  })
+}
+
+test "only a producer's correction restarts a clock by dropping the asset that aired" {
+  with_server(() => {
+    (pat, dee) = (add_member("pat", "producer"), add_member("dee", "designer"))
+    song = add_song(pat)
+    (promo, license) = (song.add_promo(pat), "/licenses/{song.license}")
+    _ = studio.add_airing(pat, song.hero, "2025-01-01")
+    (before, voice_alone) = (pat.get(license).body, songs.license_body([promo.voice]))
+    expect is_refused(pat.put(license, voice_alone.replace("License", "Renamed")), "has_aired")
+    expect pat.get(license).body == before and promo.last_day(pat) == "2025-06-30"
+
+    expect dee.put("{license}?is_correction=true", voice_alone).status() == 403
+    expect pat.put("{license}?is_correction=true", voice_alone).status() == 204
+    expect promo.last_day(pat) == "2090-06-30"
+  })
+}
+
+test "a license of any term keeps an asset that has aired, and may change in other ways" {
+  with_server(() => {
+    pat = add_member("pat", "producer")
+    song = add_song(pat)
+    (promo, license) = (song.add_promo(pat), "/licenses/{song.license}")
+    _ = studio.add_airing(pat, song.hero, "2025-01-01")
+    expect pat.put(license, songs.license_body([song.asset])).status() == 204
+
+    // With no renewal and a fixed term, it has no clock.
+    expect pat.delete("/renewals/{song.renewal}").status() == 204
+    term = fixed("2030-01-01", "2030-12-31")
+    expect pat.put(license, license_body([song.asset], term, ["JP"])).status() == 204
+    expect is_refused(pat.put(license, license_body([promo.voice], term)), "has_aired")
+    expect pat.put(license, songs.license_body([99])).text_at("code") == "unknown_id"
+  })
+}
+
+test "a flight keeps its assets on their licenses once it's booked and has begun" {
+  with_server(() => {
+    pat = add_member("pat", "producer")
+    song = add_song(pat)
+    (promo, license) = (song.add_promo(pat), "/licenses/{song.license}")
+    (is_booked, from) =
+      (each(true, false), each("2025-01-01", "2027-03-01", "2027-03-02", "2090-01-01"))
+    id = studio.add_draft(pat, [studio.flight(song.hero, from, "2090-01-31")])
+    if is_booked { expect studio.book(pat, id).status() == 204 }
+
+    reply = pat.put(license, songs.license_body([promo.voice]))
+    if is_booked and from <= "2027-03-01" {
+      expect is_refused(reply, "has_aired")
+    } else {
+      expect reply.status() == 204
+    }
+  })
+}
+
+test "an edit that's under way doesn't take an asset off its license after it has aired" {
+  set_time_limit(5m)
+  with_server(() => {
+    (pat, quinn) = (add_member("pat", "producer"), add_member("quinn", "producer"))
+    song = add_song(pat)
+    (promo, license) = (song.add_promo(pat), "/licenses/{song.license}")
+    begun = studio.add_draft(pat, [studio.flight(song.hero, "2027-03-01", "2027-03-31")])
+    is_booking = each(true, false)
+    replies = simulate(only: [], () => {
+      tasks.map_index(2, at => {
+        if at == 0 { return quinn.put(license, songs.license_body([promo.voice])) }
+        if is_booking {
+          expect studio.book(pat, begun).status() == 204
+        } else {
+          _ = studio.add_airing(pat, song.hero, "2027-03-01")
+        }
+
+        pat.get(license)
+      })
+    })
+
+    (edited, once_aired) = (replies[0], replies[1])
+    expect pat.get(license).body == once_aired.body
+    expect [(204, 1), (409, 2)].has((edited.status(), once_aired.int_at("asset_ids.size")))
   })
 }

@@ -30,6 +30,20 @@ pub fn Song.add_offer(self, pat: TestClient, buy_by: Str? = none, price: Str = "
   studio.add_renewal(pat, @license, second_six_months(), price, buy_by)
 }
 
+// A voice that's on the song's license, and a cut that has nothing else.
+pub data Promo { voice: Int, cut: Int }
+
+pub fn Song.add_promo(self, pat: TestClient) -> Promo {
+  voice = studio.add_asset(pat, "Voice", "voice")
+  expect pat.put("/licenses/{@license}", license_body([@asset, voice])).status() == 204
+  Promo { voice, cut: add_cut(pat, studio.add_ad(pat), [voice]) }
+}
+
+// Its last cleared day, supposing that it airs on 2090-01-01.
+pub fn Promo.last_day(self, pat: TestClient) -> Text {
+  pat.get("/cuts/{@cut}/windows?on=2090-01-01").text_at("usable.0.windows.0.to")
+}
+
 // ## Flights
 
 // This is cleared alone. After the teaser, the song runs out at the end of October.

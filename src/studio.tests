@@ -105,6 +105,11 @@ pub fn add_licensed(client: TestClient, name: Str, term: Str) -> Int {
   asset_id
 }
 
+// It's licensed for ever, so it never limits a cut.
+pub fn add_logo(client: TestClient) -> Int {
+  add_licensed(client, "Logo", `{"type":"perpetual","from":"2000-01-01"}`)
+}
+
 pub fn renewal_body(term: Str, price: Str, buy_by: Str? = none) -> Text {
   body = json.object().raw("term", term).raw("price", price)
   if buy_by is some(day) { body.put("buy_by", day).finish() } else { body.finish() }

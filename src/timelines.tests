@@ -2,6 +2,7 @@ import json
 import keys
 import tasks
 import server/scenarios { Reply, TestClient }
+import ./songs { Song, add_song }
 import ./studio {
   add_ad, add_asset, add_booked, add_cut, add_licensed, add_member, add_scene, campaign_body,
   cut_body, flight, with_server,
@@ -14,7 +15,7 @@ test "a song can't be taken out of a cut that has flown, except by a producer's 
   with_server(() => {
     (pat, dee) = (add_member("pat", "producer"), add_member("dee", "designer"))
     song = add_licensed(pat, "Song", studio.months_from_first_use(6))
-    logo = add_licensed(pat, "Logo", `{"type":"perpetual","from":"2000-01-01"}`)
+    logo = studio.add_logo(pat)
     inner = add_scene(dee, [song])
     outer = add_scene(dee, [], [inner])
     (hero, short) = (add_cut(dee, add_ad(dee), [logo], [outer]), add_cut(dee, add_ad(dee), [song]))
@@ -114,51 +115,44 @@ test "a change that's under way isn't saved after a flight or an airing has lock
   })
 }
 
-// The song has six months from first use, and a renewal for six more. Autumn is booked with Hero,
-// which has the song. January is a draft with Teaser, which has the logo in a scene within a scene.
+// Two campaigns that only meet if an edit gives Bumper the song. Autumn is booked with Short.
+// January is a draft with Bumper, which has the logo in a scene within a scene.
 data Seasons {
   pat: TestClient,
   dee: TestClient,
-  song: Int,
+  song: Song,
   logo: Int,
-  renewal: Int,
   inner: Int,
   outer: Int,
-  hero: Int,
-  teaser: Int,
+  bumper: Int,
   january: Int,
   autumn: Int,
 }
 
 fn add_seasons() -> Seasons {
   (pat, dee) = (add_member("pat", "producer"), add_member("dee", "designer"))
-  song = add_asset(dee, "Song")
-  license = studio.add_license(pat, [song], studio.months_from_first_use(6))
-  renewal = studio.add_renewal(pat, license, studio.months_from_first_use(6, after: 6), "1200")
-  logo = add_licensed(pat, "Logo", `{"type":"perpetual","from":"2000-01-01"}`)
+  (song, logo) = (add_song(pat), studio.add_logo(pat))
   inner = add_scene(dee, [logo])
   outer = add_scene(dee, [], [inner])
-  (hero, teaser) = (add_cut(dee, add_ad(dee), [song]), add_cut(dee, add_ad(dee), [], [outer]))
-  january = studio.add_draft(pat, [flight(teaser, "2090-01-01", "2090-01-31")])
-  autumn = add_booked(pat, [flight(hero, "2090-09-01", "2090-12-31")])
-  Seasons { pat, dee, song, logo, renewal, inner, outer, hero, teaser, january, autumn }
+  bumper = add_cut(dee, add_ad(dee), [], [outer])
+  january = studio.add_draft(pat, [flight(bumper, "2090-01-01", "2090-01-31")])
+  autumn = add_booked(pat, [flight(song.short, "2090-09-01", "2090-12-31")])
+  Seasons { pat, dee, song, logo, inner, outer, bumper, january, autumn }
 }
 
 // Returns the path and the body of each way to do it.
-fn Seasons.song_for_teaser(self) -> (Text, Text) {
+fn Seasons.song_for_bumper(self) -> (Text, Text) {
   match each("cut", "inner scene", "new scene") {
-    "cut" => ("/cuts/{@teaser}", cut_body([@song], [@outer]))
-    "inner scene" => ("/scenes/{@inner}", studio.contents([@logo, @song]).finish())
+    "cut" => ("/cuts/{@bumper}", cut_body([@song.asset], [@outer]))
+    "inner scene" => ("/scenes/{@inner}", studio.contents([@logo, @song.asset]).finish())
     else => {
-      with_song = add_scene(@dee, [], [add_scene(@dee, [@song])])
-      ("/cuts/{@teaser}", cut_body([], [@outer, with_song]))
+      with_song = add_scene(@dee, [], [add_scene(@dee, [@song.asset])])
+      ("/cuts/{@bumper}", cut_body([], [@outer, with_song]))
     }
   }
 }
 
-fn Seasons.autumn_days(self) -> Text {
-  @pat.get("/campaigns/{@autumn}/check").json_at("flights.0.cleared")
-}
+fn Seasons.autumn_days(self) -> Text { studio.check(@pat, @autumn).json_at("flights.0.cleared") }
 
 const whole_autumn: Str = `[{"from":"2090-09-01","to":"2090-12-31"}]`
 
@@ -172,7 +166,7 @@ test "only a producer's correction starts a song's clock at a booked campaign's 
     seasons = add_seasons()
     Seasons { pat, dee, january, autumn, .. } = seasons
     expect studio.book(pat, january).status() == 204
-    (path, body) = seasons.song_for_teaser()
+    (path, body) = seasons.song_for_bumper()
     before = pat.get(path).body
     for member in [dee, pat] {
       expect breaks(member.put(path, body.replace("Untitled", "Renamed")), autumn)
@@ -189,10 +183,10 @@ test "a designer may add the song to a draft's cut, or once its renewal is bough
   with_server(() => {
     seasons = add_seasons()
     if each(false, true) {
-      expect studio.book(seasons.pat, seasons.january, [seasons.renewal]).status() == 204
+      expect studio.book(seasons.pat, seasons.january, [seasons.song.renewal]).status() == 204
     }
 
-    (path, body) = seasons.song_for_teaser()
+    (path, body) = seasons.song_for_bumper()
     expect seasons.dee.put(path, body).status() == 204
     expect seasons.autumn_days() == whole_autumn
   })
@@ -200,11 +194,11 @@ test "a designer may add the song to a draft's cut, or once its renewal is bough
 
 test "a cut can't lose its own booked days, and the lowest campaign is named" {
   with_server(() => {
-    Seasons { pat, dee, song, logo, hero, autumn, .. } = add_seasons()
-    _ = add_booked(pat, [flight(hero, "2090-08-01", "2090-08-01")])
+    Seasons { pat, dee, song, logo, autumn, .. } = add_seasons()
+    _ = add_booked(pat, [flight(song.short, "2090-08-01", "2090-08-01")])
     unlicensed = add_asset(dee, "Clip")
-    expect breaks(dee.put("/cuts/{hero}", cut_body([song, unlicensed])), autumn)
-    expect dee.put("/cuts/{hero}", cut_body([song, logo])).status() == 204
+    expect breaks(dee.put("/cuts/{song.short}", cut_body([song.asset, unlicensed])), autumn)
+    expect dee.put("/cuts/{song.short}", cut_body([song.asset, logo])).status() == 204
   })
 }
 
@@ -221,16 +215,18 @@ test "taking a song out can cost days too, if its term begins some time after fi
 
 test "a change to contents gets its other refusals before breaks_booking" {
   with_server(() => {
-    Seasons { pat, dee, song, inner, outer, teaser, january, .. } = add_seasons()
+    Seasons { pat, dee, song, inner, outer, bumper, january, .. } = add_seasons()
     expect studio.book(pat, january).status() == 204
     path = "/scenes/{inner}"
-    expect dee.put(path, studio.contents([song, 99]).finish()).text_at("code") == "unknown_id"
-    expect dee.put(path, studio.contents([song], [99]).finish()).text_at("code") == "unknown_id"
+    expect dee.put(path, studio.contents([song.asset, 99]).finish()).text_at("code") == "unknown_id"
+    expect dee.put(path, studio.contents([song.asset], [99]).finish()).text_at("code")
+      == "unknown_id"
     expect dee.put(path, studio.contents([]).finish()).text_at("code") == "empty"
-    expect dee.put(path, studio.contents([song], [outer]).finish()).text_at("code") == "circular"
+    expect dee.put(path, studio.contents([song.asset], [outer]).finish()).text_at("code")
+      == "circular"
 
-    _ = studio.add_airing(pat, teaser, "2027-01-01")
-    expect dee.put(path, studio.contents([song]).finish()).text_at("code") == "has_aired"
+    _ = studio.add_airing(pat, bumper, "2027-01-01")
+    expect dee.put(path, studio.contents([song.asset]).finish()).text_at("code") == "has_aired"
   })
 }
 
@@ -239,7 +235,7 @@ test "of a booking and an edit that only do harm together, exactly one succeeds"
   with_server(() => {
     seasons = add_seasons()
     Seasons { pat, dee, january, autumn, .. } = seasons
-    (path, body) = seasons.song_for_teaser()
+    (path, body) = seasons.song_for_bumper()
     replies = simulate(only: [], () => {
       tasks.map_index(2, at => if at == 0 {
         studio.book(pat, january)
@@ -257,13 +253,13 @@ test "of two edits that only do harm together, exactly one succeeds" {
   set_time_limit(5m)
   with_server(() => {
     seasons = add_seasons()
-    Seasons { pat, dee, song, logo, teaser, january, autumn, .. } = seasons
+    Seasons { pat, dee, song, logo, bumper, january, autumn, .. } = seasons
     expect studio.book(pat, january).status() == 204
     spare = add_scene(dee, [logo])
     replies = simulate(only: [], () => {
       tasks.map_index(2, at => {
-        if at == 0 { return pat.put("/cuts/{teaser}", cut_body([], [spare])) }
-        dee.put("/scenes/{spare}", studio.contents([song]).finish())
+        if at == 0 { return pat.put("/cuts/{bumper}", cut_body([], [spare])) }
+        dee.put("/scenes/{spare}", studio.contents([song.asset]).finish())
       })
     })
 
@@ -274,28 +270,32 @@ test "of two edits that only do harm together, exactly one succeeds" {
 
 // Returns the method, path and body of each request that would license the song for March 2091.
 fn Seasons.song_for_march(self) -> (Text, Text, Text) {
-  short = add_cut(@dee, add_ad(@dee), [@song])
-  match each("purchase", "booking", "license", "release", "airing", "correction") {
-    "purchase" => ("POST", "/renewals/{@renewal}/purchase", "")
+  match each("purchase", "booking", "license", "release", "moving", "airing", "correction") {
+    "purchase" => ("POST", "/renewals/{@song.renewal}/purchase", "")
     "booking" => {
-      body = json.object().put("renewal_ids", [@renewal][..]).finish()
+      body = json.object().put("renewal_ids", [@song.renewal][..]).finish()
       ("POST", "/campaigns/{@autumn}/booking", body)
     }
     "license" =>
-      ("POST", "/licenses", studio.license_body([@song], studio.months_from_first_use(7)))
+      ("POST", "/licenses", studio.license_body([@song.asset], studio.months_from_first_use(7)))
     "release" => ("DELETE", "/campaigns/{@autumn}{each("", "/booking")}", "")
+    "moving" => {
+      path = "/campaigns/{@autumn}"
+      expect @pat.put(path, campaign_body([@song.autumn()])).status() == 204
+      ("PUT", path, campaign_body([flight(@song.hero, "2090-10-01", "2090-12-31")]))
+    }
     "airing" => {
-      _ = studio.add_license(@pat, [@song], studio.months_from_first_use(1, after: 64 * 12))
-      ("POST", "/airings", studio.airing_body(short, "2027-03-01"))
+      _ = studio.add_license(@pat, [@song.asset], studio.months_from_first_use(1, after: 64 * 12))
+      ("POST", "/airings", studio.airing_body(@song.hero, "2027-03-01"))
     }
     else => {
-      airing = studio.add_airing(@pat, short, "2027-03-01")
-      expect studio.book(@pat, @autumn, [@renewal]).status() == 204
+      airing = studio.add_airing(@pat, @song.hero, "2027-03-01")
+      expect studio.book(@pat, @autumn, [@song.renewal]).status() == 204
       if each(true, false) {
         return ("DELETE", "/airings/{airing}?is_correction=true", "")
       }
 
-      ("PUT", "/cuts/{short}?is_correction=true", cut_body([@logo]))
+      ("PUT", "/cuts/{@song.hero}?is_correction=true", cut_body([@logo]))
     }
   }
 }
@@ -304,13 +304,16 @@ test "an edit that's under way doesn't take days that a producer has just been s
   set_time_limit(5m)
   with_server(() => {
     seasons = add_seasons()
-    Seasons { pat, dee, song, hero, .. } = seasons
-    march = "/campaigns/{add_booked(pat, [flight(hero, "2091-03-01", "2091-03-31")])}/check"
+    Seasons { pat, dee, song, .. } = seasons
+    march = "/campaigns/{add_booked(pat, [flight(song.short, "2091-03-01", "2091-03-31")])}/check"
     clip = add_licensed(pat, "Clip", studio.fixed("2090-01-01", "2090-12-31"))
     (method, path, body) = seasons.song_for_march()
     replies = simulate(only: [], () => {
       tasks.map_index(2, at => {
-        if at == 0 { return dee.put("/cuts/{hero}", cut_body([song, clip])) }
+        if at == 0 {
+          return dee.put("/cuts/{song.short}", cut_body([song.asset, clip]))
+        }
+
         expect pat.call(method, path, body).status() < 300
         pat.get(march)
       })
