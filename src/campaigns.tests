@@ -1,6 +1,7 @@
 import keys
 import tasks
 import server/scenarios
+import ./songs { add_song }
 import ./studio { add_asset, add_member, campaign_body, flight, with_server }
 
 with scenarios
@@ -58,5 +59,20 @@ test "when two producers change a campaign at once, their flights aren't mixed" 
 
     saved = producers[0].get(path).json_at("flights")
     expect plans.any(plan => saved == "[{plan.join(",")}]")
+  })
+}
+
+test "a flight that has begun can be shortened with no correction" {
+  with_server(() => {
+    pat = add_member("pat", "producer")
+    song = add_song(pat)
+    id = studio.add_booked(pat, [flight(song.hero, "2025-01-01", "2025-12-31")])
+    expect studio.check(pat, id).json_at("quote.total") == "1200.00"
+
+    one_day = campaign_body([flight(song.hero, "2025-01-01", "2025-01-01")])
+    expect pat.put("/campaigns/{id}", one_day).status() == 204
+    report = studio.check(pat, id)
+    expect report.json_at("is_cleared") == "true" and report.json_at("quote.total") == "0.00"
+    expect report.text_at("runs_out.last_day") == "2025-06-30"
   })
 }

@@ -1,5 +1,6 @@
 import keys
 import server/scenarios
+import ./songs { add_song }
 import ./studio { add_asset, add_member, add_scene, contents, cut_body, with_server }
 
 with scenarios
@@ -36,5 +37,23 @@ test "a cut and a scene aren't taken for each other" {
     expect dee.put("/scenes/{cut}", contents([song]).finish()).status() == 404
     expect dee.put("/cuts/{scene}", cut_body([song])).status() == 404
     expect dee.delete("/cuts/{scene}").status() == 404
+  })
+}
+
+test "a list that's left out of a cut's PUT is emptied, which can hide a gap" {
+  with_server(() => {
+    (pat, dee) = (add_member("pat", "producer"), add_member("dee", "designer"))
+    (song, logo) = (add_song(pat), studio.add_logo(pat))
+    cut = studio.add_cut(dee, studio.add_ad(dee), [logo], [add_scene(dee, [song.asset])])
+    launch = studio.add_booked(pat, [studio.flight(cut, "2090-04-01", "2090-12-31")])
+    before = studio.check(pat, launch)
+    expect before.json_at("is_cleared") == "false"
+    expect before.text_at("runs_out.last_day") == "2090-09-30"
+
+    logo_alone = json.object().put("name", "Logo").put("seconds", 30).put("asset_ids", [logo][..])
+    expect dee.put("/cuts/{cut}", logo_alone.finish()).status() == 204
+    expect dee.get("/cuts/{cut}").json_at("scene_ids") == "[]"
+    after = studio.check(pat, launch)
+    expect after.json_at("is_cleared") == "true" and after.json_at("runs_out") == "null"
   })
 }

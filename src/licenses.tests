@@ -140,3 +140,37 @@ test "an edit that's under way doesn't take an asset off its license after it ha
     expect [(204, 1), (409, 2)].has((edited.status(), once_aired.int_at("asset_ids.size")))
   })
 }
+
+test "a license that's entered again without the asset that aired has a fresh clock" {
+  with_server(() => {
+    pat = add_member("pat", "producer")
+    song = add_song(pat)
+    promo = song.add_promo(pat)
+    _ = studio.add_airing(pat, song.hero, "2025-01-01")
+    path = "/cuts/{promo.cut}/windows"
+    expect pat.get(path).json_at("usable.0.windows") == `[{"from":"2025-01-01","to":"2025-06-30"}]`
+
+    expect pat.delete("/licenses/{song.license}").status() == 204
+    expect pat.get(path).json_at("usable") == "[]"
+
+    expect pat.post("/licenses", songs.license_body([promo.voice])).status() == 201
+    expect pat.get("{path}?on=2090-01-01").json_at("usable.0.windows")
+      == `[{"from":"2090-01-01","to":"2090-06-30"}]`
+  })
+}
+
+test "widening a license widens its bought renewals" {
+  with_server(() => {
+    pat = add_member("pat", "producer")
+    song = add_song(pat)
+    (license, term) = ("/licenses/{song.license}", months_from_first_use(6))
+    expect pat.put(license, license_body([song.asset], term, ["US"])).status() == 204
+    expect studio.buy(pat, song.renewal).status() == 204
+    in_japan = "/cuts/{song.hero}/windows?territory=JP&on=2090-01-01"
+    expect pat.get(in_japan).json_at("usable") == "[]"
+
+    expect pat.put(license, license_body([song.asset], term, ["US", "JP"])).status() == 204
+    expect pat.get(in_japan).json_at("usable.0.windows")
+      == `[{"from":"2090-01-01","to":"2090-12-31"}]`
+  })
+}

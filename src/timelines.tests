@@ -44,6 +44,21 @@ test "a song can't be taken out of a cut that has flown, except by a producer's 
   })
 }
 
+test "a designer's correction is only refused if it changes the contents" {
+  with_server(() => {
+    (pat, dee) = (add_member("pat", "producer"), add_member("dee", "designer"))
+    (song, logo) = (add_song(pat), studio.add_logo(pat))
+    _ = studio.add_airing(pat, song.short, "2025-01-01")
+    path = "/cuts/{song.short}"
+
+    renamed = cut_body([song.asset]).replace("Untitled", "Final")
+    expect dee.put("{path}?is_correction=true", renamed).status() == 204
+    recut = cut_body([song.asset, logo]).replace("Untitled", "Other")
+    expect dee.put("{path}?is_correction=true", recut).status() == 403
+    expect dee.get(path).text_at("name") == "Final"
+  })
+}
+
 test "a flight that starts today locks its cut, until it's moved or deleted" {
   with_server(() => {
     (pat, dee) = (add_member("pat", "producer"), add_member("dee", "designer"))
@@ -199,6 +214,25 @@ test "a cut can't lose its own booked days, and the lowest campaign is named" {
     unlicensed = add_asset(dee, "Clip")
     expect breaks(dee.put("/cuts/{song.short}", cut_body([song.asset, unlicensed])), autumn)
     expect dee.put("/cuts/{song.short}", cut_body([song.asset, logo])).status() == 204
+  })
+}
+
+test "a cut that isn't cleared only has to keep the days that it has" {
+  with_server(() => {
+    (pat, dee) = (add_member("pat", "producer"), add_member("dee", "designer"))
+    song = add_song(pat)
+    (launch, path) = (add_booked(pat, [song.launch()]), "/cuts/{song.short}")
+    too_short = add_licensed(pat, "Clip", studio.fixed("2090-01-01", "2090-09-29"))
+    expect breaks(dee.put(path, cut_body([song.asset, too_short])), launch)
+
+    clip = add_asset(dee, "Clip")
+    license =
+      studio.add_license(pat, [clip], studio.fixed("2090-01-01", "2090-09-30"), ["worldwide"])
+    expect dee.put(path, cut_body([song.asset, clip])).status() == 204
+    runs_out = json.parse(studio.check(pat, launch).json_at("runs_out"))
+    expect runs_out.at("last_day").text() == "2090-09-30"
+    expect runs_out.at("licenses").items().map(each => each.at("license_id").int())
+      == [song.license, license]
   })
 }
 
