@@ -5,6 +5,7 @@ import keys
 import random
 import server/scenarios { Reply, TestClient }
 import server/test_db
+import ./generators { ChangeKind, random_change, random_recut }
 import ./model { Break, Change, Expiry, Flight, License, Term, World, date, numbers }
 import ./studio
 
@@ -221,8 +222,8 @@ fn compare_gaps(world: World, ids: Ids, flight: Flight, shown: json.Node) {
       == flight.days().filter(day => is_used and not world.is_licensed(asset, flight, day))
 
     for gap in gaps {
-      expect gap.at("is_renewable").bool()
-        == days_in([gap.at("days")]).all(day => world.is_licensed(asset, flight, day, bought: -1))
+      expect gap.at("is_renewable").bool() == days_in([gap.at("days")])
+        .all(day => world.is_licensed(asset, flight, day, world.every_renewal()))
     }
   }
 }
@@ -238,7 +239,7 @@ fn compare_alternates(world: World, ids: Ids, flight: Flight, shown: json.Node) 
 
 fn compare_flight(world: World, ids: Ids, flight: Flight, report: json.Node) {
   expect report.at("is_cleared").bool() == world.is_cleared(flight)
-  expect report.at("is_cleared_by_quote").bool() == world.is_cleared(flight, bought: -1)
+  expect report.at("is_cleared_by_quote").bool() == world.is_cleared(flight, world.every_renewal())
   expect days_in(report.at("cleared").items().list())
     == flight.days().filter(day => world.can_show(flight, day))
   compare_gaps(world, ids, flight, report.at("gaps"))
@@ -255,7 +256,7 @@ fn compare_flight(world: World, ids: Ids, flight: Flight, report: json.Node) {
 
 fn compare_breaks(world: World, ids: Ids, breaks: [Break], shown: json.Node) {
   expected = breaks.map(run => {
-    (id, is_renewable) = (ids.campaigns[run.campaign], world.saves(run, bought: -1))
+    (id, is_renewable) = (ids.campaigns[run.campaign], world.saves(run, world.every_renewal()))
     studio.break_json(id, run.flight, date(run.first), date(run.last), is_renewable)
   })
 
@@ -264,21 +265,23 @@ fn compare_breaks(world: World, ids: Ids, breaks: [Break], shown: json.Node) {
 
 // Several sets of renewals may tie for the cheapest, so this checks the one that was quoted.
 fn compare_quote(world: World, ids: Ids, flights: [Flight], breaks: [Break], quote: json.Node) {
-  var bought = 0, total = 0
+  var bought = List<Int>(), total = 0
   for line in quote.at("renewals").items() {
     at = ids.renewals.find(line.at("renewal_id").int()) else panic("that renewal isn't listed")
     renewal = world.renewals[at]
-    expect not renewal.is_bought and (bought >> at) & 1 == 0
+    expect not renewal.is_bought and not bought.has(at)
     expect line.at("license_id").int() == ids.licenses[renewal.license]
     expect line.at("price").float() == F64(renewal.price)
     expect line.at("buy_by").json() == json.encode(renewal.buy_by.map(date))
     expect not world.is_too_late(at)
-    bought += 1 << at
+    bought.push(at)
     total += renewal.price
   }
 
-  expect flights.all(each => world.is_cleared(each, bought) == world.is_cleared(each, bought: -1))
-  expect breaks.all(run => world.saves(run, bought) == world.saves(run, bought: -1))
+  expect flights.all(
+    each => world.is_cleared(each, bought) == world.is_cleared(each, world.every_renewal())
+  )
+  expect breaks.all(run => world.saves(run, bought) == world.saves(run, world.every_renewal()))
   expect quote.at("total").float() == F64(total)
   expect total == world.least_cost(flights, breaks) and quote.at("is_cheapest").bool()
 }
@@ -292,7 +295,7 @@ fn compare_campaign(before: World, ids: Ids, campaign: Int, report: json.Node) {
 
   expect report.at("is_cleared").bool() == flights.all(each => world.is_cleared(each))
   expect report.at("is_cleared_by_quote").bool()
-    == flights.all(each => world.is_cleared(each, bought: -1))
+    == flights.all(each => world.is_cleared(each, world.every_renewal()))
   compare_breaks(world, ids, breaks, report.at("breaks"))
   compare_quote(world, ids, flights, breaks, report.at("quote"))
   compare_expiry(ids, world.campaign_runs_out(flights), report.at("runs_out"))
@@ -364,7 +367,7 @@ fn expect_promises_kept(before: json.Doc, after: json.Doc) {
 test "the server agrees with a model that goes one day at a time" (seed: u64) {
   set_time_limit(5m)
   var rng = random.new(seed)
-  var world = model.random_world(edit rng)
+  var world = generators.random_world(edit rng)
   studio.with_server(() => {
     go_to_day(world.today)
     pat = studio.add_member("pat", "producer")
@@ -372,12 +375,12 @@ test "the server agrees with a model that goes one day at a time" (seed: u64) {
     compare(pat, world, ids, cut: 4)
 
     // Every run has each kind of change, so that a quick one does too.
-    var kinds = numbers(model.kinds_of_change)
+    var kinds = copy ChangeKind.all
     rng.shuffle(edit kinds)
     for batch in kinds.chunks(6) {
       for kind in batch {
         is_correction = rng.below(2) == 0
-        change = world.random_change(edit rng, kind, is_correction) else continue
+        change = random_change(edit rng, world, kind, is_correction) else continue
         change_both(pat, edit world, edit ids, change)
       }
 
@@ -391,7 +394,7 @@ test "the server agrees with a model that goes one day at a time" (seed: u64) {
 test "drafts are priced, and bookings refused, as the model says" (seed: u64) {
   set_time_limit(5m)
   var rng = random.new(seed)
-  var world = model.random_crowded_world(edit rng)
+  var world = generators.random_crowded_world(edit rng)
   studio.with_server(() => {
     go_to_day(world.today)
     pat = studio.add_member("pat", "producer")
@@ -408,9 +411,10 @@ test "drafts are priced, and bookings refused, as the model says" (seed: u64) {
 
     for _ in 0..4 {
       is_correction = rng.below(2) == 0
-      change = world.random_replan(edit rng, is_correction) else panic("there are campaigns")
+      change = random_change(edit rng, world, :replace_campaign, is_correction)
+        else panic("there are campaigns")
       change_both(pat, edit world, edit ids, change)
-      change_both(pat, edit world, edit ids, world.random_recut(edit rng))
+      change_both(pat, edit world, edit ids, random_recut(edit rng, world))
     }
   })
 }
@@ -418,7 +422,7 @@ test "drafts are priced, and bookings refused, as the model says" (seed: u64) {
 test "exactly the purchases that the model says are late are refused" (seed: u64) {
   set_time_limit(5m)
   var rng = random.new(seed)
-  var world = model.random_world(edit rng)
+  var world = generators.random_world(edit rng)
   studio.with_server(() => {
     go_to_day(world.today)
     pat = studio.add_member("pat", "producer")
@@ -438,7 +442,7 @@ test "exactly the purchases that the model says are late are refused" (seed: u64
 test "without a day, the server supposes the one that the model does" (seed: u64) {
   set_time_limit(5m)
   var rng = random.new(seed)
-  world = model.random_young_world(edit rng)
+  world = generators.random_young_world(edit rng)
   studio.with_server(() => {
     go_to_day(world.today)
     pat = studio.add_member("pat", "producer")
@@ -457,7 +461,7 @@ test "without a day, the server supposes the one that the model does" (seed: u64
 test "exactly the cuts and scenes that the model locks can't be changed" (seed: u64) {
   set_time_limit(5m)
   var rng = random.new(seed)
-  var world = model.random_world(edit rng)
+  var world = generators.random_world(edit rng)
   studio.with_server(() => {
     go_to_day(world.today)
     var ids = enter(studio.add_member("pat", "producer"), world)
@@ -503,15 +507,15 @@ fn licensed_assets(pat: TestClient) -> Map<Int, List<Int>> {
 test "without a correction, no change erases what has happened" (seed: u64) {
   set_time_limit(5m)
   var rng = random.new(seed)
-  var world = model.random_world(edit rng)
+  var world = generators.random_world(edit rng)
   for edit renewal in world.renewals { renewal.is_bought = rng.below(2) == 0 }
   studio.with_server(() => {
     go_to_day(world.today)
     pat = studio.add_member("pat", "producer")
-    var ids = enter(pat, world), kinds = numbers(model.kinds_of_change)
+    var ids = enter(pat, world), kinds = copy ChangeKind.all
     rng.shuffle(edit kinds)
     for kind in kinds {
-      change = world.random_change(edit rng, kind, is_correction: false) else continue
+      change = random_change(edit rng, world, kind, is_correction: false) else continue
       aired = pick(ids.assets, numbers(model.asset_count).filter(asset => world.has_aired(asset)))
       (happened, licensed) = (history(), licensed_assets(pat))
       attempt(pat, edit world, edit ids, change)
@@ -536,14 +540,14 @@ fn booked_days(pat: TestClient, world: World, ids: Ids) -> List<Set<Int>> {
 test "no designer's edit takes a day from a booked flight" (seed: u64) {
   set_time_limit(5m)
   var rng = random.new(seed)
-  var world = model.random_crowded_world(edit rng)
+  var world = generators.random_crowded_world(edit rng)
   studio.with_server(() => {
     go_to_day(world.today)
     var ids = enter(studio.add_member("pat", "producer"), world)
     dee = studio.add_member("dee", "designer")
     var had = booked_days(dee, world, ids)
     for _ in 0..6 {
-      attempt(dee, edit world, edit ids, world.random_recut(edit rng))
+      attempt(dee, edit world, edit ids, random_recut(edit rng, world))
       has = booked_days(dee, world, ids)
       for at, days in has { expect days.has_all(had[at]) }
       had = has

@@ -1,5 +1,4 @@
 // A slow model of the spec, which goes one day at a time and calls none of the program's code.
-import random
 
 pub data Timeline { assets: List<Int>, scenes: List<Int> }
 pub data Cut { ad: Int, timeline: Timeline }
@@ -127,8 +126,10 @@ pub fn World.is_too_late(self, renewal: Int) -> Bool {
   not @renewals[renewal].is_bought and @renewals[renewal].buy_by is some(last) and last < @today
 }
 
-// `bought` has a bit for each renewal that's supposed to be bought as well, if it still can be.
-pub fn World.allows(self, license: Int, flight: Flight, day: Int, bought: Int = 0) -> Bool {
+pub fn World.every_renewal(self) -> List<Int> { numbers(@renewals.size) }
+
+// `bought` has the renewals that are supposed to be bought as well, if they still can be.
+pub fn World.allows(self, license: Int, flight: Flight, day: Int, bought: [Int] = []) -> Bool {
   held = @licenses[license]
   is_in_territory = held.territories.has(flight.territory) or held.territories.has("worldwide")
   if not is_in_territory or not held.media.has(flight.medium) { return false }
@@ -137,20 +138,18 @@ pub fn World.allows(self, license: Int, flight: Flight, day: Int, bought: Int = 
   var terms: List<Term> = [held.term]
   for at, renewal in @renewals {
     if renewal.license != license { continue }
-    if renewal.is_bought or (bought >> at) & 1 == 1 and not @is_too_late(at) {
-      terms.push(renewal.term)
-    }
+    if renewal.is_bought or bought.has(at) and not @is_too_late(at) { terms.push(renewal.term) }
   }
 
   terms.any(term => term.has(day, clock.day))
 }
 
-pub fn World.is_licensed(self, asset: Int, flight: Flight, day: Int, bought: Int = 0) -> Bool {
+pub fn World.is_licensed(self, asset: Int, flight: Flight, day: Int, bought: [Int] = []) -> Bool {
   numbers(@licenses.size)
     .any(at => @licenses[at].assets.has(asset) and @allows(at, flight, day, bought))
 }
 
-pub fn World.can_show(self, flight: Flight, day: Int, bought: Int = 0) -> Bool {
+pub fn World.can_show(self, flight: Flight, day: Int, bought: [Int] = []) -> Bool {
   @ingredients(flight.cut).all(asset => @is_licensed(asset, flight, day, bought))
 }
 
@@ -166,7 +165,7 @@ pub fn World.day_to_suppose(self, cut: Int, territory: Str, medium: Str) -> Int 
 
 pub fn Flight.days(self) -> List<Int> { numbers(@last - @first + 1).map(at => @first + at) }
 
-pub fn World.is_cleared(self, flight: Flight, bought: Int = 0) -> Bool {
+pub fn World.is_cleared(self, flight: Flight, bought: [Int] = []) -> Bool {
   flight.days().all(day => @can_show(flight, day, bought))
 }
 
@@ -236,21 +235,24 @@ pub fn World.breaks(self, changed: Int?, after: World) -> List<Break> {
   runs
 }
 
-pub fn World.saves(self, run: Break, bought: Int) -> Bool {
+pub fn World.saves(self, run: Break, bought: [Int]) -> Bool {
   flight = @campaigns[run.campaign].flights[run.flight]
   flight.days().all(day => day < run.first or day > run.last or @can_show(flight, day, bought))
 }
 
-fn World.cost(self, bought: Int) -> Int {
-  numbers(@renewals.size).sum(at => ((bought >> at) & 1) * @renewals[at].price)
+fn World.cost(self, bought: [Int]) -> Int { bought.sum(at => @renewals[at].price) }
+
+fn subsets(items: [Int]) -> List<List<Int>> {
+  first = items.first() else return [[]]
+  without = subsets(items[1..])
+  without + without.map(rest => rest + [first])
 }
 
 // Tries every set of renewals.
 pub fn World.least_cost(self, flights: [Flight], breaks: [Break]) -> Int {
-  subsets = 1 << @renewals.size
-  renewable = flights.filter(flight => @is_cleared(flight, subsets - 1))
-  cheapest_first = numbers(subsets).sorted_by(bought => @cost(bought))
-  to_save = breaks.filter(run => @saves(run, subsets - 1))
+  renewable = flights.filter(flight => @is_cleared(flight, @every_renewal()))
+  cheapest_first = subsets(@every_renewal()).sorted_by(bought => @cost(bought))
+  to_save = breaks.filter(run => @saves(run, @every_renewal()))
   enough = cheapest_first.first_where(bought => {
     renewable.all(flight => @is_cleared(flight, bought)) and to_save.all(run => @saves(run, bought))
   })
@@ -365,184 +367,5 @@ pub fn World.apply(edit self, change: Change) {
       for renewal in renewals { @renewals[renewal].is_bought = true }
     }
     :release(at, _) => @campaigns[at].is_booked = false
-  }
-}
-
-// ## Random studios
-
-fn some_of(edit rng: random.Rng, count: Size, most: Int) -> List<Int> {
-  var all = numbers(count)
-  rng.shuffle(edit all)
-  copy all.first_items(1 + rng.below(most))
-}
-
-fn random_timeline(edit rng: random.Rng, scene_count: Size) -> Timeline {
-  scenes = if rng.below(3) == 0 { List<Int>() } else { some_of(edit rng, scene_count, 2) }
-  needs_asset = scenes.is_empty() or rng.below(2) == 0
-  Timeline { assets: if needs_asset { some_of(edit rng, asset_count, 1) } else { [] }, scenes }
-}
-
-// A renewal begins at about the time that a license ends, so some overlap and some leave a gap.
-fn random_term(edit rng: random.Rng, is_renewal: Bool) -> Term {
-  delay = rng.below(3) + if is_renewal { 6 + rng.below(6) } else { 0 }
-  length = 6 + rng.below(12)
-  match rng.below(8) {
-    0 => :perpetual(delay)
-    1 | 2 => :first_use(Countdown {
-      unit: :months,
-      after: if is_renewal { rng.below(2) } else { 0 },
-      length: 1,
-    })
-    3 => :first_use(Countdown { unit: :weeks, after: delay / 6, length: length / 6 })
-    4 => :first_use(Countdown { unit: :days, after: delay, length })
-    else => :fixed(delay, delay + length - 1)
-  }
-}
-
-// Most licenses and flights are for the same market, so that they meet.
-fn mostly(edit rng: random.Rng, usual: Str, other: Str) -> Text {
-  if rng.below(8) == 0 { other } else { usual }
-}
-
-fn random_license(edit rng: random.Rng) -> License {
-  var territories: List<Text> = [
-    mostly(edit rng, if rng.below(2) == 0 { "US" } else { "worldwide" }, "CA"),
-  ]
-  var media: List<Text> = [mostly(edit rng, "tv", "radio")]
-  if rng.below(2) == 0 { territories.insert(rng.below(2), "FR") }
-  if rng.below(2) == 0 { media.insert(rng.below(2), "cinema") }
-
-  assets = some_of(edit rng, asset_count, 2)
-  License { assets, territories, media, term: random_term(edit rng, is_renewal: false) }
-}
-
-// A few are late enough to meet the end of a month's term.
-fn random_flight(edit rng: random.Rng) -> Flight {
-  (territory, medium) = (mostly(edit rng, "US", "FR"), mostly(edit rng, "tv", "cinema"))
-  first = 2 + rng.below(14) + if rng.below(5) == 0 { 24 } else { 0 }
-  Flight { cut: rng.below(5), territory, medium, first, last: first + rng.below(10) }
-}
-
-fn World.random_airing(self, edit rng: random.Rng) -> Airing {
-  Airing { cut: rng.below(5), day: rng.below(@today + 1) }
-}
-
-fn World.random_buy_by(self, edit rng: random.Rng) -> Int? {
-  if rng.below(2) == 0 { none } else { @today - 1 + rng.below(3) }
-}
-
-pub fn random_world(edit rng: random.Rng) -> World {
-  var world = World { today: rng.below(12) }
-  for count in 0..3 { world.scenes.push(random_timeline(edit rng, count)) }
-  for at in 0..5 {
-    world.cuts.push(Cut { ad: at / 4, timeline: random_timeline(edit rng, 3) })
-  }
-
-  for _ in 0..7 { world.licenses.push(random_license(edit rng)) }
-
-  for _ in 0..6 {
-    (license, price, is_bought) = (rng.below(7), rng.below(9), rng.below(6) == 0)
-    world.renewals.push(Renewal {
-      license,
-      term: random_term(edit rng, is_renewal: true),
-      price,
-      is_bought,
-      buy_by: world.random_buy_by(edit rng),
-    })
-  }
-
-  for _ in 0..rng.below(3) { world.airings.push(world.random_airing(edit rng)) }
-  for count in [4, 1, 1] {
-    flights = List.filled_by(count, _ => random_flight(edit rng))
-    world.campaigns.push(Campaign { flights, is_booked: rng.below(3) != 0 })
-  }
-
-  world
-}
-
-// Nothing has aired yet, and many licenses and flights are still to begin.
-pub fn random_young_world(edit rng: random.Rng) -> World {
-  today = rng.below(3)
-  World { ..random_world(edit rng), today, airings: [] }
-}
-
-// Every asset has a short clock and nothing has aired, so an earlier flight often costs others
-// days. The first campaign is a draft, and the rest are booked.
-pub fn random_crowded_world(edit rng: random.Rng) -> World {
-  var world = World { ..random_young_world(edit rng), licenses: [], renewals: [], campaigns: [] }
-  for asset in 0..asset_count {
-    term: Term =
-      :first_use(Countdown { unit: :days, after: rng.below(2), length: 8 + rng.below(8) })
-    world.licenses.push(License {
-      assets: [asset],
-      territories: ["worldwide"],
-      media: ["tv"],
-      term,
-    })
-  }
-
-  for at in 0..6 {
-    (term, price) = (random_term(edit rng, is_renewal: true), rng.below(9))
-    world.renewals.push(Renewal {
-      license: at % asset_count,
-      term,
-      price,
-      is_bought: false,
-      buy_by: world.random_buy_by(edit rng),
-    })
-  }
-
-  for at in 0..4 {
-    flights = List.filled_by(2, _ => {
-      (flight, delay) = (random_flight(edit rng), if at == 0 { 0 } else { 8 })
-      Flight { ..flight, first: flight.first + delay, last: flight.last + delay }
-    })
-
-    world.campaigns.push(Campaign { flights, is_booked: at != 0 })
-  }
-
-  world
-}
-
-pub fn World.random_replan(self, edit rng: random.Rng, is_correction: Bool) -> Change? {
-  flights = List.filled_by(1 + rng.below(4), _ => random_flight(edit rng))
-  :replace_campaign(try rng.choice(numbers(@campaigns.size)), flights, is_correction)
-}
-
-// Changes what a scene or a cut contains, with no correction.
-pub fn World.random_recut(self, edit rng: random.Rng) -> Change {
-  kind = rng.below(2)
-  @random_change(edit rng, kind, is_correction: false) else panic("there are scenes and cuts")
-}
-
-pub const kinds_of_change = 12
-
-// It's none if there's nothing to make that kind of change to.
-pub fn World.random_change(self, edit rng: random.Rng, kind: Int, is_correction: Bool) -> Change? {
-  match kind {
-    0 => {
-      // It may list the scene itself, or a later one that contains it.
-      at = rng.below(3)
-      timeline = random_timeline(edit rng, if rng.below(3) == 0 { 3 } else { at })
-      :edit_scene(Edit { at, timeline, is_correction })
-    }
-    1 => :edit_cut(Edit { at: rng.below(5), timeline: random_timeline(edit rng, 3), is_correction })
-    2 => :replace_license(
-      try rng.choice(numbers(@licenses.size)),
-      random_license(edit rng),
-      is_correction,
-    )
-    3 => :delete_license(try rng.choice(numbers(@licenses.size)), is_correction)
-    4 => :buy_renewal(try rng.choice(numbers(@renewals.size)), is_correction)
-    5 => :delete_renewal(try rng.choice(numbers(@renewals.size)), is_correction)
-    6 => :add_airing(@random_airing(edit rng))
-    7 => :delete_airing(try rng.choice(numbers(@airings.size)), is_correction)
-    8 => @random_replan(edit rng, is_correction)
-    9 => {
-      renewals = numbers(@renewals.size).filter(_ => rng.below(4) == 0)
-      :book(try rng.choice(numbers(@campaigns.size)), renewals)
-    }
-    10 => :release(try rng.choice(numbers(@campaigns.size)), is_correction)
-    else => :delete_campaign(try rng.choice(numbers(@campaigns.size)), is_correction)
   }
 }
