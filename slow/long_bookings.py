@@ -8,7 +8,7 @@ import sys
 from pathlib import Path
 
 sys.path.insert(0, str(Path(__file__).resolve().parent.parent / "test"))
-from largest import run
+from server import run
 from shapes import check_shape
 
 run(lambda: check_shape(random.Random(1), cuts=1, assets=500, unlike=500, licenses=250, reach=1))

@@ -165,13 +165,26 @@ fn send(caller: TestClient, world: World, edit ids: Ids, change: Change) -> Repl
   }
 }
 
-fn change_both(caller: TestClient, edit world: World, edit ids: Ids, change: Change) {
-  reply = send(caller, world, edit ids, change)
-  if world.refusal(change) is some(code) {
+// The model of a studio that the server has too.
+data Mirror { world: World, ids: Ids }
+
+// Starts the server on the world's day, and has a producer enter it.
+fn with_mirror(world: World, scene: fn(TestClient, edit Mirror)) {
+  studio.with_server(() => {
+    go_to_day(world.today)
+    pat = studio.add_member("pat", "producer")
+    var mirror = Mirror { world, ids: enter(pat, world) }
+    scene(pat, edit mirror)
+  })
+}
+
+fn Mirror.change_both(edit self, caller: TestClient, change: Change) {
+  reply = send(caller, @world, edit @ids, change)
+  if @world.refusal(change) is some(code) {
     expect reply.status() == 409 and reply.text_at("code") == code
   } else {
     expect reply.status() == if change is :add_airing(_) { 201 } else { 204 }
-    world.apply(change)
+    @world.apply(change)
   }
 }
 
@@ -336,7 +349,8 @@ fn check_first_campaign(pat: TestClient, ids: Ids) -> json.Doc {
   json.parse(pat.get("/campaigns/{ids.campaigns[0]}/check").body)
 }
 
-fn compare(pat: TestClient, world: World, ids: Ids, cut: Int) {
+fn compare(pat: TestClient, mirror: Mirror, cut: Int) {
+  Mirror { world, ids } = mirror
   compare_campaign(world, ids, 0, check_first_campaign(pat, ids).root())
 
   // This one hasn't been planned, so it may start a clock sooner.
@@ -367,54 +381,49 @@ fn expect_promises_kept(before: json.Doc, after: json.Doc) {
 test "the server agrees with a model that goes one day at a time" (seed: u64) {
   set_time_limit(5m)
   var rng = random.new(seed)
-  var world = generators.random_world(edit rng)
-  studio.with_server(() => {
-    go_to_day(world.today)
-    pat = studio.add_member("pat", "producer")
-    var ids = enter(pat, world)
-    compare(pat, world, ids, cut: 4)
+  with_mirror(generators.random_world(edit rng), (pat, mirror) => {
+    compare(pat, mirror, cut: mirror.world.cuts.size - 1)
 
     // Every run has each kind of change, so that a quick one does too.
     var kinds = copy ChangeKind.all
     rng.shuffle(edit kinds)
-    for batch in kinds.chunks(6) {
-      for kind in batch {
+    for half in kinds.chunks(kinds.size / 2) {
+      for kind in half {
         is_correction = rng.below(2) == 0
-        change = random_change(edit rng, world, kind, is_correction) else continue
-        change_both(pat, edit world, edit ids, change)
+        change = random_change(edit rng, mirror.world, kind, is_correction) else continue
+        mirror.change_both(pat, change)
       }
 
-      compare(pat, world, ids, rng.below(world.cuts.size))
+      compare(pat, mirror, rng.below(mirror.world.cuts.size))
     }
 
-    expect_quote_to_clear(pat, ids)
+    expect_quote_to_clear(pat, mirror.ids)
   })
 }
 
 test "drafts are priced, and bookings refused, as the model says" (seed: u64) {
   set_time_limit(5m)
   var rng = random.new(seed)
-  var world = generators.random_crowded_world(edit rng)
-  studio.with_server(() => {
-    go_to_day(world.today)
-    pat = studio.add_member("pat", "producer")
-    var ids = enter(pat, world)
-    report = check_first_campaign(pat, ids)
-    compare_campaign(world, ids, 0, report.root())
+  with_mirror(generators.random_crowded_world(edit rng), (pat, mirror) => {
+    report = check_first_campaign(pat, mirror.ids)
+    compare_campaign(mirror.world, mirror.ids, 0, report.root())
 
-    quoted = numbers(ids.renewals.size).filter(at => quoted_ids(report).has(ids.renewals[at]))
-    change_both(pat, edit world, edit ids, :book(0, quoted.filter(_ => rng.below(2) == 0)))
-    change_both(pat, edit world, edit ids, :book(0, quoted))
-    is_booked = world.campaigns[0].is_booked
+    quoted = numbers(mirror.ids.renewals.size)
+      .filter(at => quoted_ids(report).has(mirror.ids.renewals[at]))
+    mirror.change_both(pat, :book(0, quoted.filter(_ => rng.below(2) == 0)))
+    mirror.change_both(pat, :book(0, quoted))
+    is_booked = mirror.world.campaigns[0].is_booked
     expect is_booked == report.at("breaks").items().all(run => run.at("is_renewable").bool())
-    if is_booked { expect_promises_kept(report, check_first_campaign(pat, ids)) }
+    if is_booked {
+      expect_promises_kept(report, check_first_campaign(pat, mirror.ids))
+    }
 
     for _ in 0..4 {
       is_correction = rng.below(2) == 0
-      change = random_change(edit rng, world, :replace_campaign, is_correction)
+      change = random_change(edit rng, mirror.world, :replace_campaign, is_correction)
         else panic("there are campaigns")
-      change_both(pat, edit world, edit ids, change)
-      change_both(pat, edit world, edit ids, random_recut(edit rng, world))
+      mirror.change_both(pat, change)
+      mirror.change_both(pat, random_recut(edit rng, mirror.world))
     }
   })
 }
@@ -422,36 +431,28 @@ test "drafts are priced, and bookings refused, as the model says" (seed: u64) {
 test "exactly the purchases that the model says are late are refused" (seed: u64) {
   set_time_limit(5m)
   var rng = random.new(seed)
-  var world = generators.random_world(edit rng)
-  studio.with_server(() => {
-    go_to_day(world.today)
-    pat = studio.add_member("pat", "producer")
-    var ids = enter(pat, world)
-    for pair in numbers(world.renewals.size).chunks(2) {
-      change_both(pat, edit world, edit ids, :buy_renewal(pair[0], rng.below(2) == 0))
-      change_both(pat, edit world, edit ids, :book(0, pair))
+  with_mirror(generators.random_world(edit rng), (pat, mirror) => {
+    for pair in numbers(mirror.world.renewals.size).chunks(2) {
+      mirror.change_both(pat, :buy_renewal(pair[0], rng.below(2) == 0))
+      mirror.change_both(pat, :book(0, pair))
       scenarios.move_clock(24h)
-      world.today += 1
+      mirror.world.today += 1
     }
 
     saved = test_db.rows("select is_bought::text from renewal order by id")
-    expect saved.map(row => row[0] == "true") == world.renewals.map(renewal => renewal.is_bought)
+    expect saved.map(row => row[0] == "true")
+      == mirror.world.renewals.map(renewal => renewal.is_bought)
   })
 }
 
 test "without a day, the server supposes the one that the model does" (seed: u64) {
   set_time_limit(5m)
   var rng = random.new(seed)
-  world = generators.random_young_world(edit rng)
-  studio.with_server(() => {
-    go_to_day(world.today)
-    pat = studio.add_member("pat", "producer")
-    ids = enter(pat, world)
-
+  with_mirror(generators.random_young_world(edit rng), (pat, mirror) => {
     // The model takes long to find that a cut has no possible day, so this only tries two.
     for cut in 0..2 {
-      path = "/cuts/{ids.cuts[cut]}/windows?territory=US&medium=tv"
-      (reply, on) = (pat.get(path), date(world.day_to_suppose(cut, "US", "tv")))
+      path = "/cuts/{mirror.ids.cuts[cut]}/windows?territory=US&medium=tv"
+      (reply, on) = (pat.get(path), date(mirror.world.day_to_suppose(cut, "US", "tv")))
       expect reply.text_at("on") == on
       expect reply.body == pat.get("{path}&on={on}").body
     }
@@ -461,18 +462,13 @@ test "without a day, the server supposes the one that the model does" (seed: u64
 test "exactly the cuts and scenes that the model locks can't be changed" (seed: u64) {
   set_time_limit(5m)
   var rng = random.new(seed)
-  var world = generators.random_world(edit rng)
-  studio.with_server(() => {
-    go_to_day(world.today)
-    var ids = enter(studio.add_member("pat", "producer"), world)
+  with_mirror(generators.random_world(edit rng), (_, mirror) => {
     dee = studio.add_member("dee", "designer")
-    for at in numbers(world.scenes.size) {
-      change_both(dee, edit world, edit ids, :edit_scene(plain_edit(at)))
+    for at in numbers(mirror.world.scenes.size) {
+      mirror.change_both(dee, :edit_scene(plain_edit(at)))
     }
 
-    for at in numbers(world.cuts.size) {
-      change_both(dee, edit world, edit ids, :edit_cut(plain_edit(at)))
-    }
+    for at in numbers(mirror.world.cuts.size) { mirror.change_both(dee, :edit_cut(plain_edit(at))) }
   })
 }
 
@@ -485,10 +481,10 @@ fn plain_edit(at: Int) -> model.Edit {
 // ## Harm
 // These don't ask the model what should be refused, so they don't share its mistakes.
 
-fn attempt(caller: TestClient, edit world: World, edit ids: Ids, change: Change) {
-  status = send(caller, world, edit ids, change).status()
+fn Mirror.attempt(edit self, caller: TestClient, change: Change) {
+  status = send(caller, @world, edit @ids, change).status()
   expect [201, 204, 409].has(status)
-  if status != 409 { world.apply(change) }
+  if status != 409 { @world.apply(change) }
 }
 
 fn history() -> Set<List<Text?>> {
@@ -509,16 +505,17 @@ test "without a correction, no change erases what has happened" (seed: u64) {
   var rng = random.new(seed)
   var world = generators.random_world(edit rng)
   for edit renewal in world.renewals { renewal.is_bought = rng.below(2) == 0 }
-  studio.with_server(() => {
-    go_to_day(world.today)
-    pat = studio.add_member("pat", "producer")
-    var ids = enter(pat, world), kinds = copy ChangeKind.all
+  with_mirror(world, (pat, mirror) => {
+    var kinds = copy ChangeKind.all
     rng.shuffle(edit kinds)
     for kind in kinds {
-      change = random_change(edit rng, world, kind, is_correction: false) else continue
-      aired = pick(ids.assets, numbers(model.asset_count).filter(asset => world.has_aired(asset)))
+      change = random_change(edit rng, mirror.world, kind, is_correction: false) else continue
+      aired = pick(
+        mirror.ids.assets,
+        numbers(model.asset_count).filter(asset => mirror.world.has_aired(asset)),
+      )
       (happened, licensed) = (history(), licensed_assets(pat))
-      attempt(pat, edit world, edit ids, change)
+      mirror.attempt(pat, change)
 
       expect history().has_all(happened)
       for id, now in licensed_assets(pat) {
@@ -530,7 +527,8 @@ test "without a correction, no change erases what has happened" (seed: u64) {
 }
 
 // Returns the cleared days of each booked flight.
-fn booked_days(pat: TestClient, world: World, ids: Ids) -> List<Set<Int>> {
+fn booked_days(pat: TestClient, mirror: Mirror) -> List<Set<Int>> {
+  Mirror { world, ids } = mirror
   numbers(world.campaigns.size).filter(at => world.campaigns[at].is_booked).flat_map(at => {
     report = json.parse(pat.get("/campaigns/{ids.campaigns[at]}/check").body)
     report.at("flights").items().map(flight => Set.of(days_in(flight.at("cleared").items().list())))
@@ -540,15 +538,12 @@ fn booked_days(pat: TestClient, world: World, ids: Ids) -> List<Set<Int>> {
 test "no designer's edit takes a day from a booked flight" (seed: u64) {
   set_time_limit(5m)
   var rng = random.new(seed)
-  var world = generators.random_crowded_world(edit rng)
-  studio.with_server(() => {
-    go_to_day(world.today)
-    var ids = enter(studio.add_member("pat", "producer"), world)
+  with_mirror(generators.random_crowded_world(edit rng), (_, mirror) => {
     dee = studio.add_member("dee", "designer")
-    var had = booked_days(dee, world, ids)
+    var had = booked_days(dee, mirror)
     for _ in 0..6 {
-      attempt(dee, edit world, edit ids, random_recut(edit rng, world))
-      has = booked_days(dee, world, ids)
+      mirror.attempt(dee, random_recut(edit rng, mirror.world))
+      has = booked_days(dee, mirror)
       for at, days in has { expect days.has_all(had[at]) }
       had = has
     }

@@ -3,44 +3,15 @@
 import sys
 
 sys.dont_write_bytecode = True
-from largest import MEDIA, MOST_FLIGHTS, add, add_booked, add_cut, add_license, all_territories, months, one_flight, run, timed
-
-FOR_EVER = {"type": "perpetual", "from": "2000-01-01"}
-
-
-def add_assets(count):
-    return [add("/assets", name="Clip", kind="footage") for _ in range(count)]
-
-
-def add_logo():
-    [logo] = add_assets(1)
-    add_license([logo], FOR_EVER)
-    return logo
-
-
-def territories(but=()):
-    return [each for each in all_territories(add_cut(asset_ids=[add_logo()])) if each not in but]
-
-
-def add_cuts(count, **contents):
-    ads = [add("/ads", name="Ad") for _ in range(0, count, 10)]
-    return [add(f"/ads/{ads[at // 10]}/cuts", name="Cut", seconds=30, **contents) for at in range(count)]
-
-
-def book_all(flights):
-    return [add_booked(flights[at : at + MOST_FLIGHTS]) for at in range(0, len(flights), MOST_FLIGHTS)]
-
-
-def add_clean_draft(flight):
-    draft = add("/campaigns", name="Draft", flights=[flight])
-    report = timed(f"/campaigns/{draft}/check")
-    assert report["is_cleared"] and report["breaks"] == []
-    assert report["quote"] == {"total": 0, "is_cheapest": True, "renewals": []}
-    return draft
+from server import add, run, timed
+from studio import (
+    MEDIA, add_assets, add_booked, add_clean_draft, add_cut, add_cuts, add_license, all_territories, book_all,
+    months, one_flight,
+)
 
 
 def check_shared_end_card():
-    clips, jingle, most = add_assets(20), add_assets(1), territories(but=["RU", "KP"])
+    clips, jingle, most = add_assets(20), add_assets(1), all_territories(but=["RU", "KP"])
     for year in range(2023, 2028):
         add_license(clips, {"type": "fixed", "from": f"{year}-01-01", "to": f"{year}-12-31"}, most)
     add_license(jingle, months(120))
@@ -50,7 +21,7 @@ def check_shared_end_card():
 
 
 def check_shared_scene():
-    assets, most = add_assets(40), territories(but=["RU", "KP"])
+    assets, most = add_assets(40), all_territories(but=["RU", "KP"])
     for medium in MEDIA:
         add("/licenses", name="License", asset_ids=assets, territories=most, media=[medium], term=months(6))
     cuts = add_cuts(1000, scene_ids=[add("/scenes", name="Scene", asset_ids=assets)])
@@ -59,7 +30,7 @@ def check_shared_scene():
 
 
 def check_every_market():
-    assets, everywhere = add_assets(500), territories()
+    assets, everywhere = add_assets(500), all_territories()
     for territory in everywhere:
         add_license(assets, months(6), [territory])
     cut = add_cut(asset_ids=assets)
@@ -78,5 +49,4 @@ def check_every_market():
     timed(booking, "POST", {}, 204)
 
 
-if __name__ == "__main__":
-    run(check_every_market, check_shared_end_card, check_shared_scene)
+run(check_every_market, check_shared_end_card, check_shared_scene)

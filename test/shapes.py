@@ -6,8 +6,11 @@ import random
 import sys
 
 sys.dont_write_bytecode = True
-from grown import add_assets, add_clean_draft, add_cuts, add_logo, book_all, territories
-from largest import MEDIA, MOST_FLIGHTS, add, add_license, months, one_flight, run, timed
+from server import add, run, timed
+from studio import (
+    MEDIA, MOST_FLIGHTS, add_assets, add_clean_draft, add_cuts, add_license, add_logo, all_territories,
+    book_all, months, one_flight,
+)
 
 FLIGHTS = 1750
 
@@ -16,7 +19,7 @@ LARGE = {"cuts": 300, "assets": 200, "licenses": 30, "reach": 250}
 
 
 def check_shape(rng, cuts, assets, unlike, licenses, reach):
-    asset_ids, everywhere = add_assets(assets), territories()
+    asset_ids, everywhere = add_assets(assets), all_territories()
     areas = [(everywhere * 2)[at : at + reach] for at in range(licenses)]
     for area in areas:
         add_license(asset_ids, months(6), area)
