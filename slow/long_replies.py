@@ -11,7 +11,7 @@ from pathlib import Path
 
 sys.path.insert(0, str(Path(__file__).resolve().parent.parent / "test"))
 from server import CALLERS, add, call, run, send
-from studio import MOST_FLIGHTS, MOST_IDS, add_assets, add_license, day, flights_of
+from studio import MOST_FLIGHTS, MOST_IDS, add_assets, add_license, day, flights_of, long_name
 
 
 def asked_at_once(path):
@@ -23,7 +23,7 @@ def asked_at_once(path):
 
 
 def check_long_replies():
-    assets = add_assets(MOST_IDS)
+    assets = add_assets(MOST_IDS, long_name("Clip"))
 
     # Each flight has two gaps for every ingredient, which is quick to work out but long to write.
     add_license(assets, {"type": "fixed", "from": "2030-07-01", "to": "2030-07-31"})
@@ -41,7 +41,7 @@ def check_long_replies():
     voice = add("/assets", name="Voice", kind="voice")
     for at, territory in enumerate(territories):
         add_license([voice], {"type": "perpetual", "from": day(at)}, [territory])
-    assets = add_assets(MOST_IDS)
+    assets = add_assets(MOST_IDS, long_name("Clip"))
     add_license(assets, {"type": "fixed", "from": "2030-01-01", "to": "2030-12-31"})
     scene = add("/scenes", name="Clips", asset_ids=assets)
     voiced = add(f"/ads/{ad}/cuts", name="Voiced", seconds=30, asset_ids=[voice], scene_ids=[scene])

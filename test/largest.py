@@ -8,13 +8,13 @@ sys.dont_write_bytecode = True
 from server import CALLERS, add, call, run, timed
 from studio import (
     MEDIA, MOST_FLIGHTS, MOST_IDS, add_assets, add_booked, add_cut, add_license, add_logo, add_song,
-    all_territories, book_with_quote, day, flights_of, months, one_flight,
+    all_territories, book_with_quote, day, flights_of, long_name, months, one_flight,
 )
 
 
 def check_largest():
     # Each asset has its own license and renewal, and a package covers them all for a little less.
-    assets = add_assets(MOST_IDS)
+    assets = add_assets(MOST_IDS, long_name("Clip"))
     for asset in assets:
         add(f"/licenses/{add_license([asset], months(6))}/renewals", term=months(6, 6), price=10)
     package = add(f"/licenses/{add_license(assets, months(1))}/renewals", term=months(12), price=4999)
@@ -55,7 +55,7 @@ def check_largest():
 
 def check_later_start():
     # Every ingredient but the voice has its own clock, and no market can start today.
-    assets = add_assets(MOST_IDS)
+    assets = add_assets(MOST_IDS, long_name("Clip"))
     for asset in assets:
         add_license([asset], months(6))
     voice = add("/assets", name="Voice", kind="voice")

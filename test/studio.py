@@ -22,8 +22,8 @@ def months(length, after=0):
     return {"type": "first_use", "length": length, "unit": "months", "after": after}
 
 
-def add_assets(count):
-    return [add("/assets", name=long_name(f"Clip {at}"), kind="footage") for at in range(count)]
+def add_assets(count, name="Clip"):
+    return [add("/assets", name=name, kind="footage") for _ in range(count)]
 
 
 def add_license(asset_ids, term, territories=("worldwide",)):
