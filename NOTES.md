@@ -8,10 +8,9 @@
 3. The license that's named as running out first is the one that really stops the cut.
 4. A renewal is counted once in a cost, however many flights, cuts or ingredients need it. I'm only
    quoted a renewal that's listed and that I haven't bought, and at its listed price.
-5. A check keeps its promises, if nothing has changed since and no offer has ended. Buying the quoted
-   renewals clears the flights that they were quoted for. If a draft has no breaks, or only renewable
-   ones, booking it succeeds, within the limits that README.md gives. With breaks, that takes the
-   quote's renewals.
+5. If I buy the renewals that I'm quoted while they're on offer, the flights that they were quoted for
+   are cleared. If nothing has changed since its check, a draft with no breaks can be booked, and so can
+   one whose breaks are all renewable, with those renewals. Only README.md's limits can prevent that.
 6. An alternate cut that I'm offered is cleared for the whole flight.
 7. Only a producer changes licenses, renewals, airings or campaigns. Nothing that a designer does
    changes what a cut contains once it has aired or one of its booked flights has begun.

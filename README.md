@@ -291,6 +291,9 @@ proves that a request finishes: it may still fail or hit a limit.
 - Unless it's a producer's correction, replacing contents only succeeds if the test for lost days then
   passes. Finding the flights for that test, and that it refuses when one loses a day, are only tested.
 - A request to delete an airing only succeeds with a correction.
+- No route changes a license, a renewal, an airing or a campaign without guarding against edits that are
+  under way, unless its code says why it needn't. A correction of contents always guards. That the guard
+  works is only tested, and nothing proves those reasons.
 
 ### Checked on every call
 Buying a quote's renewals clears every flight that renewals can clear, and
@@ -319,7 +322,7 @@ contain itself.
   The proofs about a reply only cover whether flights and campaigns are cleared, a period's dates, that a
   quote adds up with no line twice, and what's said above of `on`.
 - The first possible day is supposed exactly when today would start a clock.
-- A quote is the cheapest, and has no line to spare.
+- A quote has no line to spare, and is the cheapest unless it says otherwise.
 - `clocks` and `starts_clocks` list the right licenses, and a market is in just one group.
 - A change that's under way isn't saved once a new airing or flight has locked its cut, or an asset on
   its license. Nor does it take the days that a booked flight has just gained.
